@@ -1,0 +1,180 @@
+// Lays pieces out in rows on sheets. Every length is in millimeters.
+
+// The outline of something flat.
+pub data Outline { width: Int, height: Int } where 1 <= width <= 2000 and 1 <= height <= 2000
+
+pub type Allowance = Int where 0 <= it <= 100
+
+// `margin` is trimmed off each edge of the sheet, and `bleed` off each edge of every piece.
+pub data Sheet { outline: Outline, margin: Allowance, bleed: Allowance }
+
+// Some identical pieces, which all belong to one part of the game.
+pub data Batch { part_id: Int, outline: Outline, count: Size }
+
+// Where one piece is cut out. `batch` and `sheet` count from 0, and the rest leaves out the bleed.
+pub data Spot { batch: Size, sheet: Size, x: Int, y: Int, outline: Outline }
+
+pub type Layout {
+  pub readonly sheet: Sheet,
+  pub readonly batches: List<Batch>,
+  pub readonly spots: List<Spot>,
+  pub readonly sheet_count: Size,
+}
+  // Each batch has exactly as many spots as it has pieces, and they're of its size.
+  claim every i, batch in @batches { @spots.count(spot => spot.batch == i) == batch.count }
+  claim every spot in @spots {
+    spot.batch < @batches.size and is_same_size(spot.outline, @batches[spot.batch].outline)
+  }
+  // No piece, with its bleed, reaches into the margin or into another piece's bleed.
+  claim every spot in @spots { is_inside_margins(spot, @sheet) }
+  claim every later in 0..@spots.size {
+    every earlier in 0..later { are_apart(@spots[earlier], @spots[later], @sheet.bleed) }
+  }
+  // The count takes in every sheet that has a piece, and no blank one.
+  claim every spot in @spots { spot.sheet < @sheet_count }
+  claim every number in 0..@sheet_count {
+    any spot in @spots { spot.sheet == number }
+  }
+
+spec fn is_same_size(a: Outline, b: Outline) -> Bool {
+  (a.width == b.width and a.height == b.height) or (a.width == b.height and a.height == b.width)
+}
+
+spec fn is_inside_margins(spot: Spot, sheet: Sheet) -> Bool {
+  spot.x - sheet.bleed >= sheet.margin
+    and spot.y - sheet.bleed >= sheet.margin
+    and spot.x + spot.outline.width + sheet.bleed <= sheet.outline.width - sheet.margin
+    and spot.y + spot.outline.height + sheet.bleed <= sheet.outline.height - sheet.margin
+}
+
+spec fn are_apart(a: Spot, b: Spot, bleed: Int) -> Bool {
+  a.sheet != b.sheet
+    or a.x + a.outline.width + bleed <= b.x - bleed
+    or b.x + b.outline.width + bleed <= a.x - bleed
+    or a.y + a.outline.height + bleed <= b.y - bleed
+    or b.y + b.outline.height + bleed <= a.y - bleed
+}
+
+pub fn Outline.turned(self) -> Outline { Outline { width: @height, height: @width } }
+
+pub fn Outline.area(self) -> Int { @width * @height }
+
+// Whether there's room for one such piece, either way round.
+pub fn Sheet.holds(self, piece: Outline) -> Bool {
+  @holds_upright(piece) or @holds_upright(piece.turned())
+}
+
+fn Sheet.holds_upright(self, piece: Outline) -> Bool {
+  edges = 2 * (@margin + @bleed)
+  piece.width + edges <= @outline.width and piece.height + edges <= @outline.height
+}
+
+// How many such pieces fill a sheet, in rows.
+pub fn Sheet.capacity(self, piece: Outline) -> Int { @upright_capacity(@best_way_round(piece)) }
+
+fn Sheet.upright_capacity(self, piece: Outline) -> Int {
+  if not @holds_upright(piece) { return 0 }
+  columns = (@outline.width - 2 * @margin) / (piece.width + 2 * @bleed)
+  rows = (@outline.height - 2 * @margin) / (piece.height + 2 * @bleed)
+  columns * rows
+}
+
+// Turns a piece if it only fits that way, or if a sheet then holds more of it.
+pub fn Sheet.best_way_round(self, piece: Outline) -> Outline {
+  claim is_same_size(result, piece)
+  claim if @holds(piece) { @holds_upright(result) }
+
+  turned = piece.turned()
+  if not @holds_upright(piece) { return turned }
+  if not @holds_upright(turned) { return piece }
+  if @upright_capacity(turned) > @upright_capacity(piece) { turned } else { piece }
+}
+
+// Where the next piece's bleed may begin, and how far down the current row reaches.
+data Cursor { sheet: Size, x: Int, y: Int, row_bottom: Int }
+
+fn Cursor.at_top(number: Size, sheet: Sheet) -> Cursor {
+  Cursor { sheet: number, x: sheet.margin, y: sheet.margin, row_bottom: sheet.margin }
+}
+
+// Goes on along the row if there's room, or else starts a new row, or else a new sheet.
+fn Cursor.place(edit self, batch: Size, outline: Outline, sheet: Sheet) -> Spot {
+  (width, height) = (outline.width + 2 * sheet.bleed, outline.height + 2 * sheet.bleed)
+  if @x + width > sheet.outline.width - sheet.margin { (@x, @y) = (sheet.margin, @row_bottom) }
+  if @y + height > sheet.outline.height - sheet.margin { self = Cursor.at_top(@sheet + 1, sheet) }
+
+  spot = Spot { batch, sheet: @sheet, x: @x + sheet.bleed, y: @y + sheet.bleed, outline }
+  @x += width
+  @row_bottom = max(@row_bottom, @y + height)
+  spot
+}
+
+// Lays out the tallest pieces first, so that each row wastes little of its height.
+pub fn lay_out(batches: [Batch], sheet: Sheet) -> Layout {
+  require batches.all(batch => sheet.holds(batch.outline))
+  claim result.sheet == sheet and is_permutation(result.batches, batches)
+
+  lay_out_in_order(batches.sorted_by(batch => -sheet.best_way_round(batch.outline).height), sheet)
+}
+
+pub fn lay_out_in_order(batches: [Batch], sheet: Sheet) -> Layout {
+  require batches.all(batch => sheet.holds(batch.outline))
+  claim result.sheet == sheet and result.batches == batches
+
+  var spots = List<Spot>(), cursor = Cursor.at_top(0, sheet)
+  for index, batch in batches {
+    invariant is_sound_so_far(spots, cursor, batches, sheet)
+    invariant every i, other in batches {
+      spots.count(spot => spot.batch == i) == (if i < index { other.count } else { 0 })
+    }
+
+    outline = sheet.best_way_round(batch.outline)
+    for placed in 0..batch.count {
+      invariant is_sound_so_far(spots, cursor, batches, sheet)
+      invariant every i, other in batches {
+        spots.count(spot => spot.batch == i)
+          == (if i < index { other.count } else if i == index { placed } else { 0 })
+      }
+
+      spots.push(cursor.place(index, outline, sheet))
+    }
+  }
+
+  Layout { sheet, batches, spots, sheet_count: if spots.is_empty() { 0 } else { cursor.sheet + 1 } }
+}
+
+// A piece is behind the cursor if it's on an earlier sheet, in an earlier row or earlier in this
+// row.
+spec fn is_behind(spot: Spot, cursor: Cursor, bleed: Int) -> Bool {
+  (right, bottom) = (spot.x + spot.outline.width + bleed, spot.y + spot.outline.height + bleed)
+  spot.sheet < cursor.sheet
+    or (spot.sheet == cursor.sheet
+      and (bottom <= cursor.y or (right <= cursor.x and bottom <= cursor.row_bottom)))
+}
+
+spec fn is_sound_so_far(spots: [Spot], cursor: Cursor, batches: [Batch], sheet: Sheet) -> Bool {
+  cursor.x >= sheet.margin
+    and cursor.row_bottom >= cursor.y >= sheet.margin
+    and (if spots.is_empty() {
+      cursor == Cursor.at_top(0, sheet)
+    } else {
+      every number in 0..=cursor.sheet {
+        any spot in spots { spot.sheet == number }
+      }
+    })
+    and (every spot in spots {
+      is_behind(spot, cursor, sheet.bleed)
+        and is_inside_margins(spot, sheet)
+        and spot.batch < batches.size
+        and is_same_size(spot.outline, batches[spot.batch].outline)
+    })
+    and (every later in 0..spots.size {
+      every earlier in 0..later { are_apart(spots[earlier], spots[later], sheet.bleed) }
+    })
+}
+
+pub fn Layout.spots_on(self, sheet: Int) -> List<Spot> {
+  @spots.filter(spot => spot.sheet == sheet)
+}
+
+pub fn Layout.part_at(self, spot: Spot) -> Int { @batches[spot.batch].part_id }
