@@ -1,0 +1,63 @@
+// The game's box, and what can lie flat in it.
+import ./layout { Outline }
+import ./parts { Board, Design, Fold, microns_per_mm }
+
+pub type BoxSide = Int where 40 <= it <= 700, "Enter whole millimeters, from 40 to 700."
+pub type BoxDepth = Int where 10 <= it <= 300, "Enter whole millimeters, from 10 to 300."
+
+// These are the inside dimensions, in millimeters.
+pub data GameBox { length: BoxSide, width: BoxSide, depth: BoxDepth }
+
+// Common boxes, from the smallest to the largest.
+pub table StockBox | label: Str     | length: BoxSide | width: BoxSide | depth: BoxDepth {
+  pocket           | "Pocket"       | 125             | 95             | 35
+  small_square     | "Small square" | 195             | 195            | 45
+  bookshelf        | "Bookshelf"    | 270             | 185            | 60
+  classic          | "Classic"      | 310             | 220            | 65
+  big_square       | "Big square"   | 290             | 290            | 70
+  deep_square      | "Deep square"  | 290             | 290            | 110
+  long             | "Long"         | 430             | 295            | 90
+}
+
+pub fn StockBox.inside(self) -> GameBox {
+  GameBox { length: @length, width: @width, depth: @depth }
+}
+
+pub fn GameBox.floor(self) -> Outline { Outline { width: @length, height: @width } }
+
+pub fn GameBox.depth_microns(self) -> Int { @depth * microns_per_mm }
+
+// The room that's left beside something that lies on the floor, where it's tightest, if it's turned
+// the better way. It's negative if the thing sticks out.
+pub fn GameBox.clearance(self, outline: Outline) -> Int {
+  min(
+    max(@length, @width) - max(outline.width, outline.height),
+    min(@length, @width) - min(outline.width, outline.height),
+  )
+}
+
+// Whether one piece can lie flat in the box, with the lid on.
+pub fn GameBox.holds(self, design: Design) -> Bool {
+  claim if design is :board(board) { result == folds_into(board, self) }
+
+  match design {
+    :board(board) => @clearance(board.folded()) >= 0 and board.folded_microns() <= @depth_microns()
+    :bits(bits) => bits.size <= min(@depth, min(@length, @width))
+    :deck(_) | :tokens(_) => @clearance(design.outline()) >= 0
+  }
+}
+
+// The rule about boards, put without any rounding: the box's floor, repeated for each panel, covers
+// the open board, and the pile of panels is no higher than the box.
+pub spec fn folds_into(board: Board, box: GameBox) -> Bool {
+  (long, short) = (max(board.width, board.height), min(board.width, board.height))
+  (along, across) = (board.fold.long_panels, board.fold.short_panels)
+  is_covered = (long <= along * box.length and short <= across * box.width)
+    or (long <= along * box.width and short <= across * box.length)
+  is_covered and along * across * board.thickness.microns <= box.depth * 1000
+}
+
+// The fold with the fewest panels that gets a board into the box.
+pub fn GameBox.simplest_fold(self, board: Board) -> Fold? {
+  Fold.all.first_where(fold => @holds(:board(Board { ..board, fold })))
+}

@@ -1,0 +1,132 @@
+// The decks, tokens, boards and bits that a game is made of. Lengths are in millimeters, and
+// thicknesses in microns.
+import ./layout { Outline }
+import ./need { Need, Players, Quantity }
+
+pub const microns_per_mm = 1000
+
+pub type Length = Int where 5 <= it <= 1500, "Enter whole millimeters, from 5 to 1,500."
+pub type BitSize = Int where 4 <= it <= 60, "Enter whole millimeters, from 4 to 60."
+
+pub table CardStock | label: Str           | microns: Int {
+  blue_core         | "280 gsm blue core"  | 280
+  ivory_core        | "300 gsm ivory core" | 310
+  black_core        | "330 gsm black core" | 340
+}
+
+pub table Thickness | label: Str | microns: Int {
+  thin              | "1 mm"     | 1000
+  light             | "1.5 mm"   | 1500
+  standard          | "2 mm"     | 2000
+  heavy             | "2.5 mm"   | 2500
+  chunky            | "3 mm"     | 3000
+}
+
+pub table Shape | label: Str {
+  round         | "Round"
+  rectangle     | "Rectangle"
+  hexagon       | "Hexagon"
+}
+
+// How many panels a board has along its longer side, and along its shorter one.
+pub type Panels = Int where 1 <= it <= 4
+
+pub table Fold | label: Str        | long_panels: Panels | short_panels: Panels {
+  flat         | "Not folded"      | 1                   | 1
+  halves       | "Folded in half"  | 2                   | 1
+  thirds       | "Folded in three" | 3                   | 1
+  quarters     | "Folded in four"  | 2                   | 2
+  sixths       | "Folded in six"   | 3                   | 2
+  eighths      | "Folded in eight" | 4                   | 2
+}
+
+pub table Material | label: Str {
+  wood             | "Painted wood"
+  plastic          | "Plastic"
+  dice             | "Dice"
+  metal            | "Metal"
+}
+
+pub table CardSize | label: Str | width: Length | height: Length {
+  poker            | "Poker"    | 63            | 88
+  bridge           | "Bridge"   | 57            | 87
+  euro             | "Euro"     | 59            | 91
+  mini             | "Mini"     | 44            | 67
+  square           | "Square"   | 70            | 70
+  tarot            | "Tarot"    | 70            | 120
+}
+
+pub data Deck { width: Length = 63, height: Length = 88, stock: CardStock = :ivory_core }
+
+// Only a rectangle uses `height`. A hexagon's width is from one flat side to the opposite one.
+pub data Tokens {
+  shape: Shape = :round,
+  width: Length = 20,
+  height: Length = 20,
+  thickness: Thickness = :standard,
+}
+
+// A board's width and height are those it has on the table.
+pub data Board {
+  width: Length = 500,
+  height: Length = 500,
+  fold: Fold = :quarters,
+  thickness: Thickness = :standard,
+}
+
+// Pieces that aren't printed, such as meeples and dice. `size` is their longest side.
+pub data Bits { material: Material = :wood, size: BitSize = 16 }
+
+pub type Design = deck(Deck) | tokens(Tokens) | board(Board) | bits(Bits)
+
+// `listed` is what the designer's own parts list says, if it has this part.
+pub data Part { key id: Int, name: Text, design: Design, need: Need, listed: Quantity? = none }
+
+pub fn Part.ordered(self, players: Players) -> Quantity { @need.to_order(players, @listed) }
+
+// The ordered pieces that no player count needs.
+pub fn Part.spares(self, players: Players) -> Int { @ordered(players) - @need.peak(players) }
+
+pub fn Part.title(self) -> Text {
+  if @name.is_blank() { "Unnamed {@design.kind()}" } else { @name.trim() }
+}
+
+pub table Design.kind(self) -> Str {
+  :deck(_)   => "deck"
+  :tokens(_) => "tokens"
+  :board(_)  => "board"
+  :bits(_)   => "bits"
+}
+
+// The rectangle that one piece takes up on the table, and on a printing sheet.
+pub fn Design.outline(self) -> Outline {
+  match self {
+    :deck(deck) => Outline { width: deck.width, height: deck.height }
+    :tokens(tokens) => tokens.outline()
+    :board(board) => Outline { width: board.width, height: board.height }
+    :bits(bits) => Outline { width: bits.size, height: bits.size }
+  }
+}
+
+pub fn Tokens.outline(self) -> Outline {
+  height = match @shape {
+    :round => @width
+    :rectangle => @height
+    // From point to point, a hexagon is 2 / √3 times its width.
+    :hexagon => (@width * 1155).ceil_div(1000)
+  }
+
+  Outline { width: @width, height }
+}
+
+// One panel, rounded up to whole millimeters.
+pub fn Board.folded(self) -> Outline {
+  Outline {
+    width: max(@width, @height).ceil_div(@fold.long_panels),
+    height: min(@width, @height).ceil_div(@fold.short_panels),
+  }
+}
+
+pub fn Board.folded_microns(self) -> Int {
+  @fold.long_panels * @fold.short_panels * @thickness.microns
+}
