@@ -1,0 +1,100 @@
+// Sorts a game's printed parts into print jobs, and lays each job out.
+import ./layout { Batch, Layout, Outline, Sheet }
+import ./parts { Deck, Design, Part, Thickness }
+import ./project { Project }
+
+// A punchboard is this much shorter and narrower than the inside of the box, so that it lifts out.
+pub const punchboard_play = 5
+
+pub const board_sheet = Outline { width: 1020, height: 720 }
+
+// Parts share sheets if they have the same stock. Cards also need the same size, for the cutter.
+pub type Stock = cards(Deck) | punchboard(Thickness) | boards(Thickness)
+
+pub data Job { stock: Stock, layout: Layout }
+
+// Bits aren't printed, so they have no stock.
+pub fn stock_of(design: Design) -> Stock? {
+  match design {
+    :deck(deck) => Stock.cards(Deck {
+      ..deck,
+      width: min(deck.width, deck.height),
+      height: max(deck.width, deck.height),
+    })
+    :tokens(tokens) => Stock.punchboard(tokens.thickness)
+    :board(board) => Stock.boards(board.thickness)
+    :bits(_) => none
+  }
+}
+
+pub fn sheet_for(stock: Stock, project: Project) -> Sheet {
+  outline = match stock {
+    :cards(_) => project.card_sheet.outline
+    :punchboard(_) => Outline {
+      width: project.box.length - punchboard_play,
+      height: project.box.width - punchboard_play,
+    }
+    :boards(_) => board_sheet
+  }
+
+  Sheet { outline, margin: project.margin, bleed: project.bleed }
+}
+
+// Whether a part has to be printed, and is too large for its sheet.
+pub fn is_oversized(part: Part, project: Project) -> Bool {
+  stock = stock_of(part.design) else return false
+  not sheet_for(stock, project).holds(part.design.outline())
+}
+
+pub fn is_printed_on(stock: Stock, part: Part, project: Project) -> Bool {
+  stock_of(part.design) == stock
+    and part.ordered(project.players) > 0
+    and not is_oversized(part, project)
+}
+
+pub fn batch_of(part: Part, project: Project) -> Batch {
+  Batch { part_id: part.id, outline: part.design.outline(), count: part.ordered(project.players) }
+}
+
+pub fn job_for(stock: Stock, project: Project) -> Job {
+  claim is_job_of(result, project) and result.stock == stock
+
+  batches = project.parts
+    .filter(part => is_printed_on(stock, part, project))
+    .map(part => batch_of(part, project))
+  Job { stock, layout: layout.lay_out(batches, sheet_for(stock, project)) }
+}
+
+// The job is on the right sheet, and has the whole order of each part on its stock and nothing
+// else.
+pub spec fn is_job_of(job: Job, project: Project) -> Bool {
+  job.layout.sheet == sheet_for(job.stock, project)
+    and is_permutation(
+      job.layout.batches,
+      project.parts
+        .filter(part => is_printed_on(job.stock, part, project))
+        .map(part => batch_of(part, project)),
+    )
+}
+
+// The jobs come in the order of their first parts. An oversized part is in none of them.
+pub fn jobs(project: Project) -> List<Job> {
+  claim every job in result { is_job_of(job, project) }
+  claim every part in project.parts {
+    if stock_of(part.design) is some(stock) and is_printed_on(stock, part, project) {
+      result.count(job => job.stock == stock) == 1
+    }
+  }
+
+  var found = List<Job>()
+  for part in project.parts {
+    stock = stock_of(part.design) else continue
+    if is_printed_on(stock, part, project) and not found.any(job => job.stock == stock) {
+      found.push(job_for(stock, project))
+    }
+  }
+
+  found
+}
+
+pub fn Job.has_part(self, id: Int) -> Bool { @layout.batches.any(batch => batch.part_id == id) }

@@ -1,0 +1,66 @@
+// Everything that the designer enters. All that the page shows is worked out from this.
+import json { Json }
+import time
+import ./game_box { GameBox, StockBox }
+import ./layout { Outline }
+import ./need { Players }
+import ./parts { Part }
+
+pub type Margin = Int where 3 <= it <= 30, "Enter whole millimeters, from 3 to 30."
+pub type Bleed = Int where 1 <= it <= 10, "Enter whole millimeters, from 1 to 10."
+pub type PageCount = Int where 0 <= it <= 200, "Enter a whole number from 0 to 200."
+
+pub table CardSheet | label: Str     | outline: Outline {
+  digital           | "SRA3 digital" | Outline { width: 450, height: 320 }
+  press             | "Card press"   | Outline { width: 650, height: 590 }
+  b2                | "B2 offset"    | Outline { width: 707, height: 500 }
+  b1                | "B1 offset"    | Outline { width: 1000, height: 707 }
+}
+
+// The numbers of copies that a factory can be asked to price.
+pub table PrintRun | copies: Int {
+  of_250           | 250
+  of_500           | 500
+  of_1000          | 1000
+  of_1500          | 1500
+  of_2000          | 2000
+  of_3000          | 3000
+  of_5000          | 5000
+  of_10000         | 10_000
+}
+
+pub data Project {
+  title: Text = "",
+  players: Players = Players { fewest: 2, most: 4 },
+  parts: List<Part> = [],
+  card_sheet: CardSheet = :press,
+  margin: Margin = 8,
+  bleed: Bleed = 3,
+  box: GameBox = StockBox.big_square.inside(),
+  rulebook_pages: PageCount = 12,
+  print_runs: List<PrintRun> = [:of_1000],
+  designer: Text = "",
+  email: Text = "",
+  notes: Text = "",
+  // The day on which the request was finished, unless it has been changed since.
+  finished_on: time.Date? = none,
+}
+
+pub Project is Json
+
+pub fn Project.part(self, id: Int) -> Part? { @parts.first_where(part => part.id == id) }
+
+// Does nothing if the part has gone, as when another tab has removed it.
+pub fn Project.change_part(edit self, id: Int, change: fn(edit Part)) {
+  position = @parts.find_where(part => part.id == id) else return
+  change(edit @parts[position])
+}
+
+pub fn Project.unused_id(self) -> Int { (@parts.map(part => part.id).max() else 0) + 1 }
+
+pub fn Project.ordered_parts(self) -> List<Part> {
+  @parts.filter(part => part.ordered(@players) > 0)
+}
+
+// The chosen print runs, from the smallest up.
+pub fn Project.runs(self) -> List<PrintRun> { PrintRun.all.filter(run => @print_runs.has(run)) }
