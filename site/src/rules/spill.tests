@@ -1,0 +1,58 @@
+import ./need { Amount, Need }
+import ./parts { Deck, Design, Part, Tokens }
+
+const poker = Design.deck(Deck {})
+
+// Each line has a design, how many the rules need and how many are listed.
+fn with_parts(lines: [(Design, Amount, Quantity)]) -> Project {
+  var project = Project {}
+  for (design, shared, listed) in lines {
+    project.parts.push(Part {
+      id: project.unused_id(),
+      name: "",
+      design,
+      need: Need { shared },
+      listed,
+    })
+  }
+
+  project
+}
+
+fn spill_size(design: Design, count: Amount) -> Int {
+  spilled(printing.jobs(with_parts([(design, count, 0)]))[0].layout).size
+}
+
+fn cuts_for(lines: [(Design, Amount, Quantity)]) -> List<Cut>? {
+  project = with_parts(lines)
+  cuts_that_save_a_sheet(printing.jobs(project)[0], project)
+}
+
+test "up to a sixth of a sheet is a spill, but a lone sheet never is" {
+  expect [2, 54, 55, 56, 63, 64, 108, 110].map(count => spill_size(poker, count))
+    == [0, 0, 1, 2, 9, 0, 0, 2]
+}
+
+test "two extra cards are a spill even if a sheet holds just three" {
+  giant = Design.deck(Deck { width: 200, height: 500 })
+  expect [3, 4, 5, 6].map(count => spill_size(giant, count)) == [0, 1, 2, 0]
+}
+
+test "spares are taken from any deck on the sheet, and no more than it takes" {
+  expect cuts_for([(poker, 50, 56)]) == [Cut { part_id: 1, listed: 54 }]
+  expect cuts_for([(poker, 30, 35), (poker, 20, 21)])
+    == [Cut { part_id: 2, listed: 20 }, Cut { part_id: 1, listed: 34 }]
+}
+
+test "no cut is offered if the rules need the cards" {
+  expect cuts_for([(poker, 56, 56)]) is none
+  expect cuts_for([(poker, 55, 56)]) is none
+}
+
+test "a spare tile can make room for a coin that spills" {
+  // Nine tiles fill a punchboard and leave gaps that are too narrow for a large coin.
+  tile = Design.tokens(Tokens { shape: :rectangle, width: 80, height: 80 })
+  coin = Design.tokens(Tokens { width: 30 })
+  expect cuts_for([(tile, 9, 9), (coin, 1, 1)]) is none
+  expect cuts_for([(tile, 8, 9), (coin, 1, 1)]) == [Cut { part_id: 1, listed: 8 }]
+}
