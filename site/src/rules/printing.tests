@@ -1,16 +1,7 @@
 import ./example
 import ./game_box
-import ./need { Need }
 import ./parts { Board, Tokens }
-
-fn with_parts(designs: [(Design, need.Amount)]) -> Project {
-  var project = Project {}
-  for (design, shared) in designs {
-    project.parts.push(Part { id: project.unused_id(), name: "", design, need: Need { shared } })
-  }
-
-  project
-}
+import ./sample { with_parts }
 
 fn sheet_counts(project: Project) -> List<Int> { jobs(project).map(job => job.layout.sheet_count) }
 

@@ -1,0 +1,127 @@
+// Estimates how high a game stands in its box, as layers from the bottom up. Boards and punchboards
+// lie flat, decks and bags stand side by side on them, and the rulebook goes on top.
+import ./game_box { GameBox }
+import ./layout { Batch, Outline, Sheet }
+import ./parts { Bits, Board, Part, microns_per_mm }
+import ./printing { Job }
+import ./project { Project }
+
+// A higher deck or bag is split into several. These heights, like all those here, are in microns.
+const highest_deck = 35_000
+const highest_bag = 25_000
+const rulebook_leaf = 120
+
+// In millimeters.
+const bag_side = 80
+const rulebook_play = 10
+
+pub type Contents = board | punchboards | decks_and_bags | rulebook
+
+// A pile, a deck or a bag. `lift` is how far it stands above the bottom of its layer.
+pub data Block { part_id: Int?, x: Int, y: Int, outline: Outline, lift: Int = 0, height: Int }
+
+pub data Layer { contents: Contents, label: Text, height: Int, blocks: List<Block> }
+
+// Parts that can't go in the box at all are left out.
+pub fn layers(project: Project, jobs: [Job]) -> List<Layer> {
+  packed = project.ordered_parts().filter(part => project.box.holds(part.design))
+  var found = jobs.filter_map(job => punchboard_layer(job))
+  for part in packed {
+    if part.design is :board(board) { found.push(board_layer(part, board, project)) }
+  }
+
+  found.push(deck_and_bag_layer(packed.filter_map(part => bundles_of(part, project)), project.box))
+  found.push(rulebook_layer(project))
+  found.filter(layer => layer.height > 0)
+}
+
+pub fn total_height(stack: [Layer]) -> Int { stack.sum(layer => layer.height) }
+
+// The box's floor is laid out as a sheet is, but nothing is trimmed off.
+fn floor_of(box: GameBox) -> Sheet { Sheet { outline: box.floor(), margin: 0, bleed: 0 } }
+
+fn centered_pile(outline: Outline, play: Int, height: Int) -> Block {
+  Block { part_id: none, x: play / 2, y: play / 2, outline, height }
+}
+
+fn punchboard_layer(job: Job) -> Layer? {
+  :punchboard(thickness) = job.stock else return none
+  count = job.layout.sheet_count
+  height = count * thickness.microns
+  Layer {
+    contents: :punchboards,
+    label: "{count.with_noun("punchboard", "punchboards")} of {thickness.label}",
+    height,
+    blocks: [centered_pile(job.layout.sheet.outline, printing.punchboard_play, height)],
+  }
+}
+
+// Boards that are small enough lie in several piles, which are as even as they can be.
+fn board_layer(part: Part, board: Board, project: Project) -> Layer {
+  (count, floor) = (part.ordered(project.players), floor_of(project.box))
+  piles = min(count, floor.capacity(board.folded()))
+  spots =
+    layout.lay_out([Batch { part_id: part.id, outline: board.folded(), count: piles }], floor).spots
+  var blocks = List<Block>()
+  for pile, spot in spots {
+    height = (count - pile).ceil_div(piles) * board.folded_microns()
+    blocks.push(Block { part_id: part.id, x: spot.x, y: spot.y, outline: spot.outline, height })
+  }
+
+  Layer { contents: :board, label: part.title(), height: blocks[0].height, blocks }
+}
+
+// The equal decks or bags that one part is packed as.
+data Bundles { batch: Batch, height: Int }
+
+fn bundles_of(part: Part, project: Project) -> Bundles? {
+  count = part.ordered(project.players)
+  match part.design {
+    :deck(deck) => {
+      decks = count.ceil_div(min(highest_deck, project.box.depth_microns()) / deck.stock.microns)
+      Bundles {
+        batch: Batch { part_id: part.id, outline: part.design.outline(), count: decks },
+        height: count.ceil_div(decks) * deck.stock.microns,
+      }
+    }
+    :bits(bits) => bags_of(part.id, bits, count, project.box)
+    :tokens(_) | :board(_) => none
+  }
+}
+
+// Loose bits are taken to need a cube of their longest side each, and a quarter more for the gaps.
+fn bags_of(part_id: Int, bits: Bits, count: Int, box: GameBox) -> Bundles {
+  outline = Outline { width: min(bag_side, box.length), height: min(bag_side, box.width) }
+  heaped = (count * bits.size.pow(3) * microns_per_mm * 5).ceil_div(4 * outline.area())
+  bags = min(count, heaped.ceil_div(min(highest_bag, box.depth_microns())))
+  Bundles {
+    batch: Batch { part_id, outline, count: bags },
+    height: max(heaped.ceil_div(bags), bits.size * microns_per_mm),
+  }
+}
+
+// When the floor is full, the rest start another level, on top of the highest below.
+fn deck_and_bag_layer(all_bundles: [Bundles], box: GameBox) -> Layer {
+  placed = layout.lay_out(all_bundles.map(bundles => bundles.batch), floor_of(box))
+  heights = Map.of(all_bundles, bundles => (bundles.batch.part_id, bundles.height))
+  var blocks = List<Block>(), level = 0, lift = 0, top = 0
+  for spot in placed.spots {
+    if spot.sheet > level { (level, lift) = (spot.sheet, top) }
+    part_id = placed.part_at(spot)
+    height = heights.get(part_id) else panic("every bundle has a height")
+    blocks.push(Block { part_id, x: spot.x, y: spot.y, outline: spot.outline, lift, height })
+    top = max(top, lift + height)
+  }
+
+  Layer { contents: :decks_and_bags, label: "Decks and bags", height: top, blocks }
+}
+
+pub fn rulebook_outline(box: GameBox) -> Outline {
+  Outline { width: box.length - rulebook_play, height: box.width - rulebook_play }
+}
+
+fn rulebook_layer(project: Project) -> Layer {
+  height = project.rulebook_pages.ceil_div(2) * rulebook_leaf
+  blocks: List<Block> = [centered_pile(rulebook_outline(project.box), rulebook_play, height)]
+  Layer { contents: :rulebook, label: "Rulebook", height, blocks }
+}

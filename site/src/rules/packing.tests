@@ -1,0 +1,98 @@
+import ./example
+import ./need { Amount }
+import ./parts { Deck, Design, Tokens }
+import ./sample { with_parts }
+
+fn stack_of(project: Project) -> List<Layer> { layers(project, printing.jobs(project)) }
+
+fn heights(lines: [(Design, Amount)], box: GameBox) -> List<Int> {
+  stack_of(Project { ..with_parts(lines), box, rulebook_pages: 0 }).map(layer => layer.height)
+}
+
+const roomy = GameBox { length: 290, width: 290, depth: 70 }
+
+test "the example's layers, once its board is folded in six" {
+  var project = example.harbor_lights()
+  project.parts[6].design = :board(Board { width: 840, height: 560, fold: :sixths })
+  expect stack_of(project).map(layer => (layer.label[..], layer.height)) == [
+    ("3 punchboards of 2 mm", 6000),
+    ("Harbor board", 6 * 2000),
+    ("Player mats", 3 * 1500),
+    ("Decks and bags", 92 * 310),
+    ("Rulebook", 8 * 120),
+  ]
+}
+
+test "a large deck is split, and the halves stand side by side if they can" {
+  expect heights([(:deck(Deck {}), 112)], roomy) == [112 * 310]
+  expect heights([(:deck(Deck {}), 113)], roomy) == [57 * 310]
+  expect heights([(:deck(Deck {}), 120)], GameBox { length: 95, width: 70, depth: 70 })
+    == [120 * 310]
+}
+
+test "a bag is never lower than one of its bits" {
+  expect heights([(:bits(Bits { size: 16 }), 1)], roomy) == [16_000]
+
+  // 100 cubes of 10 mm and a quarter more are 125,000 mm³, on a floor of 6,400 mm².
+  expect heights([(:bits(Bits { size: 10 }), 100)], roomy) == [19_532]
+}
+
+test "each thickness of token has its own punchboards" {
+  lines: List<(Design, Amount)> = [
+    (:tokens(Tokens {}), 101),
+    (:tokens(Tokens { thickness: :chunky }), 1),
+  ]
+  expect heights(lines, roomy) == [2 * 2000, 3000]
+}
+
+test "what doesn't fit the box, or isn't ordered, adds no height" {
+  expect heights([(:board(Board { fold: :flat }), 1), (:deck(Deck {}), 0)], roomy) == []
+}
+
+fn do_blocks_meet(a: Block, b: Block) -> Bool {
+  a.x < b.x + b.outline.width
+    and b.x < a.x + a.outline.width
+    and a.y < b.y + b.outline.height
+    and b.y < a.y + a.outline.height
+    and a.lift < b.lift + b.height
+    and b.lift < a.lift + a.height
+}
+
+test "blocks stay inside the box's walls and their layer, and apart" (
+  lines: [(Design, u8)],
+  box: GameBox,
+) {
+  project = Project {
+    ..with_parts(lines[..min(lines.size, 4)].map(((design, count)) => (design, Amount(count)))),
+    box,
+  }
+
+  for layer in stack_of(project) {
+    for i, block in layer.blocks {
+      expect block.x + block.outline.width <= box.length
+        and block.y + block.outline.height <= box.width
+      expect block.lift + block.height <= layer.height
+      expect not layer.blocks[..i].any(other => do_blocks_meet(block, other))
+    }
+  }
+}
+
+test "the decks and boards take no less room than their card and board" (
+  deck: Deck,
+  board: Board,
+  cards: Amount,
+  boards: u8,
+) {
+  big = GameBox { length: 700, width: 700, depth: 300 }
+  project = Project { ..with_parts([(:deck(deck), cards), (:board(board), boards)]), box: big }
+  var solid = 0
+  if big.holds(:deck(deck)) {
+    solid += cards * deck.width * deck.height * deck.stock.microns
+  }
+
+  if big.holds(:board(board)) {
+    solid += Int(boards) * board.width * board.height * board.thickness.microns
+  }
+
+  expect total_height(stack_of(project)) * 700 * 700 >= solid
+}
