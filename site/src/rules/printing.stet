@@ -56,35 +56,59 @@ pub fn batch_of(part: Part, project: Project) -> Batch {
   Batch { part_id: part.id, outline: part.design.outline(), count: part.ordered(project.players) }
 }
 
+fn batches_on(stock: Stock, project: Project) -> List<Batch> {
+  project.parts
+    .filter(part => is_printed_on(stock, part, project))
+    .map(part => batch_of(part, project))
+}
+
 pub fn job_for(stock: Stock, project: Project) -> Job {
   claim is_job_of(result, project) and result.stock == stock
 
-  batches = project.parts
-    .filter(part => is_printed_on(stock, part, project))
-    .map(part => batch_of(part, project))
-  Job { stock, layout: layout.lay_out(batches, sheet_for(stock, project)) }
+  Job { stock, layout: layout.lay_out(batches_on(stock, project), sheet_for(stock, project)) }
 }
 
 // The job is on the right sheet, and has the whole order of each part on its stock and nothing
 // else.
 pub spec fn is_job_of(job: Job, project: Project) -> Bool {
   job.layout.sheet == sheet_for(job.stock, project)
-    and is_permutation(
+    and is_permutation(job.layout.batches, batches_on(job.stock, project))
+}
+
+pub proof fn job_has_batch(job: Job, part: Part, project: Project) {
+  require is_job_of(job, project)
+  require any other in project.parts { identical(other, part) }
+  claim if is_printed_on(job.stock, part, project) {
+    job.layout.batches.has(batch_of(part, project))
+  }
+
+  if is_printed_on(job.stock, part, project) {
+    prove any other in project.parts.filter(it => is_printed_on(job.stock, it, project)) {
+      identical(other, part)
+    }
+
+    prove batches_on(job.stock, project).has(batch_of(part, project))
+    permutation_count_of(
       job.layout.batches,
-      project.parts
-        .filter(part => is_printed_on(job.stock, part, project))
-        .map(part => batch_of(part, project)),
+      batches_on(job.stock, project),
+      batch_of(part, project),
     )
+  }
+}
+
+// Each stock that has anything printed on it has exactly one job.
+pub spec fn are_jobs_of(all_jobs: [Job], project: Project) -> Bool {
+  (every job in all_jobs { is_job_of(job, project) })
+    and (every part in project.parts {
+      if stock_of(part.design) is some(stock) and is_printed_on(stock, part, project) {
+        all_jobs.count(job => job.stock == stock) == 1
+      }
+    })
 }
 
 // The jobs come in the order of their first parts. An oversized part is in none of them.
 pub fn jobs(project: Project) -> List<Job> {
-  claim every job in result { is_job_of(job, project) }
-  claim every part in project.parts {
-    if stock_of(part.design) is some(stock) and is_printed_on(stock, part, project) {
-      result.count(job => job.stock == stock) == 1
-    }
-  }
+  claim are_jobs_of(result, project)
 
   var found = List<Job>()
   for part in project.parts {

@@ -1,0 +1,117 @@
+// What stops a request from being finished, and what's ordered once nothing does.
+import email { Email }
+import ./game_box
+import ./layout { Batch }
+import ./need { Quantity }
+import ./parts { Part }
+import ./printing { Job }
+import ./project { Project }
+
+pub type Detail = title | designer | email | print_runs
+
+pub type Blocker =
+  | outside_box(Part)
+  | oversized(Part)
+  | unnamed(Part)
+  | nothing_ordered
+  | missing(Detail)
+
+fn is_given(detail: Detail, project: Project) -> Bool {
+  match detail {
+    :title => not project.title.is_blank()
+    :designer => not project.designer.is_blank()
+    :email => Email.read(project.email.trim()) is not none
+    :print_runs => not project.print_runs.is_empty()
+  }
+}
+
+// A part that can't go in the box isn't also reported as too large for its sheet.
+fn blocker_of(part: Part, project: Project) -> Blocker? {
+  if not project.box.holds(part.design) { return Blocker.outside_box(part) }
+  if printing.is_oversized(part, project) { return Blocker.oversized(part) }
+  if part.name.is_blank() { return Blocker.unnamed(part) }
+  none
+}
+
+pub fn blockers(project: Project) -> List<Blocker> {
+  claim result.is_empty() == is_ready(project)
+
+  var found = project.parts.filter_map(part => blocker_of(part, project))
+  if project.ordered_parts().is_empty() { found.push(:nothing_ordered) }
+  for detail in Detail.all {
+    if not is_given(detail, project) { found.push(:missing(detail)) }
+  }
+
+  found
+}
+
+spec fn is_ready(project: Project) -> Bool {
+  (every part in project.parts {
+    project.box.holds(part.design)
+      and not printing.is_oversized(part, project)
+      and not part.name.is_blank()
+  })
+    and (any part in project.parts { part.ordered(project.players) > 0 })
+    and (every detail: Detail { is_given(detail, project) })
+}
+
+pub data Line { part: Part, quantity: Quantity }
+
+// What goes to the factories. Only `finish` can make one.
+pub type Order {
+  pub readonly project: Project,
+  pub readonly lines: List<Line>,
+  pub readonly jobs: List<Job>,
+}
+  // No table runs out of anything, however many sit down to play.
+  claim every part in @project.parts {
+    every count in @project.players.fewest..=@project.players.most {
+      part.need.at(count) == 0
+        or (any line in @lines { line.part == part and line.quantity >= part.need.at(count) })
+    }
+  }
+  // Every board goes in the box.
+  claim every part in @project.parts {
+    if part.design is :board(board) { game_box.folds_into(board, @project.box) }
+  }
+  // Each printed line is laid out, in full, in one of the jobs whose sheets are counted.
+  claim every line in @lines { is_laid_out(line, @jobs) }
+  claim printing.are_jobs_of(@jobs, @project)
+
+spec fn is_laid_out(line: Line, jobs: [Job]) -> Bool {
+  stock = printing.stock_of(line.part.design) else return true
+  batch = Batch { part_id: line.part.id, outline: line.part.design.outline(), count: line.quantity }
+  any job in jobs { job.stock == stock and job.layout.batches.has(batch) }
+}
+
+pub fn finish(project: Project) -> Order? {
+  claim (result is not none) == is_ready(project)
+  claim if result is some(order) { order.project == project }
+
+  if not blockers(project).is_empty() { return none }
+  lines =
+    project.ordered_parts().map(part => Line { part, quantity: part.ordered(project.players) })
+  jobs = printing.jobs(project)
+  prove every line in lines { is_laid_out(line, jobs) } by { line_is_laid_out(line, jobs, project) }
+  Order { project, lines, jobs }
+}
+
+proof fn line_is_laid_out(line: Line, jobs: [Job], project: Project) {
+  require any part in project.parts { identical(part, line.part) }
+  require not printing.is_oversized(line.part, project)
+  require line.quantity == line.part.ordered(project.players) > 0
+  require printing.are_jobs_of(jobs, project)
+  claim is_laid_out(line, jobs)
+
+  if printing.stock_of(line.part.design) is some(stock) {
+    prove printing.is_printed_on(stock, line.part, project)
+    prove any job in jobs { job.stock == stock }
+    prove every job in jobs {
+      if job.stock == stock {
+        job.layout.batches.has(printing.batch_of(line.part, project))
+      }
+    } by {
+      printing.job_has_batch(job, line.part, project)
+    }
+  }
+}

@@ -1,0 +1,41 @@
+import ./example
+import ./parts { Board, Deck, Tokens }
+import ./sample { with_parts }
+
+test "the example's board blocks it, until that's folded smaller" {
+  var project = example.harbor_lights()
+  expect blockers(project) == [Blocker.outside_box(project.parts[6])]
+  expect finish(project) is none
+
+  project.parts[6].design = :board(Board { width: 840, height: 560, fold: :sixths })
+  order = finish(project) else panic("nothing blocks it now")
+  expect order.lines.map(line => line.quantity) == [92, 18, 70, 70, 45, 24, 1, 5, 22]
+}
+
+test "a blank project lacks its parts and its details" {
+  expect blockers(Project { print_runs: [] }) == [
+    Blocker.nothing_ordered,
+    :missing(:title),
+    :missing(:designer),
+    :missing(:email),
+    :missing(:print_runs),
+  ]
+}
+
+test "an email address has to be one" {
+  project = with_parts([(:deck(Deck {}), 1)])
+  expect blockers(Project { ..project, email: " ada@example.com " }).is_empty()
+  expect blockers(Project { ..project, email: "ada" }) == [Blocker.missing(:email)]
+}
+
+test "a token that fits the box but not a punchboard blocks it" {
+  project = with_parts([(:tokens(Tokens { width: 264 }), 1)])
+  expect blockers(project) == [Blocker.oversized(project.parts[0])]
+  expect finish(with_parts([(:tokens(Tokens { width: 263 }), 1)])) is not none
+}
+
+test "a part that nothing calls for isn't a line of the order" {
+  order =
+    finish(with_parts([(:deck(Deck {}), 0), (:tokens(Tokens {}), 3)])) else panic("it's ready")
+  expect order.lines.map(line => line.part.id) == [2]
+}
