@@ -1,0 +1,44 @@
+// The changes that the page offers to make at one click.
+import ./game_box { BoxDepth, GameBox, StockBox }
+import ./packing
+import ./parts { Board, Fold }
+import ./printing
+import ./project { Project }
+import ./spill { Cut }
+
+pub type Fix =
+  | relist(List<Cut>)
+  | refold(part_id: Int, fold: Fold)
+  | remove(part_id: Int)
+  | use_box(StockBox)
+  | deepen(BoxDepth)
+
+pub fn Fix.apply(self, edit project: Project) {
+  match self {
+    :relist(cuts) => spill.apply_cuts(edit project, cuts)
+    :refold(id, fold) => project.change_part(id, part => {
+      if part.design is :board(board) { part.design = :board(Board { ..board, fold }) }
+    })
+    :remove(id) => project.parts.retain(part => part.id != id)
+    :use_box(stock) => project.box = stock.inside()
+    :deepen(depth) => project.box.depth = depth
+  }
+}
+
+pub type Fit = fits(spare_microns: Int) | too_shallow | too_small
+
+// How the game would do in another box, which would also change its punchboards.
+pub fn fit_in(box: GameBox, project: Project) -> Fit {
+  trial = Project { ..project, box }
+  for part in trial.parts {
+    is_too_large = part.design is :tokens(_) and printing.is_oversized(part, trial)
+    if is_too_large or not box.holds(part.design) { return :too_small }
+  }
+
+  spare = box.depth_microns() - packing.total_height(packing.layers(trial, printing.jobs(trial)))
+  if spare < 0 { :too_shallow } else { :fits(spare) }
+}
+
+pub fn smallest_box(project: Project) -> StockBox? {
+  StockBox.all.first_where(stock => fit_in(stock.inside(), project) is :fits(_))
+}

@@ -1,0 +1,27 @@
+import ./example
+import ./parts { Deck, Tokens }
+import ./sample { with_parts }
+
+test "the smallest box follows the board's fold" {
+  var project = example.harbor_lights()
+  expect smallest_box(project) == StockBox.long
+  Fix.refold(7, :sixths).apply(edit project)
+  expect smallest_box(project) == StockBox.big_square
+  expect fit_in(project.box, project) == Fit.fits(70_000 - 51_980)
+}
+
+test "a box can be too shallow, or too small for a punchboard with a token on it" {
+  pocket = StockBox.pocket.inside()
+  expect fit_in(pocket, with_parts([(:deck(Deck {}), 110)])) == Fit.fits(35_000 - 34_100 - 720)
+  expect fit_in(pocket, with_parts([(:deck(Deck {}), 111)])) == Fit.too_shallow
+  expect fit_in(pocket, with_parts([(:tokens(Tokens { width: 69 }), 1)])) == Fit.too_small
+}
+
+test "a fix for a part that has gone changes nothing" {
+  var project = example.harbor_lights()
+  for fix in [Fix.refold(99, :flat), :remove(99), :relist([Cut { part_id: 99, listed: 1 }])] {
+    fix.apply(edit project)
+  }
+
+  expect project == example.harbor_lights()
+}

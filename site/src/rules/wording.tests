@@ -1,0 +1,22 @@
+import ./parts { Board, Tokens }
+
+expect [0, 2000, 2001, 51_980, 1_200_100].map(millimeters)
+  == ["0 mm", "2 mm", "2.1 mm", "52 mm", "1,200.1 mm"]
+
+expect counted(1, "card") == "1 card" and counted(1200, "card") == "1,200 cards"
+
+test "player counts read as a person would say them" {
+  expect player_counts([1]) == "1 player"
+  expect player_counts([5]) == "5 players"
+  expect player_counts([4, 5]) == "4 and 5 players"
+  expect player_counts([2, 3, 4]) == "2–4 players"
+  expect player_counts([1, 2, 5]) == "1, 2 and 5 players"
+}
+
+test "a part's size is given in the terms of its kind" {
+  expect dimensions(:tokens(Tokens { shape: :hexagon, width: 52 })) == "52 mm hexagon"
+  expect dimensions(:board(Board { width: 840, height: 560, fold: :sixths }))
+    == "840 × 560 mm, folded in six to 280 × 280 mm"
+  expect job_title(:cards(Deck { width: 44, height: 67 })) == "Mini cards, 300 gsm ivory core"
+  expect job_title(:cards(Deck { width: 45, height: 67 })) == "45 × 67 mm cards, 300 gsm ivory core"
+}
