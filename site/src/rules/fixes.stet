@@ -1,7 +1,7 @@
 // The changes that the page offers to make at one click.
 import ./game_box { BoxDepth, GameBox, StockBox }
 import ./packing
-import ./parts { Board, Fold }
+import ./parts { Board, Fold, microns_per_mm }
 import ./printing
 import ./project { Project }
 import ./spill { Cut }
@@ -35,10 +35,25 @@ pub fn fit_in(box: GameBox, project: Project) -> Fit {
     if is_too_large or not box.holds(part.design) { return :too_small }
   }
 
-  spare = box.depth_microns() - packing.total_height(packing.layers(trial, printing.jobs(trial)))
+  spare = box.depth_microns() - packed_height(trial)
   if spare < 0 { :too_shallow } else { :fits(spare) }
 }
 
 pub fn smallest_box(project: Project) -> StockBox? {
   StockBox.all.first_where(stock => fit_in(stock.inside(), project) is :fits(_))
+}
+
+// A depth at which the lid closes. Decks are split less in a deeper box, and so may stand higher,
+// which is why each depth is tried in its turn.
+pub fn enough_depth(project: Project) -> BoxDepth? {
+  var trial = copy project
+  loop {
+    height = packed_height(trial)
+    if height <= trial.box.depth_microns() { return trial.box.depth }
+    trial.box.depth = try BoxDepth.of(height.ceil_div(microns_per_mm))
+  }
+}
+
+fn packed_height(project: Project) -> Int {
+  packing.total_height(packing.layers(project, printing.jobs(project)))
 }

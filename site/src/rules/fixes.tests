@@ -25,3 +25,12 @@ test "a fix for a part that has gone changes nothing" {
 
   expect project == example.harbor_lights()
 }
+
+test "a deeper box allows for decks that are no longer split" {
+  mini = parts.Design.deck(Deck { width: 44, height: 67 })
+  var project = with_parts([(mini, 34), (:bits(parts.Bits { size: 5 }), 1)])
+  project.box = GameBox { length: 90, width: 80, depth: 10 }
+
+  // The halves and the bag on top are 11 mm with the rulebook, but at that depth the deck is whole.
+  expect enough_depth(project) == 17
+}

@@ -1,0 +1,232 @@
+// Checks a project, and tells the designer what's wrong with it and what would put that right.
+import ./finishing { Blocker, Detail }
+import ./fixes { Fix }
+import ./packing
+import ./parts { Fold, Part }
+import ./printing { Job }
+import ./project { Project }
+import ./spill
+import ./wording { counted }
+
+// A board with less room than this beside it, in millimeters, may jam if it's cut slightly large.
+pub const least_clearance = 2
+
+pub table Severity | label: Str {
+  blocker          | "Blocks finishing"
+  warning          | "Worth a look"
+  saving           | "Could save a sheet"
+}
+
+pub table Step | label: Str {
+  parts        | "Parts"
+  sheets       | "Sheets"
+  box          | "Box"
+  request      | "Request"
+}
+
+pub data Remedy { label: Text, fix: Fix }
+
+// `step` is where on the page the trouble can be seen.
+pub data Finding {
+  key id: Text,
+  severity: Severity,
+  step: Step,
+  part_id: Int? = none,
+  title: Text,
+  detail: Text,
+  remedies: List<Remedy> = [],
+}
+
+// The most serious come first.
+pub fn check(project: Project, jobs: [Job]) -> List<Finding> {
+  var found = finishing.blockers(project).map(blocker => explain(blocker, project))
+  found.append(project.parts.filter_map(part => check_list(part, project)))
+  found.append(project.ordered_parts().filter_map(part => check_clearance(part, project)))
+  if check_height(project, jobs) is some(finding) { found.push(finding) }
+  found.append(jobs.filter_map(job => check_spill(job, project)))
+  found
+}
+
+fn explain(blocker: Blocker, project: Project) -> Finding {
+  match blocker {
+    :outside_box(part) => outside_box(part, project)
+    :oversized(part) => oversized(part, project)
+    :unnamed(part) => Finding {
+      id: "unnamed {part.id}",
+      severity: :blocker,
+      step: :parts,
+      part_id: part.id,
+      title: "A part has no name",
+      detail: "A factory needs something to call the {part.design.kind()}.",
+    }
+    :nothing_ordered => Finding {
+      id: "nothing ordered",
+      severity: :blocker,
+      step: :parts,
+      title: "There's nothing to order yet",
+      detail: "Add a deck, some tokens or a board, and say how many the rules need.",
+    }
+    :missing(detail) => {
+      (step, title, why) = ask_for(detail)
+      Finding { id: "missing {detail.name}", severity: :blocker, step, title, detail: why }
+    }
+  }
+}
+
+table ask_for(detail: Detail) -> (Step, Str, Str) {
+  :title      => (:parts, "The game has no title", "A working title will do.")
+  :designer   => (:request, "Your name is missing", "Factories need to know who's asking.")
+  :email      => (:request, "There's no valid email address", "It's where the quotes will be sent.")
+  :print_runs => (:request, "No print run is chosen", "Choose at least one quantity to be priced.")
+}
+
+fn outside_box(part: Part, project: Project) -> Finding {
+  (box, inside) = (project.box, "the box is {wording.box_size(project.box)} inside")
+  var remedies = box_remedies(project)
+  var detail = "One piece is {wording.dimensions(part.design)}, and {inside}."
+  if part.design is :board(board) {
+    state = if board.fold == :flat { "It's" } else { "It folds to" }
+    detail = "{state} {wording.size(board.folded())} and {wording.millimeters(board.folded_microns())} thick, but {inside}."
+    if box.simplest_fold(board) is some(fold) {
+      remedies.insert(0, Remedy { label: how_to_fold(fold), fix: :refold(part.id, fold) })
+    }
+  }
+
+  Finding {
+    id: "outside {part.id}",
+    severity: :blocker,
+    step: :box,
+    part_id: part.id,
+    title: "{part.title()} won't fit in the box",
+    detail,
+    remedies,
+  }
+}
+
+fn how_to_fold(fold: Fold) -> Text {
+  if fold == :flat { "Leave it flat" } else { fold.label.replace("Folded", "Fold it") }
+}
+
+fn box_remedies(project: Project) -> List<Remedy> {
+  stock = fixes.smallest_box(project) else return []
+  [Remedy { label: "Use the {stock.label} box", fix: :use_box(stock) }]
+}
+
+fn oversized(part: Part, project: Project) -> Finding {
+  stock = printing.stock_of(part.design) else panic("only a printed part can be oversized")
+  (sheet, noun) = (printing.sheet_for(stock, project), wording.sheet_noun(stock))
+  Finding {
+    id: "oversized {part.id}",
+    severity: :blocker,
+    step: :sheets,
+    part_id: part.id,
+    title: "{part.title()} won't fit on a {noun}",
+    detail: "One piece is {wording.size(part.design.outline())}. The {noun} is {wording.size(sheet.outline)}, and margin and bleed take {sheet.margin + sheet.bleed} mm from each edge.",
+    remedies: if stock is :punchboard(_) { box_remedies(project) } else { [] },
+  }
+}
+
+// Compares the designer's parts list with the rules, at every supported player count.
+fn check_list(part: Part, project: Project) -> Finding? {
+  (players, peak) = (project.players, part.need.peak(project.players))
+  if peak == 0 { return unused(part, project) }
+  listed = try part.listed
+  if listed >= peak { return none }
+
+  short_at = wording.player_counts(part.need.counts_short_of(players, listed))
+  Finding {
+    id: "short {part.id}",
+    severity: :warning,
+    step: :parts,
+    part_id: part.id,
+    title: "{part.title()}: your list runs out with {short_at}",
+    detail: "It has {listed.with_commas()}, but the rules need up to {peak.with_commas()}, so that's what is ordered.",
+    remedies: [
+      Remedy {
+        label: "List {peak.with_commas()}",
+        fix: :relist([spill.Cut { part_id: part.id, listed: peak }]),
+      },
+    ],
+  }
+}
+
+fn unused(part: Part, project: Project) -> Finding {
+  ordered = part.ordered(project.players)
+  Finding {
+    id: "unused {part.id}",
+    severity: :warning,
+    step: :parts,
+    part_id: part.id,
+    title: "{part.title()}: not used with {wording.player_range(project.players)}",
+    detail: if ordered == 0 {
+      "None will be ordered."
+    } else {
+      "Your list still has {ordered.with_commas()}, so that's what is ordered."
+    },
+    remedies: [Remedy { label: "Remove it", fix: :remove(part.id) }],
+  }
+}
+
+fn check_clearance(part: Part, project: Project) -> Finding? {
+  :board(board) = part.design else return none
+  clearance = project.box.clearance(board.folded())
+  if not project.box.holds(part.design) or clearance >= least_clearance { return none }
+  Finding {
+    id: "tight {part.id}",
+    severity: :warning,
+    step: :box,
+    part_id: part.id,
+    title: "{part.title()} only just fits",
+    detail: "There's {clearance} mm to spare, so it may jam if it's cut slightly large.",
+  }
+}
+
+fn check_height(project: Project, jobs: [Job]) -> Finding? {
+  height = packing.total_height(packing.layers(project, jobs))
+  excess = height - project.box.depth_microns()
+  if excess <= 0 { return none }
+
+  var remedies = box_remedies(project)
+  if fixes.enough_depth(project) is some(depth) {
+    remedies.insert(0, Remedy { label: "Make it {depth} mm deep", fix: :deepen(depth) })
+  }
+
+  Finding {
+    id: "height",
+    severity: :warning,
+    step: :box,
+    title: "The lid may not close",
+    detail: "Packed, the game is about {wording.millimeters(height)} high, which is {wording.millimeters(excess)} more than the box holds.",
+    remedies,
+  }
+}
+
+fn check_spill(job: Job, project: Project) -> Finding? {
+  extra = spill.spilled(job.layout).size
+  if extra == 0 { return none }
+
+  (piece, sheet) = (wording.piece_noun(job.stock), wording.sheet_noun(job.stock))
+  cuts = spill.cuts_that_save_a_sheet(job, project)
+  rest = "{wording.job_title(job.stock)}: the other {(job.layout.spots.size - extra).with_commas()} would take {counted(job.layout.sheet_count - 1, sheet)}."
+  advice = if cuts is none {
+    "Trim the rules, or put the empty space to use."
+  } else {
+    "Your list has spares that no player count needs."
+  }
+
+  Finding {
+    id: "spill {job.layout.batches[0].part_id}",
+    severity: :saving,
+    step: :sheets,
+    title: "{counted(extra, "extra {piece}")} {if extra == 1 { "costs" } else { "cost" }} a whole {sheet}",
+    detail: "{rest} {advice}",
+    remedies: if cuts is some(found) { [drop_spares(found, project)] } else { [] },
+  }
+}
+
+fn drop_spares(cuts: [spill.Cut], project: Project) -> Remedy {
+  changes = cuts.map(
+    cut => "{cut.listed.with_commas()} {project.part(cut.part_id)?.title() else panic("a cut is for a part")}"
+  )
+  Remedy { label: "Order {wording.series(changes)}", fix: :relist(cuts) }
+}

@@ -1,0 +1,85 @@
+import ./example
+import ./game_box { GameBox }
+import ./need
+import ./parts { Board, Deck, Design, Tokens }
+import ./sample { with_parts }
+
+fn findings_of(project: Project) -> List<Finding> { check(project, printing.jobs(project)) }
+
+fn told(project: Project) -> List<Text> {
+  findings_of(project).map(
+    finding => (
+      [finding.title, finding.detail] + finding.remedies.map(remedy => remedy.label)
+    ).join(" | ")
+  )
+}
+
+test "the example has a blocker, a short list and a spill" {
+  expect told(example.harbor_lights()) == [
+    "Harbor board won't fit in the box | It folds to 420 × 280 mm and 8 mm thick, but the box is 290 × 290 × 70 mm inside. | Fold it in six | Use the Long box",
+    "Coins: your list runs out with 5 players | It has 58, but the rules need up to 70, so that's what is ordered. | List 70",
+    "2 extra cards cost a whole sheet | Poker cards, 300 gsm ivory core: the other 108 would take 2 sheets. Your list has spares that no player count needs. | Order 90 Voyage cards",
+  ]
+}
+
+test "a spill that the rules need has no remedy" {
+  expect told(with_parts([(:deck(Deck {}), 55)])) == [
+    "1 extra card costs a whole sheet | Poker cards, 300 gsm ivory core: the other 54 would take 1 sheet. Trim the rules, or put the empty space to use.",
+  ]
+}
+
+test "a deck that only solo play used is pointed out once solo play goes" {
+  var project = example.harbor_lights()
+  project.players = need.Players { fewest: 2, most: 4 }
+  expect told(project).has(
+    "Solo rival deck: not used with 2–4 players | Your list still has 18, so that's what is ordered. | Remove it"
+  )
+}
+
+test "a board that only just fits is a warning" {
+  severities = [576, 577, 580, 581].map(
+    width => findings_of(with_parts([(:board(Board { width }), 1)]))
+      .map(finding => finding.severity)
+  )
+  expect severities == [[], [:warning], [:warning], [:blocker]]
+}
+
+test "a box that's too shallow is a warning" {
+  project = Project {
+    ..with_parts([(:tokens(Tokens {}), 600)]),
+    box: GameBox { length: 290, width: 290, depth: 12 },
+  }
+
+  expect told(project) == [
+    "The lid may not close | Packed, the game is about 12.8 mm high, which is 0.8 mm more than the box holds. | Make it 13 mm deep | Use the Small square box",
+  ]
+  expect told(Project { ..project, rulebook_pages: 0 }).is_empty()
+}
+
+data Entry { design: Design, needed: u8, listed: u8? }
+
+test "every remedy puts right what it's offered for" (entries: [Entry], box: GameBox) {
+  few = entries[..min(entries.size, 4)]
+  var project = Project {
+    ..with_parts(few.map(entry => (entry.design, need.Amount(entry.needed)))),
+    box,
+  }
+
+  for i, entry in few {
+    project.parts[i].listed = entry.listed.map(count => need.Quantity(count))
+  }
+
+  for finding in findings_of(project) {
+    for remedy in finding.remedies {
+      var fixed = copy project
+      remedy.fix.apply(edit fixed)
+      if finding.severity == :saving {
+        expect sheets_in(fixed) == sheets_in(project) - 1
+      } else {
+        expect not findings_of(fixed).any(other => other.id == finding.id)
+      }
+    }
+  }
+}
+
+fn sheets_in(project: Project) -> Int { printing.jobs(project).sum(job => job.layout.sheet_count) }
