@@ -1,0 +1,20 @@
+.top-bar {
+  display: flex;
+  gap: 0.75rem;
+  align-items: center;
+  padding: 0.6rem max(1rem, (100% - 80rem) / 2);
+  background: var(--mat);
+  color: #f3ead8;
+}
+
+.top-bar h1 { font-size: 1.35rem; color: inherit }
+.top-bar p { margin-inline-start: 0.5rem; color: #b9d0c9 }
+
+main {
+  display: grid;
+  grid-template-columns: minmax(0, 1fr);
+  gap: 1.25rem;
+  max-width: 82rem;
+  margin-inline: auto;
+  padding: 1.25rem 1rem 4rem;
+}
