@@ -27,6 +27,7 @@ body { background: var(--desk) }
 [data-tone="9"] { --tone: #d9593d }
 
 .panel {
+  --background: var(--card);
   display: grid;
   grid-template-columns: minmax(0, 1fr);
   gap: 1rem;
@@ -39,7 +40,7 @@ body { background: var(--desk) }
 
 .panel > header { display: flex; flex-wrap: wrap; gap: 0.75rem 1.5rem; align-items: start; justify-content: space-between }
 .panel > header hgroup { flex: 1 1 18rem }
-.panel h2 { font-size: 1.3rem }
+.panel h2 { font: 600 1.35rem var(--font-heading) }
 .panel hgroup p { color: var(--muted-foreground) }
 
 .fields { display: grid; grid-template-columns: repeat(auto-fit, minmax(7.5rem, 1fr)); gap: 0.75rem; align-items: start }

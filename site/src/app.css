@@ -7,7 +7,7 @@
   color: #f3ead8;
 }
 
-.top-bar h1 { font-size: 1.35rem; color: inherit }
+.top-bar h1 { margin: 0; color: inherit; font-size: 1.35rem }
 .top-bar p { margin-inline-start: 0.5rem; color: #b9d0c9 }
 
 main {

@@ -1,5 +1,8 @@
 // Punchlist checks a board game's parts, and writes the request that goes to factories.
+import widgets/toasts
+import ./state
 import ./views/game_heading { GameHeading }
+import ./views/part_editor { PartEditor }
 import ./views/parts_step { PartsStep }
 
 view Page() {
@@ -13,5 +16,7 @@ view Page() {
       <GameHeading/>
       <PartsStep/>
     </main>
+    if state.editing is some(part) { <PartEditor key={part.id} part={part}/> }
+    <toasts.ToastList/>
   </div>
 }

@@ -1,9 +1,10 @@
 // The game's box, and what can lie flat in it.
+import ./bounds
 import ./layout { Outline }
 import ./parts { Board, Design, Fold, microns_per_mm }
 
-pub type BoxSide = Int where 40 <= it <= 700, "Enter whole millimeters, from 40 to 700."
-pub type BoxDepth = Int where 10 <= it <= 300, "Enter whole millimeters, from 10 to 300."
+pub type BoxSide = Int where bounds.box_side.least <= it <= bounds.box_side.most
+pub type BoxDepth = Int where bounds.box_depth.least <= it <= bounds.box_depth.most
 
 // These are the inside dimensions, in millimeters.
 pub data GameBox { length: BoxSide, width: BoxSide, depth: BoxDepth }

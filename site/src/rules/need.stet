@@ -1,4 +1,5 @@
 // How many of a piece the game's rules call for, and so how many to order.
+import ./bounds
 
 pub const most_players = 12
 
@@ -8,10 +9,10 @@ pub type PlayerCount = Int where 1 <= it <= most_players
 pub data Players { fewest: PlayerCount, most: PlayerCount } where fewest <= most
 
 // A number in a rule, such as the 12 of "12 coins for each player".
-pub type Amount = Int where 0 <= it <= 999, "Enter a whole number from 0 to 999."
+pub type Amount = Int where bounds.amount.least <= it <= bounds.amount.most
 
 // A number of pieces in one box. It has room for any need that Amounts can add up to.
-pub type Quantity = Int where 0 <= it <= 15_000, "Enter a whole number from 0 to 15,000."
+pub type Quantity = Int where bounds.quantity.least <= it <= bounds.quantity.most
 
 // An exception replaces the usual sum at one player count, as for a deck that's only used solo.
 pub data Need {

@@ -1,12 +1,13 @@
 // The decks, tokens, boards and bits that a game is made of. Lengths are in millimeters, and
 // thicknesses in microns.
+import ./bounds
 import ./layout { Outline }
 import ./need { Need, Players, Quantity }
 
 pub const microns_per_mm = 1000
 
-pub type Length = Int where 5 <= it <= 1500, "Enter whole millimeters, from 5 to 1,500."
-pub type BitSize = Int where 4 <= it <= 60, "Enter whole millimeters, from 4 to 60."
+pub type Length = Int where bounds.length.least <= it <= bounds.length.most
+pub type BitSize = Int where bounds.bit_size.least <= it <= bounds.bit_size.most
 
 pub table CardStock | label: Str           | microns: Int {
   blue_core         | "280 gsm blue core"  | 280

@@ -1,14 +1,15 @@
 // Everything that the designer enters. All that the page shows is worked out from this.
 import json { Json }
 import time
+import ./bounds
 import ./game_box { GameBox, StockBox }
 import ./layout { Outline }
 import ./need { Players }
 import ./parts { Part }
 
-pub type Margin = Int where 3 <= it <= 30, "Enter whole millimeters, from 3 to 30."
-pub type Bleed = Int where 1 <= it <= 10, "Enter whole millimeters, from 1 to 10."
-pub type PageCount = Int where 0 <= it <= 200, "Enter a whole number from 0 to 200."
+pub type Margin = Int where bounds.margin.least <= it <= bounds.margin.most
+pub type Bleed = Int where bounds.bleed.least <= it <= bounds.bleed.most
+pub type PageCount = Int where bounds.page_count.least <= it <= bounds.page_count.most
 
 pub table CardSheet | label: Str     | outline: Outline {
   digital           | "SRA3 digital" | Outline { width: 450, height: 320 }

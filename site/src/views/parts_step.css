@@ -5,3 +5,6 @@
 .ordered { font-size: 1.1rem }
 
 .parts-table :global(td.need-cell) { width: 36% }
+
+.part-name button { font-weight: 600; text-align: start; white-space: normal }
+.add-buttons { display: flex; flex-wrap: wrap; gap: 0.4rem }

@@ -1,8 +1,9 @@
 // The parts list, with what each player count needs beside what's ordered.
 import fields
+import icons { Icon }
 import extra/data_table
-import ../rules/need { Players }
-import ../rules/parts { Part }
+import ../rules/need { Need, Players }
+import ../rules/parts { Bits, Board, Deck, Part, Tokens }
 import ../rules/wording
 import ../state
 import ./need_bars { NeedBars }
@@ -13,6 +14,7 @@ data Row { id: Int, name: Text, listed: Int?, ordered: Int }
 Row is fields.Fields
 
 pub view PartsStep() {
+  var query = data_table.Query { page_size: 50 }
   live players = state.project.players
   live rows = state.project.parts.map(part => Row {
     id: part.id,
@@ -27,22 +29,22 @@ pub view PartsStep() {
     data_table.column("listed", "Your list"),
     data_table.column("ordered", "Order"),
   ]
-  live table = data_table.table(@rows, row => "{row.id}", @columns, query: data_table.Query {
-    page_size: 1000,
-  })
+  live table =
+    data_table.table(@rows, row => "{row.id}", @columns, @query, on.query: @query = value)
 
   <section class="panel">
     <header>
       <hgroup>
         <h2>"Parts"</h2>
-        <p>"Each order covers the player count that needs the most."</p>
+        <p>"Each order covers the player count that needs the most. Choose a part to change it."</p>
       </hgroup>
+      <AddButtons/>
     </header>
     <data_table.Table
       table={@table}
       label="Parts"
       class="parts-table"
-      empty="There are no parts yet."
+      empty="There are no parts yet. Add a deck, tokens, a board, or bits such as meeples and dice."
     >
       view cell(row, field) {
         part = state.project.part(row.id) else return
@@ -54,14 +56,50 @@ pub view PartsStep() {
         }
       }
     </data_table.Table>
+    if @table.page_count > 1 { <data_table.Footer table={@table}/> }
   </section>
+}
+
+view AddButtons() {
+  <div class="add-buttons">
+    <button
+      aria-label="Add a deck"
+      on.click={state.add_part("New deck", :deck(Deck {}), Need { shared: 54 })}
+    >
+      <Icon name={icons.plus}/>"Deck"
+    </button>
+    <button
+      aria-label="Add tokens"
+      on.click={state.add_part("New tokens", :tokens(Tokens {}), Need { per_player: 5 })}
+    >
+      <Icon name={icons.plus}/>"Tokens"
+    </button>
+    <button
+      aria-label="Add a board"
+      on.click={state.add_part("New board", :board(Board {}), Need { shared: 1 })}
+    >
+      <Icon name={icons.plus}/>"Board"
+    </button>
+    <button
+      aria-label="Add bits"
+      on.click={state.add_part("New bits", :bits(Bits {}), Need { per_player: 1 })}
+    >
+      <Icon name={icons.plus}/>"Bits"
+    </button>
+  </div>
 }
 
 view PartName(part: Part) {
   <div class="part-name">
     <Swatch part={part}/>
     <div>
-      <strong>{part.title()}</strong>
+      <button
+        class="plain row-link"
+        aria-label="Edit {part.title()}"
+        on.click={state.open_editor(part.id)}
+      >
+        {part.title()}
+      </button>
       <small>{wording.dimensions(part.design)}</small>
     </div>
   </div>

@@ -1,0 +1,110 @@
+// A drawer for changing one part. Each change is saved as it's made.
+import icons { Icon }
+import widgets/dialog
+import ../rules/bounds
+import ../rules/need { Players }
+import ../rules/parts { Part }
+import ../rules/wording
+import ../state
+import ./design_fields { DesignFields }
+import ./number_field { NumberField, OptionalNumberField }
+import ./piece { Swatch }
+
+pub view PartEditor(part: Part) {
+  live players = state.project.players
+
+  <dialog.Sheet
+    side={:right}
+    class="part-editor"
+    aria-label="Edit part"
+    on.close={state.close_editor()}
+  >
+    <div class="editor">
+      <header>
+        <Swatch part={part}/>
+        <input
+          aria-label="Name"
+          placeholder="Name this part"
+          autocomplete="off"
+          value={part.name}
+          on.input={state.change_part(part.id, it => it.name = copy value)}
+        />
+      </header>
+      <section>
+        <h3>"Size and material"</h3>
+        <DesignFields
+          design={part.design}
+          on.change={state.change_part(part.id, it => it.design = value)}
+        />
+      </section>
+      <section>
+        <h3>"What the rules need"</h3>
+        <NeedFields part={part} players={@players}/>
+      </section>
+      <section>
+        <h3>"What to order"</h3>
+        <OrderFields part={part} players={@players}/>
+      </section>
+      <footer>
+        <button class="ghost danger" on.click={state.remove_part(part.id)}>
+          <Icon name={icons.trash_2}/>"Remove"
+        </button>
+        <button class="primary" on.click={state.close_editor()}>"Done"</button>
+      </footer>
+    </div>
+  </dialog.Sheet>
+}
+
+view NeedFields(part: Part, players: Players) {
+  <div class="fields">
+    <NumberField
+      label="In every game"
+      number={part.need.shared}
+      bounds={bounds.amount}
+      on.change={state.change_part(part.id, it => it.need.shared = value)}
+    />
+    <NumberField
+      label="Plus, for each player"
+      number={part.need.per_player}
+      bounds={bounds.amount}
+      on.change={state.change_part(part.id, it => it.need.per_player = value)}
+    />
+  </div>
+  <div class="exceptions">
+    for count in players.counts() {
+      <OptionalNumberField
+        label={wording.player_counts([count])}
+        number={part.need.exceptions.get(count)}
+        bounds={bounds.amount}
+        placeholder="{part.need.usual_at(count)}"
+        on.change={state.change_part(part.id, it => it.need.set_exception(count, value))}
+      />
+    }
+  </div>
+  <small class="muted">
+    "If a player count has a rule of its own, type over its number. Clear it to go back."
+  </small>
+}
+
+view OrderFields(part: Part, players: Players) {
+  <div class="order">
+    <OptionalNumberField
+      label="On your parts list"
+      number={part.listed}
+      bounds={bounds.quantity}
+      placeholder="Optional"
+      on.change={state.change_part(part.id, it => it.listed = value)}
+    />
+    <output>
+      <strong>"{part.ordered(players).with_commas()} ordered"</strong>
+      <small>{explain_order(part, players)}</small>
+    </output>
+  </div>
+}
+
+fn explain_order(part: Part, players: Players) -> Text {
+  (peak, spares) = (part.need.peak(players), part.spares(players))
+  if peak == 0 { return "No player count needs any." }
+  reason = "{peak.with_commas()} needed with {wording.busiest(part.need, players)}"
+  if spares > 0 { "{reason}, and {spares.with_commas()} spare" } else { reason }
+}

@@ -1,0 +1,76 @@
+import test_tabs { css, open_tab }
+import ./steps { enter }
+
+with test_tabs
+
+test "a new deck is named, sized and counted" {
+  tab = open_tab("/")
+  tab.click("Add a deck")
+  tab.type("Name", "Omens")
+  tab.click("Tarot")
+  enter(tab, "In every game", "10")
+  enter(tab, "Plus, for each player", "3")
+  expect tab.texts(css(".order output > *")) == ["25 ordered", "25 needed with 5 players"]
+  tab.click("Done")
+  expect tab.texts(css(".part-name button")).last() == "Omens"
+  expect tab.texts(css(".part-name small")).last() == "70 × 120 mm"
+  expect tab.texts(css(".ordered")).last() == "25"
+}
+
+test "an exception raises the order, until it's cleared" {
+  tab = open_tab("/")
+  tab.click("Edit Coins")
+  expect tab.attribute("3 players", "placeholder") == "46"
+  enter(tab, "3 players", "80")
+  expect tab.texts(css(".order output > *")) == ["80 ordered", "80 needed with 3 players"]
+  enter(tab, "3 players", "")
+  expect tab.texts(css(".order output > *")) == ["70 ordered", "70 needed with 5 players"]
+}
+
+test "the parts list can add spares, but not cut the order" {
+  tab = open_tab("/")
+  tab.click("Edit Coins")
+  enter(tab, "On your parts list", "75")
+  expect tab.texts(css(".order output > *"))
+    == ["75 ordered", "70 needed with 5 players, and 5 spare"]
+  for listed in ["1", ""] {
+    enter(tab, "On your parts list", listed)
+    expect tab.is_visible("70 ordered")
+  }
+}
+
+test "a number that can't be right is refused, with the reason" {
+  tab = open_tab("/")
+  tab.click("Edit Coins")
+  tab.type("Diameter (mm)", each("", "4", "-5", "20.5", "1501"))
+  tab.click("Done")
+  expect tab.is_visible("20 mm round")
+  expect tab.has_text(css(".toast"), "“Diameter (mm)” takes a whole number from 5 to 1500")
+}
+
+test "an entry that's left unfinished is kept by Done" {
+  tab = open_tab("/")
+  tab.click("Edit Coins")
+  tab.click("Hexagon")
+  tab.type("Flat to flat (mm)", "25")
+  tab.click("Done")
+  expect tab.is_visible("25 mm hexagon")
+}
+
+test "a part that another tab removes closes its editor" {
+  tab = open_tab("/")
+  other = open_tab("/")
+  tab.click("Edit Ships")
+  other.click("Edit Ships")
+  expect tab.is_visible("Done")
+  other.click("Remove")
+  expect not tab.is_visible("Done") and tab.count(css(".ordered")) == 8
+}
+
+test "a refused entry goes back to the saved number" {
+  tab = open_tab("/")
+  tab.click("Edit Coins")
+  enter(tab, "On your parts list", "lots")
+  enter(tab, "In every game", "1000")
+  expect tab.value("On your parts list") == "58" and tab.value("In every game") == "10"
+}

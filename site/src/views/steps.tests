@@ -1,0 +1,8 @@
+// Steps that several page tests take.
+import test_tabs { BrowserTab }
+
+// Types into a field, and then finishes the entry.
+pub fn enter(tab: BrowserTab, field: Str, text: Str) {
+  tab.type(field, text)
+  tab.press_in(field, "enter")
+}
