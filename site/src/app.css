@@ -1,15 +1,3 @@
-.top-bar {
-  display: flex;
-  gap: 0.75rem;
-  align-items: center;
-  padding: 0.6rem max(1rem, (100% - 80rem) / 2);
-  background: var(--mat);
-  color: #f3ead8;
-}
-
-.top-bar h1 { margin: 0; color: inherit; font-size: 1.35rem }
-.top-bar p { margin-inline-start: 0.5rem; color: #b9d0c9 }
-
 main {
   display: grid;
   grid-template-columns: minmax(0, 1fr);
@@ -17,4 +5,11 @@ main {
   max-width: 82rem;
   margin-inline: auto;
   padding: 1.25rem 1rem 4rem;
+}
+
+.workbench { display: grid; grid-template-columns: minmax(0, 1fr); gap: 1.25rem; align-items: start }
+
+@media screen and (width >= 64rem) {
+  .workbench { grid-template-columns: minmax(0, 1fr) 20rem }
+  .workbench > :global(aside) { position: sticky; top: 1rem; max-height: calc(100dvh - 2rem); overflow-y: auto }
 }

@@ -1,22 +1,41 @@
 // Punchlist checks a board game's parts, and writes the request that goes to factories.
+import widgets/shortcuts { Command }
 import widgets/toasts
+import widgets/tooltips
 import ./state
+import ./views/checks { Checks }
 import ./views/game_heading { GameHeading }
 import ./views/part_editor { PartEditor }
 import ./views/parts_step { PartsStep }
+import ./views/top_bar { TopBar }
+
+type Shortcut = undo | redo
 
 view Page() {
-  <div class="app">
-    <header class="top-bar">
-      <img src="/logo.svg" alt="" width="30" height="30"/>
-      <h1>"Punchlist"</h1>
-      <p class="wide-only">"Check your board game before you ask factories for a price"</p>
-    </header>
+  var listener = shortcuts.Listener()
+  live commands = [
+    Command { id: Shortcut.undo, label: "Undo", keys: "mod+z" },
+    Command { id: Shortcut.redo, label: "Redo", keys: "mod+shift+z" },
+  ]
+
+  <div on.keydown={if @listener.press(event, @commands) is some(shortcut) { run(shortcut) }}>
+    <TopBar/>
     <main>
       <GameHeading/>
-      <PartsStep/>
+      <div class="workbench">
+        <PartsStep/>
+        <Checks/>
+      </div>
     </main>
     if state.editing is some(part) { <PartEditor key={part.id} part={part}/> }
     <toasts.ToastList/>
+    <tooltips.Tooltips/>
   </div>
+}
+
+fn run(shortcut: Shortcut) {
+  match shortcut {
+    :undo => state.undo()
+    :redo => state.redo()
+  }
 }

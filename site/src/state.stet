@@ -1,18 +1,76 @@
 // The project that's open, which is saved in the browser, and all that's worked out from it.
 import storage
+import extra/undo
+import widgets/toasts
 import ./rules/example
+import ./rules/findings { Remedy }
 import ./rules/need { Need }
 import ./rules/parts { Design, Part }
+import ./rules/printing
 import ./rules/project { Project }
 
-live saved = storage.slot("project", example.harbor_lights())
+// Undoing past another tab's change would erase it, so that clears the history.
+live saved = storage.slot("project", example.harbor_lights(), on.outside_change: forget_history())
 
 pub live project = @saved.value
+pub live jobs = printing.jobs(@project)
+pub live findings = findings.check(@project, @jobs)
 
-pub fn change(make_change: pure fn(edit Project)) { @saved.change(it => make_change(edit it)) }
+var history = undo.History<Project>.new(max_steps: 200)
 
-pub fn change_part(id: Int, make_change: pure fn(edit Part)) {
-  change(it => it.change_part(id, part => make_change(edit part)))
+// The control that made the latest change, if its changes in a row count as one step of the
+// history.
+var gesture: Text? = none
+
+pub live can_undo = @history.can_undo()
+pub live can_redo = @history.can_redo()
+
+pub fn change(make_change: pure fn(edit Project), gesture: Str? = none) {
+  before = copy @project
+  @saved.change(it => make_change(edit it))
+  if @project == before { return }
+  if gesture is none or gesture != @gesture { @history.record(before) }
+  @gesture = gesture
+}
+
+pub fn undo() {
+  var earlier = copy @project
+  if @history.undo(edit earlier) { restore(earlier) }
+}
+
+pub fn redo() {
+  var later = copy @project
+  if @history.redo(edit later) { restore(later) }
+}
+
+fn restore(version: Project) {
+  @saved.set(version)
+  @gesture = none
+}
+
+fn forget_history() {
+  @history.clear()
+  @gesture = none
+}
+
+// Announces the change that was just made. The toast's button undoes that change, and never a later
+// one.
+action offer_undo(message: Text) {
+  overlap if running
+
+  changed = copy @project
+  if not await toasts.show_with_button(message, "Undo", duration: 6s) { return }
+  if @project == changed and @can_undo {
+    undo()
+  } else {
+    toasts.show("The game has changed since then, so nothing was undone.")
+  }
+}
+
+pub fn apply(remedy: Remedy) { change(it => remedy.fix.apply(edit it)) }
+
+pub fn change_part(id: Int, make_change: pure fn(edit Part), gesture: Str? = none) {
+  change(it => it.change_part(id, part => make_change(edit part)), gesture)
 }
 
 // The part whose editor is open. The editor closes if that part goes.
@@ -29,6 +87,8 @@ pub fn add_part(name: Str, design: Design, need: Need) {
 }
 
 pub fn remove_part(id: Int) {
+  title = @project.part(id)?.title() else return
   close_editor()
   change(it => it.parts.retain(part => part.id != id))
+  offer_undo("Removed {title}.")
 }

@@ -26,12 +26,13 @@ pub table Step | label: Str {
 
 pub data Remedy { label: Text, fix: Fix }
 
-// `step` is where on the page the trouble can be seen.
+// `step` is where on the page the trouble can be seen, and `part_ids` are the parts that it
+// concerns.
 pub data Finding {
   key id: Text,
   severity: Severity,
   step: Step,
-  part_id: Int? = none,
+  part_ids: List<Int> = [],
   title: Text,
   detail: Text,
   remedies: List<Remedy> = [],
@@ -55,7 +56,7 @@ fn explain(blocker: Blocker, project: Project) -> Finding {
       id: "unnamed {part.id}",
       severity: :blocker,
       step: :parts,
-      part_id: part.id,
+      part_ids: [part.id],
       title: "A part has no name",
       detail: "A factory needs something to call the {part.design.kind()}.",
     }
@@ -96,7 +97,7 @@ fn outside_box(part: Part, project: Project) -> Finding {
     id: "outside {part.id}",
     severity: :blocker,
     step: :box,
-    part_id: part.id,
+    part_ids: [part.id],
     title: "{part.title()} won't fit in the box",
     detail,
     remedies,
@@ -119,7 +120,7 @@ fn oversized(part: Part, project: Project) -> Finding {
     id: "oversized {part.id}",
     severity: :blocker,
     step: :sheets,
-    part_id: part.id,
+    part_ids: [part.id],
     title: "{part.title()} won't fit on a {noun}",
     detail: "One piece is {wording.size(part.design.outline())}. The {noun} is {wording.size(sheet.outline)}, and margin and bleed take {sheet.margin + sheet.bleed} mm from each edge.",
     remedies: if stock is :punchboard(_) { box_remedies(project) } else { [] },
@@ -138,7 +139,7 @@ fn check_list(part: Part, project: Project) -> Finding? {
     id: "short {part.id}",
     severity: :warning,
     step: :parts,
-    part_id: part.id,
+    part_ids: [part.id],
     title: "{part.title()}: your list runs out with {short_at}",
     detail: "It has {listed.with_commas()}, but the rules need up to {peak.with_commas()}, so that's what is ordered.",
     remedies: [
@@ -156,7 +157,7 @@ fn unused(part: Part, project: Project) -> Finding {
     id: "unused {part.id}",
     severity: :warning,
     step: :parts,
-    part_id: part.id,
+    part_ids: [part.id],
     title: "{part.title()}: not used with {wording.player_range(project.players)}",
     detail: if ordered == 0 {
       "None will be ordered."
@@ -175,7 +176,7 @@ fn check_clearance(part: Part, project: Project) -> Finding? {
     id: "tight {part.id}",
     severity: :warning,
     step: :box,
-    part_id: part.id,
+    part_ids: [part.id],
     title: "{part.title()} only just fits",
     detail: "There's {clearance} mm to spare, so it may jam if it's cut slightly large.",
   }
@@ -218,6 +219,7 @@ fn check_spill(job: Job, project: Project) -> Finding? {
     id: "spill {job.layout.batches[0].part_id}",
     severity: :saving,
     step: :sheets,
+    part_ids: job.layout.batches.map(batch => batch.part_id),
     title: "{counted(extra, "extra {piece}")} {if extra == 1 { "costs" } else { "cost" }} a whole {sheet}",
     detail: "{rest} {advice}",
     remedies: if cuts is some(found) { [drop_spares(found, project)] } else { [] },

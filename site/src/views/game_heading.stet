@@ -13,7 +13,7 @@ pub view GameHeading() {
         placeholder="Name your game"
         autocomplete="off"
         value={state.project.title}
-        on.input={state.change(it => it.title = copy value)}
+        on.input={state.change(it => it.title = copy value, gesture: "title")}
       />
     </label>
     <PlayerSlider players={state.project.players}/>
@@ -23,7 +23,7 @@ pub view GameHeading() {
 view PlayerSlider(players: Players) {
   var range = Range { low: players.fewest, high: players.most }
 
-  // The thumbs also follow a change that's made elsewhere, as by another tab.
+  // The thumbs also follow a change that's made elsewhere, as by Undo.
   task follow {
     restart on players
 
@@ -32,7 +32,7 @@ view PlayerSlider(players: Players) {
 
   fn store() {
     chosen = Players { fewest: PlayerCount(@range.low), most: PlayerCount(@range.high) }
-    state.change(it => it.players = chosen)
+    state.change(it => it.players = chosen, gesture: "players")
   }
 
   <div class="players">

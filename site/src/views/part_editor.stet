@@ -6,12 +6,14 @@ import ../rules/need { Players }
 import ../rules/parts { Part }
 import ../rules/wording
 import ../state
+import ./checks { FindingList }
 import ./design_fields { DesignFields }
 import ./number_field { NumberField, OptionalNumberField }
 import ./piece { Swatch }
 
 pub view PartEditor(part: Part) {
   live players = state.project.players
+  live findings = state.findings.filter(finding => finding.part_ids.has(part.id))
 
   <dialog.Sheet
     side={:right}
@@ -27,7 +29,11 @@ pub view PartEditor(part: Part) {
           placeholder="Name this part"
           autocomplete="off"
           value={part.name}
-          on.input={state.change_part(part.id, it => it.name = copy value)}
+          on.input={state.change_part(
+            part.id,
+            it => it.name = copy value,
+            gesture: "name {part.id}",
+          )}
         />
       </header>
       <section>
@@ -45,6 +51,9 @@ pub view PartEditor(part: Part) {
         <h3>"What to order"</h3>
         <OrderFields part={part} players={@players}/>
       </section>
+      if not @findings.is_empty() {
+        <section><h3>"Checks"</h3><FindingList findings={@findings}/></section>
+      }
       <footer>
         <button class="ghost danger" on.click={state.remove_part(part.id)}>
           <Icon name={icons.trash_2}/>"Remove"

@@ -1,0 +1,49 @@
+import test_tabs { css, open_tab }
+
+with test_tabs
+
+test "changes are undone and redone one at a time, by button or by key" {
+  tab = open_tab("/")
+  expect tab.is_disabled("Undo last change")
+  tab.click("List 70")
+  tab.type("Most players", "3")
+  tab.click("Undo last change")
+  expect tab.value("Most players") == "5" and not tab.is_visible("12 short")
+  tab.press("ctrl+z")
+  expect tab.is_visible("12 short") and tab.is_disabled("Undo last change")
+  tab.press("ctrl+shift+z")
+  tab.click("Redo")
+  expect tab.is_visible("1–3 players") and tab.is_disabled("Redo")
+}
+
+test "a run of typing is one step" {
+  tab = open_tab("/")
+  for title in ["T", "Ti", "Tide"] { tab.type("Game title", title) }
+  tab.click("Undo last change")
+  expect tab.value("Game title") == "Harbor Lights"
+}
+
+test "a removal's toast brings the part back, but doesn't undo a later change" {
+  tab = open_tab("/")
+  tab.click("Edit Ships")
+  tab.click("Remove")
+  tab.click(css(".toast button", text: "Undo"))
+  expect tab.is_visible("Edit Ships")
+
+  tab.click("Edit Ships")
+  tab.click("Remove")
+  tab.type("Game title", "Tide")
+  tab.click(css(".toast button", text: "Undo"))
+  expect tab.value("Game title") == "Tide" and not tab.is_visible("Edit Ships")
+}
+
+test "two tabs' changes are both kept, and Undo can't erase the other's" {
+  tab = open_tab("/")
+  other = open_tab("/")
+  tab.click("List 70")
+  other.click("Fold it in six")
+  expect tab.is_disabled("Undo last change")
+  for each_tab in [tab, other] {
+    expect each_tab.texts(css(".checks .findings strong")) == ["2 extra cards cost a whole sheet"]
+  }
+}

@@ -1,0 +1,38 @@
+.checks { display: grid; gap: 0.6rem; outline: none }
+h2 { margin: 0; font: 600 1.35rem var(--font-heading) }
+
+.findings { display: grid; gap: 0.6rem; margin: 0; padding: 0; list-style: none }
+
+[data-severity="blocker"] { --ink: var(--destructive); --wash: var(--destructive-soft) }
+[data-severity="warning"] { --ink: var(--warning); --wash: var(--warning-soft) }
+[data-severity="saving"] { --ink: var(--primary-text); --wash: var(--selected) }
+
+li {
+  display: grid;
+  gap: 0.25rem;
+  margin: 0;
+  padding: 0.75rem 0.9rem;
+  border: 1px solid color-mix(in oklab, var(--ink) 30%, transparent);
+  border-radius: 10px;
+  background: var(--wash);
+  overflow-wrap: anywhere;
+}
+
+li small { display: flex; gap: 0.35rem; align-items: center; color: var(--ink); font-size: 0.75rem; font-weight: 600 }
+p { margin: 0; font-size: 0.85rem }
+
+.remedies { display: flex; flex-wrap: wrap; gap: 0.4rem; margin-top: 0.3rem }
+.remedies:empty { display: none }
+.remedies button { height: auto; min-height: 1.75rem; white-space: normal }
+
+.all-clear {
+  display: grid;
+  gap: 0.3rem;
+  justify-items: center;
+  padding: 1.5rem 1.25rem;
+  border-radius: 10px;
+  background: var(--success-soft);
+  text-align: center;
+}
+
+.all-clear :global(svg) { width: 2.25rem; height: 2.25rem; color: var(--success) }

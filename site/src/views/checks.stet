@@ -1,0 +1,45 @@
+// What the checks have found, with a button for each remedy.
+import icons { Icon }
+import ../rules/findings { Finding }
+import ../rules/wording
+import ../state
+
+pub view Checks() {
+  <aside class="checks" aria-label="Checks" tabindex="-1">
+    <h2>"Checks"</h2>
+    if state.findings.is_empty() {
+      <div class="all-clear">
+        <Icon name={icons.badge_check}/>
+        <strong>"Everything adds up"</strong>
+        <p>
+          "There are enough pieces for {wording.player_range(state.project.players)}, and they all fit on their sheets and in the box."
+        </p>
+      </div>
+    }
+    <FindingList findings={state.findings}/>
+  </aside>
+}
+
+pub view FindingList(findings: [Finding]) {
+  <ul class="findings">
+    for finding in findings {
+      <li data-severity={finding.severity.name}>
+        <small>
+          match finding.severity {
+            :blocker => <Icon name={icons.octagon_x}/>
+            :warning => <Icon name={icons.triangle_alert}/>
+            :saving => <Icon name={icons.scissors}/>
+          }
+          {finding.severity.label}
+        </small>
+        <strong>{finding.title}</strong>
+        <p>{finding.detail}</p>
+        <div class="remedies">
+          for remedy in finding.remedies key remedy.label {
+            <button class="small" on.click={state.apply(remedy)}>{remedy.label}</button>
+          }
+        </div>
+      </li>
+    }
+  </ul>
+}

@@ -1,0 +1,29 @@
+import test_tabs { css, open_tab }
+import ./steps { enter }
+
+with test_tabs
+
+const titles = ".checks .findings strong"
+
+test "the example's three findings are each put right by a click" {
+  tab = open_tab("/")
+  expect tab.texts(css(titles)) == [
+    "Harbor board won't fit in the box",
+    "Coins: your list runs out with 5 players",
+    "2 extra cards cost a whole sheet",
+  ]
+  expect not tab.is_visible("Everything adds up")
+  for remedy in ["Fold it in six", "List 70", "Order 90 Voyage cards"] { tab.click(remedy) }
+  expect tab.is_visible("Everything adds up")
+  expect tab.is_visible("840 × 560 mm, folded in six to 280 × 280 mm")
+  expect tab.texts(css(".ordered")) == ["90", "18", "70", "70", "45", "24", "1", "5", "22"]
+}
+
+test "the editor shows a part's own findings as they arise" {
+  tab = open_tab("/")
+  tab.click("Edit Contracts")
+  expect tab.texts(css("dialog .findings strong")).is_empty()
+  enter(tab, "On your parts list", "50")
+  expect tab.texts(css("dialog .findings strong"))
+    == ["Contracts: your list runs out with 3–5 players"]
+}

@@ -1,0 +1,31 @@
+// The page's name, and the buttons that act on the whole project.
+import icons { Icon }
+import ../state
+
+pub view TopBar() {
+  <header class="top-bar">
+    <img src="/logo.svg" alt="" width="30" height="30"/>
+    <h1>"Punchlist"</h1>
+    <p class="wide-only">"Check your board game before you ask factories for a price"</p>
+    <div class="tools dark">
+      <button
+        class="ghost icon"
+        aria-label="Undo last change"
+        data-tip="Undo"
+        disabled={not state.can_undo}
+        on.click={state.undo()}
+      >
+        <Icon name={icons.undo_2}/>
+      </button>
+      <button
+        class="ghost icon"
+        aria-label="Redo"
+        data-tip="Redo"
+        disabled={not state.can_redo}
+        on.click={state.redo()}
+      >
+        <Icon name={icons.redo_2}/>
+      </button>
+    </div>
+  </header>
+}
