@@ -48,3 +48,14 @@ body { background: var(--desk) }
 @media (width < 40rem) {
   .panel { padding: 1rem }
 }
+
+/* Drawings lie on a cutting mat. */
+.mat {
+  --line: rgb(255 255 255 / 0.07);
+  border-radius: 10px;
+  background:
+    linear-gradient(var(--line) 1px, transparent 0) 0 0 / 20px 20px,
+    linear-gradient(90deg, var(--line) 1px, transparent 0) 0 0 / 20px 20px,
+    var(--mat);
+  color: #d9e8e2;
+}

@@ -9,6 +9,8 @@ main {
 
 .workbench { display: grid; grid-template-columns: minmax(0, 1fr); gap: 1.25rem; align-items: start }
 
+.step { display: grid; grid-template-columns: minmax(0, 1fr); gap: 1rem; margin: 0; padding: 0 }
+
 @media screen and (width >= 64rem) {
   .workbench { grid-template-columns: minmax(0, 1fr) 20rem }
   .workbench > :global(aside) { position: sticky; top: 1rem; max-height: calc(100dvh - 2rem); overflow-y: auto }

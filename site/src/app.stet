@@ -1,5 +1,6 @@
 // Punchlist checks a board game's parts, and writes the request that goes to factories.
 import widgets/shortcuts { Command }
+import widgets/tabs
 import widgets/toasts
 import widgets/tooltips
 import ./state
@@ -7,6 +8,8 @@ import ./views/checks { Checks }
 import ./views/game_heading { GameHeading }
 import ./views/part_editor { PartEditor }
 import ./views/parts_step { PartsStep }
+import ./views/sheets_step { SheetsStep }
+import ./views/step_tabs { StepTabs }
 import ./views/top_bar { TopBar }
 
 type Shortcut = undo | redo
@@ -23,7 +26,16 @@ view Page() {
     <main>
       <GameHeading/>
       <div class="workbench">
-        <PartsStep/>
+        <div class="step">
+          <StepTabs/>
+          <tabs.Panel id="steps" class="step">
+            match state.step {
+              :parts => <PartsStep/>
+              :sheets => <SheetsStep/>
+              else => {}
+            }
+          </tabs.Panel>
+        </div>
         <Checks/>
       </div>
     </main>

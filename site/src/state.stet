@@ -3,8 +3,9 @@ import storage
 import extra/undo
 import widgets/toasts
 import ./rules/example
-import ./rules/findings { Remedy }
+import ./rules/findings { Remedy, Step }
 import ./rules/need { Need }
+import ./rules/packing
 import ./rules/parts { Design, Part }
 import ./rules/printing
 import ./rules/project { Project }
@@ -14,6 +15,7 @@ live saved = storage.slot("project", example.harbor_lights(), on.outside_change:
 
 pub live project = @saved.value
 pub live jobs = printing.jobs(@project)
+pub live layers = packing.layers(@project, @jobs)
 pub live findings = findings.check(@project, @jobs)
 
 var history = undo.History<Project>.new(max_steps: 200)
@@ -72,6 +74,10 @@ pub fn apply(remedy: Remedy) { change(it => remedy.fix.apply(edit it)) }
 pub fn change_part(id: Int, make_change: pure fn(edit Part), gesture: Str? = none) {
   change(it => it.change_part(id, part => make_change(edit part)), gesture)
 }
+
+pub var step = Step.parts
+
+pub fn go_to(step: Step) { @step = step }
 
 // The part whose editor is open. The editor closes if that part goes.
 var editing_id: Int? = none

@@ -1,4 +1,5 @@
 // Draws a part's pieces, in its own color and shape.
+import ../rules/layout { Outline }
 import ../rules/parts { Design, Part }
 
 const tone_count = 10
@@ -7,6 +8,10 @@ const tone_count = 10
 pub fn tone(part_id: Int) -> Int { part_id.floor_mod(tone_count) }
 
 pub data Frame { x: F64, y: F64, width: F64, height: F64 }
+
+pub fn frame_at(x: Int, y: Int, outline: Outline) -> Frame {
+  Frame { x: F64(x), y: F64(y), width: F64(outline.width), height: F64(outline.height) }
+}
 
 // One piece, which fills its frame.
 pub view Piece(design: Design, frame: Frame) {

@@ -1,8 +1,10 @@
 // Steps that several page tests take.
-import test_tabs { BrowserTab }
+import test_tabs { BrowserTab, css }
 
 // Types into a field, and then finishes the entry.
 pub fn enter(tab: BrowserTab, field: Str, text: Str) {
   tab.type(field, text)
   tab.press_in(field, "enter")
 }
+
+pub fn go_to(tab: BrowserTab, step: Str) { tab.click(css("[role=tab] b", text: step)) }

@@ -1,0 +1,66 @@
+import test_tabs { BrowserTab, css, open_tab }
+import ./steps { enter, go_to }
+
+with test_tabs
+
+fn open_sheets() -> BrowserTab {
+  tab = open_tab("/")
+  go_to(tab, "Sheets")
+  tab
+}
+
+test "each job says how many sheets it takes, and what's on each" {
+  tab = open_sheets()
+  expect tab.texts(css(".sheet-count"))
+    == ["3 sheets", "1 sheet", "3 punchboards", "1 sheet", "1 sheet"]
+  expect tab.is_visible("9 sheets")
+  expect tab.is_visible("110 cards on 650 × 590 mm. A sheet holds 54, so there's room for 52 more.")
+  expect tab.texts(css(".job:nth-of-type(2) figcaption"))
+    == ["54 cards", "54 cards", "Only 2 cards"]
+  expect tab.texts(css(".job:nth-of-type(4) .legend li"))
+    == ["Coins × 70", "Cargo crates × 45", "Island tiles × 24"]
+}
+
+test "every ordered token is drawn, in its own shape" {
+  tab = open_sheets()
+  drawn = ["circle", "rect", "polygon"].map(shape => tab.count(css(".chipboard {shape}.piece")))
+  expect drawn == [70, 45, 24]
+}
+
+test "a card is drawn inside the margin and its bleed" {
+  tab = open_sheets()
+  enter(tab, "Margin (mm)", "10")
+  enter(tab, "Bleed (mm)", "2")
+  second = css(".spill g:nth-of-type(2) .piece")
+  expect ["x", "y", "width", "height"].map(name => tab.attribute(second, name) else "")
+    == ["79", "12", "63", "88"]
+}
+
+test "dropping the spares saves the sheet" {
+  tab = open_sheets()
+  tab.click("Order 90 Voyage cards")
+  expect tab.texts(css(".job:nth-of-type(2) figcaption")) == ["54 cards", "54 cards"]
+  expect tab.is_visible("108 cards on 650 × 590 mm. A sheet holds 54, and none is wasted.")
+}
+
+test "a long job shows its ends, and the rest are a click away" {
+  // SRA3 holds 6 by 3 poker cards.
+  tab = open_sheets()
+  tab.type("Sheet for cards", "digital")
+  expect tab.texts(css(".sheet-count"))[0] == "7 sheets"
+  expect tab.texts(css(".job:nth-of-type(2) figcaption"))
+    == ["18 cards", "18 cards", "18 cards", "Only 2 cards"]
+  tab.click("3 more")
+  expect tab.is_visible("Sheet 4 of 7: 18 cards")
+  for _ in 0..3 { tab.click("Next sheet") }
+  expect tab.is_visible("Sheet 7 of 7: 2 cards") and tab.is_disabled("Next sheet")
+}
+
+test "a board that's too large to print is said to be left out" {
+  tab = open_sheets()
+  tab.click("Edit Harbor board")
+  enter(tab, "Open width (mm)", "1100")
+  tab.click("Done")
+  expect tab.is_visible("Harbor board is too large for its sheet, so it isn't counted here.")
+  expect tab.is_visible("8 sheets")
+}

@@ -1,0 +1,43 @@
+// The four steps, each with its main figure and a mark for its most serious finding.
+import widgets/tabs
+import ../rules/findings { Step }
+import ../rules/packing
+import ../rules/wording { counted }
+import ../state
+
+pub view StepTabs() {
+  <tabs.Tabs
+    id="steps"
+    class="steps"
+    aria-label="Steps"
+    items={Step.all}
+    selected={state.step}
+    on.select={state.go_to(value)}
+  >
+    view label(step) {
+      <span class="number" aria-hidden="true">{Int(step) + 1}</span>
+      <span class="words"><b>{step.label}</b><small>{summary(step)}</small></span>
+      if state.findings.first_where(finding => finding.step == step) is some(worst) {
+        <span
+          class="mark"
+          data-severity={worst.severity.name}
+          role="img"
+          aria-label={worst.severity.label}
+        ></span>
+      }
+    }
+  </tabs.Tabs>
+}
+
+fn summary(step: Step) -> Text {
+  match step {
+    :parts =>
+      counted(state.project.parts.sum(part => Int(part.ordered(state.project.players))), "piece")
+    :sheets => counted(state.jobs.sum(job => job.layout.sheet_count), "sheet")
+    :box => "{wording.millimeters(packing.total_height(state.layers))} of {state.project.box.depth}"
+    :request => {
+      blockers = state.findings.count(finding => finding.severity == :blocker)
+      if blockers > 0 { "{blockers} to fix" } else { "Ready" }
+    }
+  }
+}
