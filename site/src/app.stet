@@ -4,6 +4,8 @@ import widgets/tabs
 import widgets/toasts
 import widgets/tooltips
 import ./state
+import ./views/board_fit { BoardFits }
+import ./views/box_picker { BoxPicker }
 import ./views/checks { Checks }
 import ./views/game_heading { GameHeading }
 import ./views/part_editor { PartEditor }
@@ -32,6 +34,10 @@ view Page() {
             match state.step {
               :parts => <PartsStep/>
               :sheets => <SheetsStep/>
+              :box => {
+                <BoxPicker/>
+                <BoardFits/>
+              }
               else => {}
             }
           </tabs.Panel>
