@@ -25,6 +25,8 @@ body { background: var(--desk) }
 [data-tone="7"] { --tone: #2f9aa5 }
 [data-tone="8"] { --tone: #6675c9 }
 [data-tone="9"] { --tone: #d9593d }
+[data-contents="punchboards"] { --tone: var(--chipboard) }
+[data-contents="rulebook"] { --tone: #f4efe2 }
 
 .panel {
   --background: var(--card);

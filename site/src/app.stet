@@ -8,6 +8,7 @@ import ./views/board_fit { BoardFits }
 import ./views/box_picker { BoxPicker }
 import ./views/checks { Checks }
 import ./views/game_heading { GameHeading }
+import ./views/packed_height { PackedHeight }
 import ./views/part_editor { PartEditor }
 import ./views/parts_step { PartsStep }
 import ./views/sheets_step { SheetsStep }
@@ -37,6 +38,7 @@ view Page() {
               :box => {
                 <BoxPicker/>
                 <BoardFits/>
+                <PackedHeight/>
               }
               else => {}
             }

@@ -30,11 +30,7 @@ pub type Fit = fits(spare_microns: Int) | too_shallow | too_small
 // How the game would do in another box, which would also change its punchboards.
 pub fn fit_in(box: GameBox, project: Project) -> Fit {
   trial = Project { ..project, box }
-  for part in trial.parts {
-    is_too_large = part.design is :tokens(_) and printing.is_oversized(part, trial)
-    if is_too_large or not box.holds(part.design) { return :too_small }
-  }
-
+  if not trial.parts.all(part => packing.is_packed(part, trial)) { return :too_small }
   spare = box.depth_microns() - packed_height(trial)
   if spare < 0 { :too_shallow } else { :fits(spare) }
 }

@@ -22,9 +22,14 @@ pub data Block { part_id: Int?, x: Int, y: Int, outline: Outline, lift: Int = 0,
 
 pub data Layer { contents: Contents, label: Text, height: Int, blocks: List<Block> }
 
-// Parts that can't go in the box at all are left out.
+// A part is left out if it can't go in the box at all, or if it's tokens that no punchboard holds.
+pub fn is_packed(part: Part, project: Project) -> Bool {
+  is_unpunchable = part.design is :tokens(_) and printing.is_oversized(part, project)
+  project.box.holds(part.design) and not is_unpunchable
+}
+
 pub fn layers(project: Project, jobs: [Job]) -> List<Layer> {
-  packed = project.ordered_parts().filter(part => project.box.holds(part.design))
+  packed = project.ordered_parts().filter(part => is_packed(part, project))
   var found = jobs.filter_map(job => punchboard_layer(job))
   for part in packed {
     if part.design is :board(board) { found.push(board_layer(part, board, project)) }
