@@ -61,3 +61,8 @@ body { background: var(--desk) }
     var(--mat);
   color: #d9e8e2;
 }
+
+@media print {
+  body { background: none }
+  .screen-only, .toasts { display: none !important }
+}

@@ -11,6 +11,7 @@ import ./views/game_heading { GameHeading }
 import ./views/packed_height { PackedHeight }
 import ./views/part_editor { PartEditor }
 import ./views/parts_step { PartsStep }
+import ./views/request_step { RequestStep }
 import ./views/sheets_step { SheetsStep }
 import ./views/step_tabs { StepTabs }
 import ./views/top_bar { TopBar }
@@ -40,7 +41,7 @@ view Page() {
                 <BoardFits/>
                 <PackedHeight/>
               }
-              else => {}
+              :request => <RequestStep/>
             }
           </tabs.Panel>
         </div>

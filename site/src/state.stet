@@ -1,9 +1,11 @@
 // The project that's open, which is saved in the browser, and all that's worked out from it.
+import locale
 import storage
 import extra/undo
 import widgets/toasts
 import ./rules/example
 import ./rules/findings { Remedy, Step }
+import ./rules/finishing { Order }
 import ./rules/need { Need }
 import ./rules/packing
 import ./rules/parts { Design, Part }
@@ -18,6 +20,13 @@ pub live jobs = printing.jobs(@project)
 pub live layers = packing.layers(@project, @jobs)
 pub live findings = findings.check(@project, @jobs)
 
+// It's checked again here, since a file may say that it's finished when it shouldn't be.
+pub live order: Order? = if @project.finished_on is none {
+  none
+} else {
+  finishing.finish(@project)
+}
+
 var history = undo.History<Project>.new(max_steps: 200)
 
 // The control that made the latest change, if its changes in a row count as one step of the
@@ -27,7 +36,23 @@ var gesture: Text? = none
 pub live can_undo = @history.can_undo()
 pub live can_redo = @history.can_redo()
 
+// Any change takes a finished request back to being a draft.
 pub fn change(make_change: pure fn(edit Project), gesture: Str? = none) {
+  save(it => {
+    before = copy it
+    make_change(edit it)
+    if it != before { it.finished_on = none }
+  }, gesture)
+}
+
+pub fn finish() {
+  today = locale.local_date(Clock.now())
+  save(it => if finishing.blockers(it).is_empty() { it.finished_on = today })
+}
+
+pub fn reopen() { save(it => it.finished_on = none) }
+
+fn save(make_change: pure fn(edit Project), gesture: Str? = none) {
   before = copy @project
   @saved.change(it => make_change(edit it))
   if @project == before { return }

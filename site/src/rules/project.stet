@@ -65,3 +65,8 @@ pub fn Project.ordered_parts(self) -> List<Part> {
 
 // The chosen print runs, from the smallest up.
 pub fn Project.runs(self) -> List<PrintRun> { PrintRun.all.filter(run => @print_runs.has(run)) }
+
+pub fn Project.choose_run(edit self, run: PrintRun, is_chosen: Bool) {
+  @print_runs.retain(other => other != run)
+  if is_chosen { @print_runs.push(run) }
+}

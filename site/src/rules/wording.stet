@@ -100,3 +100,13 @@ pub fn counted(count: Int, noun: Str) -> Text { count.with_noun(noun, "{noun}s")
 pub fn piece_count(job: Job) -> Text { counted(job.layout.spots.size, piece_noun(job.stock)) }
 
 pub fn sheet_count(job: Job) -> Text { counted(job.layout.sheet_count, sheet_noun(job.stock)) }
+
+// A title as part of a file's name, in which only letters and digits are safe everywhere.
+pub fn file_stem(title: Str) -> Text {
+  var plain = ""
+  for letter in unicode.lower(title).chars {
+    plain.push_char(if unicode.is_letter(letter) or letter.is_digit() { letter } else { ' ' })
+  }
+
+  if plain.is_blank() { "game" } else { plain.first_bytes(80).words().list().join("-") }
+}

@@ -20,3 +20,6 @@ test "a part's size is given in the terms of its kind" {
   expect job_title(:cards(Deck { width: 44, height: 67 })) == "Mini cards, 300 gsm ivory core"
   expect job_title(:cards(Deck { width: 45, height: 67 })) == "45 × 67 mm cards, 300 gsm ivory core"
 }
+
+expect ["Harbor Lights", "Café: 2/3!", "???"].map(title => file_stem(title))
+  == ["harbor-lights", "café-2-3", "game"]

@@ -5,7 +5,7 @@ import ../rules/wording
 import ../state
 
 pub view Checks() {
-  <aside class="checks" aria-label="Checks" tabindex="-1">
+  <aside class="checks screen-only" aria-label="Checks" tabindex="-1">
     <h2>"Checks"</h2>
     if state.findings.is_empty() {
       <div class="all-clear">

@@ -5,7 +5,7 @@ import ../rules/wording
 import ../state
 
 pub view GameHeading() {
-  <div class="game-heading">
+  <div class="game-heading screen-only">
     <label class="title">
       "Game title"
       <input

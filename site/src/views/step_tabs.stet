@@ -8,7 +8,7 @@ import ../state
 pub view StepTabs() {
   <tabs.Tabs
     id="steps"
-    class="steps"
+    class="steps screen-only"
     aria-label="Steps"
     items={Step.all}
     selected={state.step}
@@ -37,7 +37,8 @@ fn summary(step: Step) -> Text {
     :box => "{wording.millimeters(packing.total_height(state.layers))} of {state.project.box.depth}"
     :request => {
       blockers = state.findings.count(finding => finding.severity == :blocker)
-      if blockers > 0 { "{blockers} to fix" } else { "Ready" }
+      if blockers > 0 { return "{blockers} to fix" }
+      if state.order is none { "Ready" } else { "Finished" }
     }
   }
 }

@@ -8,3 +8,9 @@ pub fn enter(tab: BrowserTab, field: Str, text: Str) {
 }
 
 pub fn go_to(tab: BrowserTab, step: Str) { tab.click(css("[role=tab] b", text: step)) }
+
+pub fn finish_example(tab: BrowserTab) {
+  tab.click("Fold it in six")
+  go_to(tab, "Request")
+  tab.click("Finish the request")
+}

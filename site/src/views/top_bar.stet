@@ -3,7 +3,7 @@ import icons { Icon }
 import ../state
 
 pub view TopBar() {
-  <header class="top-bar">
+  <header class="top-bar screen-only">
     <img src="/logo.svg" alt="" width="30" height="30"/>
     <h1>"Punchlist"</h1>
     <p class="wide-only">"Check your board game before you ask factories for a price"</p>

@@ -1,0 +1,165 @@
+// The document that goes to factories. The page, the plain text and the CSV all show this one
+// value.
+import csv
+import unicode
+import ./finishing { Line, Order }
+import ./packing
+import ./printing { Job }
+import ./wording
+
+pub data Fact { label: Text, value: Text }
+
+// The columns from `first_number` on hold numbers. They have no commas, which many factories would
+// read as decimal marks.
+pub data Table { title: Text, headings: List<Text>, first_number: Int, rows: List<List<Text>> }
+
+pub data Specification { title: Text, facts: List<Fact>, tables: List<Table>, notes: List<Text> }
+
+pub fn write(order: Order) -> Specification {
+  Specification {
+    title: order.project.title.trim(),
+    facts: facts(order),
+    tables: [components(order.lines), sheets(order.jobs), prices(order)].filter(
+      table => not table.rows.is_empty()
+    ),
+    notes: notes(order),
+  }
+}
+
+fn packed_height(order: Order) -> Int {
+  packing.total_height(packing.layers(order.project, order.jobs))
+}
+
+fn facts(order: Order) -> List<Fact> {
+  project = order.project
+  rulebook = "{wording.counted(project.rulebook_pages, "page")}, up to {wording.size(packing.rulebook_outline(project.box))}"
+  var found: List<Fact> = [
+    Fact { label: "From", value: "{project.designer.trim()}, {project.email.trim()}" },
+    Fact { label: "Plays with", value: wording.player_range(project.players) },
+    Fact { label: "Box, inside", value: wording.box_size(project.box) },
+    Fact { label: "Packed height", value: "about {wording.millimeters(packed_height(order))}" },
+    Fact { label: "Rulebook", value: if project.rulebook_pages == 0 { "none" } else { rulebook } },
+  ]
+  if project.finished_on is some(day) { found.insert(1, Fact { label: "Date", value: "{day}" }) }
+  found
+}
+
+fn components(lines: [Line]) -> Table {
+  Table {
+    title: "Components in each game",
+    headings: ["Part", "Kind", "Size", "Material", "Quantity"],
+    first_number: 4,
+    rows: lines.map(line => component_row(line)),
+  }
+}
+
+fn component_row(line: Line) -> List<Text> {
+  design = line.part.design
+  [
+    line.part.title(),
+    design.kind(),
+    wording.dimensions(design),
+    wording.material(design),
+    "{line.quantity}",
+  ]
+}
+
+fn sheets(jobs: [Job]) -> Table {
+  Table {
+    title: "Sample sheets for each game",
+    headings: ["Job", "Sheet size", "Pieces", "Sheets"],
+    first_number: 2,
+    rows: jobs.map(job => sheet_row(job)),
+  }
+}
+
+fn sheet_row(job: Job) -> List<Text> {
+  [
+    wording.job_title(job.stock),
+    wording.size(job.layout.sheet.outline),
+    "{job.layout.spots.size}",
+    "{job.layout.sheet_count}",
+  ]
+}
+
+// The factory fills in the blank cells.
+fn prices(order: Order) -> Table {
+  per_game = order.jobs.sum(job => job.layout.sheet_count)
+  Table {
+    title: "Please quote for",
+    headings: ["Copies", "Sheets in all", "Unit price", "Tooling", "Lead time"],
+    first_number: 0,
+    rows: order.project.runs().map(run => price_row(run.copies, per_game)),
+  }
+}
+
+fn price_row(copies: Int, sheets_per_game: Int) -> List<Text> {
+  ["{copies}", "{copies * sheets_per_game}", "", "", ""]
+}
+
+fn notes(order: Order) -> List<Text> {
+  project = order.project
+  var found: List<Text> = [
+    "Sizes are after trimming. The sample sheets allow {project.bleed} mm of bleed round each piece, and a margin of {project.margin} mm.",
+  ]
+  excess = packed_height(order) - project.box.depth_microns()
+  if excess > 0 {
+    found.push(
+      "The contents may stand {wording.millimeters(excess)} above the box. Please advise on its depth."
+    )
+  }
+
+  for line in project.notes.lines() {
+    if not line.is_blank() { found.push(unicode.trim(line)) }
+  }
+
+  found
+}
+
+// For the body of an email, where columns wouldn't line up.
+pub fn Specification.as_text(self) -> Text {
+  var lines: List<Text> = ["Request for quotation: {@title}", ""]
+  lines.append(@facts.map(fact => "{fact.label}: {fact.value}"))
+  for table in @tables {
+    lines.append(["", table.title])
+    lines.append(table.rows.map(row => "- {table.row_as_text(row)}"))
+  }
+
+  lines.append(["", "Notes"])
+  lines.append(@notes.map(note => "- {note}"))
+  "{lines.join("\n")}\n"
+}
+
+// Words speak for themselves, but a number needs its heading.
+fn Table.row_as_text(self, row: [Text]) -> Text {
+  var cells = List<Text>()
+  for column, cell in row {
+    cells.push(
+      if column < @first_number {
+        cell
+      } else {
+        "{@headings[column]}: {if cell.is_empty() { "____" } else { cell }}"
+      }
+    )
+  }
+
+  cells.join(" | ")
+}
+
+pub fn Specification.as_csv(self) -> Text {
+  var out = csv.Writer.for_people(',')
+  out.write_row(["Request for quotation", @title])
+  for fact in @facts { out.write_row([fact.label, fact.value]) }
+  for table in @tables {
+    out.write_row([""])
+    out.write_row([table.title])
+    out.write_row(table.headings)
+    for row in table.rows { out.write_row(row) }
+  }
+
+  out.write_row([""])
+  for note in @notes { out.write_row(["Note", note]) }
+
+  // Excel needs the mark at the start to read the file as UTF-8.
+  "\u{feff}{out.take_text()}"
+}

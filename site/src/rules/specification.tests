@@ -1,0 +1,59 @@
+import ./parts { Bits, Board, Deck }
+import ./project { Project }
+import ./sample { with_parts }
+
+fn written(project: Project) -> Specification {
+  write(finishing.finish(project) else panic("it's ready"))
+}
+
+test "the text has every fact, part, job and print run" {
+  var project = with_parts([(:deck(Deck {}), 56), (:deck(Deck {}), 0), (:board(Board {}), 1)])
+  project.parts[0].listed = 60
+  project.print_runs = [:of_2000, :of_500]
+  project.notes = "Linen finish.\n\n  Ship to Rotterdam. "
+
+  // The height is 8 mm of board, 18.6 mm of cards and 0.72 mm of rulebook.
+  expect written(project).as_text() == """
+    Request for quotation: Sample
+
+    From: Ada, ada@example.com
+    Plays with: 2–4 players
+    Box, inside: 290 × 290 × 70 mm
+    Packed height: about 27.4 mm
+    Rulebook: 12 pages, up to 280 × 280 mm
+
+    Components in each game
+    - Part 1 | deck | 63 × 88 mm | 300 gsm ivory core | Quantity: 60
+    - Part 3 | board | 500 × 500 mm, folded in four to 250 × 250 mm | 2 mm board | Quantity: 1
+
+    Sample sheets for each game
+    - Poker cards, 300 gsm ivory core | 650 × 590 mm | Pieces: 60 | Sheets: 2
+    - Boards, 2 mm | 1020 × 720 mm | Pieces: 1 | Sheets: 1
+
+    Please quote for
+    - Copies: 500 | Sheets in all: 1500 | Unit price: ____ | Tooling: ____ | Lead time: ____
+    - Copies: 2000 | Sheets in all: 6000 | Unit price: ____ | Tooling: ____ | Lead time: ____
+
+    Notes
+    - Sizes are after trimming. The sample sheets allow 3 mm of bleed round each piece, and a margin of 8 mm.
+    - Linen finish.
+    - Ship to Rotterdam.
+
+    """
+}
+
+test "the factory is told if the lid may not close" {
+  var project = with_parts([(:bits(Bits {}), 1)])
+  expect written(project).notes.size == 1
+  project.box.depth = 16
+  expect written(project).notes[1]
+    == "The contents may stand 0.8 mm above the box. Please advise on its depth."
+}
+
+test "a name can't break the CSV, or run in it as a formula" {
+  var project = with_parts([(:deck(Deck {}), 10)])
+  project.parts[0].name = `=1+1, "big"`
+  expect written(project)
+    .as_csv()
+    .contains(`"'=1+1, ""big""","deck","63 × 88 mm","300 gsm ivory core","10"`)
+}

@@ -1,0 +1,86 @@
+import test_tabs { BrowserTab, css, open_tab }
+import ./steps { enter, finish_example, go_to }
+
+with test_tabs
+
+const status = "footer [role=status]"
+
+test "a board that exceeds the box blocks finishing, to the millimeter" {
+  tab = open_tab("/")
+  go_to(tab, "Request")
+  expect tab.is_disabled("Finish the request")
+  expect tab.texts(css(status)) == ["You can't finish yet. Harbor board won't fit in the box."]
+
+  for (length, is_blocked) in [("419", true), ("420", false)] {
+    go_to(tab, "Box")
+    enter(tab, "Length (mm)", length)
+    go_to(tab, "Request")
+    expect tab.is_disabled("Finish the request") == is_blocked
+  }
+}
+
+test "a request needs a name, an email address and a print run" {
+  tab = open_tab("/")
+  tab.click("Fold it in six")
+  go_to(tab, "Request")
+  expect tab.texts(css(status)) == ["Nothing blocks this, though 2 checks are worth a look."]
+  tab.type("Your name or studio", " ")
+  tab.type("Email for quotes", "mara@")
+  for run in ["1,000", "2,000", "5,000"] { tab.click(run) }
+  expect tab.is_disabled("Finish the request")
+  expect tab.texts(css(status)) == [
+    "You can't finish yet. Your name is missing. There's no valid email address. No print run is chosen.",
+  ]
+}
+
+fn column(tab: BrowserTab, table: Int, position: Int) -> List<Text> {
+  tab.texts(css("article > section:nth-of-type({table}) td:nth-child({position})"))
+}
+
+test "the specification orders what the rules need, even where the list was short" {
+  tab = open_tab("/")
+  finish_example(tab)
+  expect column(tab, 1, 1)[3] == "Coins"
+  expect column(tab, 1, 5) == ["92", "18", "70", "70", "45", "24", "1", "5", "22"]
+  expect column(tab, 2, 4) == ["3", "1", "3", "1", "1"]
+  expect column(tab, 3, 1) == ["1000", "2000", "5000"]
+  expect column(tab, 3, 2) == ["9000", "18000", "45000"]
+  expect tab.is_visible("about 52 mm") and tab.is_visible("Mara Lindqvist, mara@example.com")
+}
+
+test "the specification can be copied and downloaded" {
+  tab = open_tab("/")
+  finish_example(tab)
+  tab.click("Copy for an email")
+  expect (tab.copied() else "").contains(
+    "- Coins | tokens | 20 mm round | 2 mm punchboard | Quantity: 70\n"
+  )
+  tab.click("Download CSV")
+  expect tab.downloads().map(file => file.name) == ["harbor-lights-request.csv"]
+  expect tab.downloads()[0].text().contains("Coins,tokens,20 mm round,2 mm punchboard,70\r\n")
+}
+
+test "a finished request lasts until the game changes, in any tab" {
+  tab = open_tab("/")
+  finish_example(tab)
+  tab.reload()
+  go_to(tab, "Request")
+  expect tab.is_visible("Download CSV") and tab.is_visible("Finished")
+
+  other = open_tab("/")
+  other.type("Most players", "6")
+  expect not tab.is_visible("Download CSV") and tab.is_visible("Finish the request")
+  other.click("Undo last change")
+  tab.click("Reopen")
+  expect tab.is_visible("Finish the request")
+}
+
+test "a printout has just the specification" {
+  tab = open_tab("/")
+  finish_example(tab)
+  tab.set_printing(true)
+  expect tab.is_visible(css("article"))
+  for target in ["Punchlist", "Game title", "Checks", "Download CSV", "Finished"] {
+    expect not tab.is_visible(target)
+  }
+}

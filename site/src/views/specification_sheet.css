@@ -1,0 +1,25 @@
+.sending { display: flex; flex-wrap: wrap; gap: 0.5rem }
+.sending .ghost { margin-inline-start: auto }
+
+article.panel { gap: 1.5rem; padding: clamp(1rem, 4vw, 3rem); border-radius: 4px; outline: none; color: var(--foreground); overflow-wrap: break-word }
+
+.summary { display: grid; grid-template-columns: minmax(0, 1fr) 11rem; gap: 1.5rem; align-items: center }
+.summary :global(svg.exploded) { height: 14rem }
+.kicker { margin: 0; color: var(--primary-text); font-size: 0.8rem; font-weight: 700; letter-spacing: 0.1em; text-transform: uppercase }
+article.panel h2 { margin: 0.2rem 0 1rem; font-size: 2.3rem }
+
+dl { display: grid; grid-template-columns: minmax(0, 1fr); gap: 0.3rem; margin: 0 }
+dl div { display: grid; grid-template-columns: 7rem minmax(0, 1fr) }
+dt { color: var(--muted-foreground) }
+dd { margin: 0 }
+
+h3 { margin: 0 0 0.4rem; font: 600 1.15rem var(--font-heading); break-after: avoid }
+ul { margin: 0 }
+
+@media screen and (width < 40rem) {
+  .summary { grid-template-columns: minmax(0, 1fr) }
+}
+
+@media print {
+  article.panel { padding: 0; border: 0; box-shadow: none }
+}
