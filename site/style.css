@@ -7,6 +7,7 @@
   --font-heading: "Iowan Old Style", "Palatino Linotype", Palatino, Georgia, serif;
   --desk: light-dark(#f5f0e6, #171613);
   --mat: light-dark(#17423d, #10302c);
+  --note: light-dark(#e9dfc9, #2a261d);
   --paper: #fffdf7;
   --chipboard: #cdb48b;
   --shadow: 0 1px 2px rgb(60 45 20 / 0.06), 0 4px 16px rgb(60 45 20 / 0.05);

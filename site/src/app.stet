@@ -1,4 +1,5 @@
 // Punchlist checks a board game's parts, and writes the request that goes to factories.
+import widgets/dialog
 import widgets/shortcuts { Command }
 import widgets/tabs
 import widgets/toasts
@@ -11,6 +12,7 @@ import ./views/game_heading { GameHeading }
 import ./views/packed_height { PackedHeight }
 import ./views/part_editor { PartEditor }
 import ./views/parts_step { PartsStep }
+import ./views/project_actions { ExampleNote }
 import ./views/request_step { RequestStep }
 import ./views/sheets_step { SheetsStep }
 import ./views/step_tabs { StepTabs }
@@ -27,6 +29,7 @@ view Page() {
 
   <div on.keydown={if @listener.press(event, @commands) is some(shortcut) { run(shortcut) }}>
     <TopBar/>
+    <ExampleNote/>
     <main>
       <GameHeading/>
       <div class="workbench">
@@ -49,6 +52,7 @@ view Page() {
       </div>
     </main>
     if state.editing is some(part) { <PartEditor key={part.id} part={part}/> }
+    <dialog.ConfirmDialog/>
     <toasts.ToastList/>
     <tooltips.Tooltips/>
   </div>

@@ -52,6 +52,12 @@ pub fn finish() {
 
 pub fn reopen() { save(it => it.finished_on = none) }
 
+pub fn replace_project(next: Project) {
+  save(it => it = copy next)
+  @step = :parts
+  close_editor()
+}
+
 fn save(make_change: pure fn(edit Project), gesture: Str? = none) {
   before = copy @project
   @saved.change(it => make_change(edit it))

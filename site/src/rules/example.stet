@@ -4,17 +4,23 @@ import ./need { Amount, Need, PlayerCount, Players }
 import ./parts { Bits, Board, Deck, Part, Tokens }
 import ./project { Project }
 
+const title = "Harbor Lights"
+const email = "mara@example.com"
+
 pub fn harbor_lights() -> Project {
   Project {
-    title: "Harbor Lights",
+    title,
     players: Players { fewest: 1, most: 5 },
     parts: decks() + tokens() + boards_and_bits(),
     rulebook_pages: 16,
     print_runs: [:of_1000, :of_2000, :of_5000],
     designer: "Mara Lindqvist",
-    email: "mara@example.com",
+    email,
   }
 }
+
+// It stops being the example once it has a title or an address of its own.
+pub fn is_example(project: Project) -> Bool { project.title == title and project.email == email }
 
 fn except_at(count: PlayerCount, amount: Amount) -> Map<PlayerCount, Amount> {
   Map.of([(count, amount)], exception => exception)

@@ -1,13 +1,15 @@
 // The page's name, and the buttons that act on the whole project.
 import icons { Icon }
 import ../state
+import ./project_actions { ProjectButtons }
 
 pub view TopBar() {
   <header class="top-bar screen-only">
     <img src="/logo.svg" alt="" width="30" height="30"/>
     <h1>"Punchlist"</h1>
-    <p class="wide-only">"Check your board game before you ask factories for a price"</p>
-    <div class="tools dark">
+    <p>"Check your board game before you ask factories for a price"</p>
+    <div class="tools">
+      <ProjectButtons/>
       <button
         class="ghost icon"
         aria-label="Undo last change"

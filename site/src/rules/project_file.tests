@@ -1,0 +1,14 @@
+import ./example
+
+const saved = write(example.harbor_lights())
+
+expect read(saved) == example.harbor_lights()
+expect read(saved.replace(`"id":2`, `"id":1`)) == example.harbor_lights()
+
+test "anything but a project is refused" { expect read(each("", `{}`, "[1]", "Coins, 70")) is none }
+
+test "a project with an impossible number is refused" {
+  (from, to) =
+    each((`"width":840`, `"width":0`), (`"fewest":1`, `"fewest":6`), (`"bleed":3`, `"bleed":0`))
+  expect saved.contains(from) and read(saved.replace(from, to)) is none
+}

@@ -1,0 +1,91 @@
+import test_tabs { BrowserTab, css, open_tab }
+import time
+import ./steps { enter, go_to }
+
+with test_tabs
+
+fn open_file(tab: BrowserTab, text: Str) {
+  tab.add_file("game.json", "application/json", text.bytes)
+  tab.type(css("input[type=file]"), "game.json")
+}
+
+test "a game goes from a blank page to a finished request" {
+  tab = open_tab("/")
+  tab.click("Start your own game")
+  expect not tab.is_visible("Start your own game")
+  for (step, empty) in [
+    ("Sheets", "There's nothing to print yet."),
+    ("Box", "0.8 mm"),
+    ("Request", "4 to fix"),
+  ] {
+    go_to(tab, step)
+    expect tab.is_visible(empty)
+  }
+
+  tab.type("Game title", "Moths")
+  tab.type("Your name or studio", "Ada")
+  tab.type("Email for quotes", "ada@example.com")
+  go_to(tab, "Parts")
+  tab.click("Add a deck")
+  enter(tab, "In every game", "56")
+  expect tab.texts(css("dialog .findings strong")) == ["2 extra cards cost a whole sheet"]
+  tab.click("Done")
+  go_to(tab, "Request")
+  tab.click("Finish the request")
+  expect tab.texts(css("article td"))[..9] == [
+    "New deck",
+    "deck",
+    "63 × 88 mm",
+    "300 gsm ivory core",
+    "56",
+    "Poker cards, 300 gsm ivory core",
+    "650 × 590 mm",
+    "56",
+    "2",
+  ]
+}
+
+test "work isn't replaced without asking, and Undo brings it back" {
+  tab = open_tab("/")
+  tab.type("Game title", "Mine")
+  for (answer, title) in [("Cancel", "Mine"), ("Replace it", "")] {
+    tab.click("New")
+    tab.click("A blank game")
+    tab.click(answer)
+    expect tab.value("Game title") == title
+  }
+
+  tab.click("Undo last change")
+  expect tab.value("Game title") == "Mine"
+}
+
+test "a saved file opens in another browser" {
+  tab = open_tab("/")
+  tab.type("Most players", "6")
+  tab.click("Save to a file")
+  expect tab.downloads()[0].name == "harbor-lights.punchlist.json"
+
+  other = open_tab("/", browser: "laptop")
+  open_file(other, tab.downloads()[0].text())
+  expect other.is_visible("1–6 players")
+  expect other.texts(css(".ordered")) == tab.texts(css(".ordered"))
+}
+
+test "a file that isn't a game is refused" {
+  tab = open_tab("/")
+  open_file(tab, `{"name": "something else"}`)
+  expect tab.has_text(css(".toast"), "“game.json” isn't a game that was saved by Punchlist.")
+  expect tab.value("Game title") == "Harbor Lights"
+}
+
+test "a file can't finish a request whose board doesn't fit" {
+  tab = open_tab("/")
+  open_file(tab, project_file.write(Project {
+    ..example.harbor_lights(),
+    title: "Forged",
+    finished_on: time.Date.of(2027, 1, 8),
+  }))
+
+  go_to(tab, "Request")
+  expect tab.value("Game title") == "Forged" and tab.is_disabled("Finish the request")
+}
