@@ -38,7 +38,9 @@ body { background: var(--desk) }
   border: 1px solid var(--border);
   border-radius: 12px;
   background: var(--card);
+  outline: none;
   box-shadow: var(--shadow);
+  scroll-margin: 1rem;
 }
 
 .panel > header { display: flex; flex-wrap: wrap; gap: 0.75rem 1.5rem; align-items: start; justify-content: space-between }

@@ -15,7 +15,7 @@ import ./views/parts_step { PartsStep }
 import ./views/project_actions { ExampleNote }
 import ./views/request_step { RequestStep }
 import ./views/sheets_step { SheetsStep }
-import ./views/step_tabs { StepTabs }
+import ./views/step_tabs { NextStep, StepTabs }
 import ./views/top_bar { TopBar }
 
 type Shortcut = undo | redo
@@ -47,6 +47,7 @@ view Page() {
               :request => <RequestStep/>
             }
           </tabs.Panel>
+          <NextStep/>
         </div>
         <Checks/>
       </div>

@@ -27,3 +27,12 @@ test "the game is still there after a reload, and the same in another tab" {
   tab.reload()
   expect tab.value("Game title") == "Tidewater" and tab.is_visible("3–5 players")
 }
+
+test "Next leads through the steps, and the tabs sum each one up" {
+  tab = open_tab("/")
+  expect tab.texts(css("[role=tab] small")) == ["347 pieces", "9 sheets", "40 mm of 70", "1 to fix"]
+  for step in ["Sheets", "Box", "Request"] {
+    tab.click("Next: {step}")
+    expect tab.texts(css("[aria-selected=true] b")) == [step]
+  }
+}

@@ -24,14 +24,26 @@ pub table Step | label: Str {
   request      | "Request"
 }
 
+// Where on the page a finding can be seen. Each case's name is the id of an element.
+pub table Place | step: Step {
+  title         | :parts
+  parts         | :parts
+  sheets        | :sheets
+  box           | :box
+  boards        | :box
+  packed_height | :box
+  designer      | :request
+  email         | :request
+  print_runs    | :request
+}
+
 pub data Remedy { label: Text, fix: Fix }
 
-// `step` is where on the page the trouble can be seen, and `part_ids` are the parts that it
-// concerns.
+// `part_ids` are the parts that it concerns.
 pub data Finding {
   key id: Text,
   severity: Severity,
-  step: Step,
+  place: Place,
   part_ids: List<Int> = [],
   title: Text,
   detail: Text,
@@ -55,7 +67,7 @@ fn explain(blocker: Blocker, project: Project) -> Finding {
     :unnamed(part) => Finding {
       id: "unnamed {part.id}",
       severity: :blocker,
-      step: :parts,
+      place: :parts,
       part_ids: [part.id],
       title: "A part has no name",
       detail: "A factory needs something to call the {part.design.kind()}.",
@@ -63,22 +75,22 @@ fn explain(blocker: Blocker, project: Project) -> Finding {
     :nothing_ordered => Finding {
       id: "nothing ordered",
       severity: :blocker,
-      step: :parts,
+      place: :parts,
       title: "There's nothing to order yet",
       detail: "Add a deck, some tokens or a board, and say how many the rules need.",
     }
     :missing(detail) => {
-      (step, title, why) = ask_for(detail)
-      Finding { id: "missing {detail.name}", severity: :blocker, step, title, detail: why }
+      (place, title, why) = ask_for(detail)
+      Finding { id: "missing {detail.name}", severity: :blocker, place, title, detail: why }
     }
   }
 }
 
-table ask_for(detail: Detail) -> (Step, Str, Str) {
-  :title      => (:parts, "The game has no title", "A working title will do.")
-  :designer   => (:request, "Your name is missing", "Factories need to know who's asking.")
-  :email      => (:request, "There's no valid email address", "It's where the quotes will be sent.")
-  :print_runs => (:request, "No print run is chosen", "Choose at least one quantity to be priced.")
+table ask_for(detail: Detail) -> (Place, Str, Str) {
+  :title      => (:title, "The game has no title", "A working title will do.")
+  :designer   => (:designer, "Your name is missing", "Factories need to know who's asking.")
+  :email      => (:email, "There's no valid email address", "It's where the quotes will be sent.")
+  :print_runs => (:print_runs, "No print run is chosen", "Choose at least one quantity to be priced.")
 }
 
 fn outside_box(part: Part, project: Project) -> Finding {
@@ -96,7 +108,7 @@ fn outside_box(part: Part, project: Project) -> Finding {
   Finding {
     id: "outside {part.id}",
     severity: :blocker,
-    step: :box,
+    place: if part.design is :board(_) { :boards } else { :box },
     part_ids: [part.id],
     title: "{part.title()} won't fit in the box",
     detail,
@@ -119,7 +131,7 @@ fn oversized(part: Part, project: Project) -> Finding {
   Finding {
     id: "oversized {part.id}",
     severity: :blocker,
-    step: :sheets,
+    place: :sheets,
     part_ids: [part.id],
     title: "{part.title()} won't fit on a {noun}",
     detail: "One piece is {wording.size(part.design.outline())}. The {noun} is {wording.size(sheet.outline)}, and margin and bleed take {sheet.margin + sheet.bleed} mm from each edge.",
@@ -138,7 +150,7 @@ fn check_list(part: Part, project: Project) -> Finding? {
   Finding {
     id: "short {part.id}",
     severity: :warning,
-    step: :parts,
+    place: :parts,
     part_ids: [part.id],
     title: "{part.title()}: your list runs out with {short_at}",
     detail: "It has {listed.with_commas()}, but the rules need up to {peak.with_commas()}, so that's what is ordered.",
@@ -156,7 +168,7 @@ fn unused(part: Part, project: Project) -> Finding {
   Finding {
     id: "unused {part.id}",
     severity: :warning,
-    step: :parts,
+    place: :parts,
     part_ids: [part.id],
     title: "{part.title()}: not used with {wording.player_range(project.players)}",
     detail: if ordered == 0 {
@@ -175,7 +187,7 @@ fn check_clearance(part: Part, project: Project) -> Finding? {
   Finding {
     id: "tight {part.id}",
     severity: :warning,
-    step: :box,
+    place: :boards,
     part_ids: [part.id],
     title: "{part.title()} only just fits",
     detail: "There's {clearance} mm to spare, so it may jam if it's cut slightly large.",
@@ -195,7 +207,7 @@ fn check_height(project: Project, jobs: [Job]) -> Finding? {
   Finding {
     id: "height",
     severity: :warning,
-    step: :box,
+    place: :packed_height,
     title: "The lid may not close",
     detail: "Packed, the game is about {wording.millimeters(height)} high, which is {wording.millimeters(excess)} more than the box holds.",
     remedies,
@@ -218,7 +230,7 @@ fn check_spill(job: Job, project: Project) -> Finding? {
   Finding {
     id: "spill {job.layout.batches[0].part_id}",
     severity: :saving,
-    step: :sheets,
+    place: :sheets,
     part_ids: job.layout.batches.map(batch => batch.part_id),
     title: "{counted(extra, "extra {piece}")} {if extra == 1 { "costs" } else { "cost" }} a whole {sheet}",
     detail: "{rest} {advice}",

@@ -9,7 +9,7 @@ import ./piece
 
 pub view BoardFits() {
   if state.project.parts.any(part => part.design is :board(_)) {
-    <section class="panel">
+    <section id="boards" class="panel" tabindex="-1">
       <hgroup>
         <h2>"Boards"</h2>
         <p>

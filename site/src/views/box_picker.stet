@@ -9,7 +9,7 @@ import ./number_field { NumberField }
 pub view BoxPicker() {
   box = state.project.box
 
-  <section class="panel">
+  <section id="box" class="panel" tabindex="-1">
     <hgroup>
       <h2>"Box"</h2>
       <p>"Pick a common size, or enter your own. These are the inside dimensions."</p>

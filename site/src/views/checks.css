@@ -21,9 +21,11 @@ li {
 li small { display: flex; gap: 0.35rem; align-items: center; color: var(--ink); font-size: 0.75rem; font-weight: 600 }
 p { margin: 0; font-size: 0.85rem }
 
-.remedies { display: flex; flex-wrap: wrap; gap: 0.4rem; margin-top: 0.3rem }
+.remedies { display: flex; flex-wrap: wrap; align-items: center; gap: 0.4rem; margin-top: 0.3rem }
 .remedies:empty { display: none }
-.remedies button { height: auto; min-height: 1.75rem; white-space: normal }
+.remedies .small { height: auto; min-height: 1.75rem; background: var(--card); box-shadow: 0 0 0 1px color-mix(in oklab, var(--ink) 35%, transparent); white-space: normal }
+.remedies .small:hover { box-shadow: 0 0 0 2px var(--ink) }
+.remedies .link { margin-inline-start: auto; color: var(--ink); font-size: 0.8rem }
 
 .all-clear {
   display: grid;

@@ -16,11 +16,11 @@ pub view Checks() {
         </p>
       </div>
     }
-    <FindingList findings={state.findings}/>
+    <FindingList findings={state.findings} has_links={true}/>
   </aside>
 }
 
-pub view FindingList(findings: [Finding]) {
+pub view FindingList(findings: [Finding], has_links: Bool = false) {
   <ul class="findings">
     for finding in findings {
       <li data-severity={finding.severity.name}>
@@ -38,8 +38,23 @@ pub view FindingList(findings: [Finding]) {
           for remedy in finding.remedies key remedy.label {
             <button class="small" on.click={state.apply(remedy)}>{remedy.label}</button>
           }
+          if has_links {
+            <button class="link" aria-label="Show: {finding.title}" on.click={show(finding)}>
+              "Show"
+            </button>
+          }
         </div>
       </li>
     }
   </ul>
+}
+
+// Goes to where a finding can be seen, or put right by hand.
+fn show(finding: Finding) {
+  state.go_to(finding.place.step)
+  if finding.place == :parts and finding.part_ids.first() is some(id) {
+    return state.open_editor(id)
+  }
+
+  Window.focus(finding.place.name)
 }

@@ -27,3 +27,25 @@ test "the editor shows a part's own findings as they arise" {
   expect tab.texts(css("dialog .findings strong"))
     == ["Contracts: your list runs out with 3–5 players"]
 }
+
+test "Show goes to where each finding is" {
+  tab = open_tab("/")
+  tab.click("Show: Harbor board won't fit in the box")
+  expect tab.is_focused(css("#boards")) and tab.is_visible("Sticks out by 130 mm")
+  tab.click("Show: 2 extra cards cost a whole sheet")
+  expect tab.is_visible("Only 2 cards")
+  tab.click("Show: Coins: your list runs out with 5 players")
+  expect tab.value("Name") == "Coins"
+  tab.click("Done")
+  tab.click("Start your own game")
+  tab.click("Show: There's no valid email address")
+  expect tab.is_focused("Email for quotes")
+}
+
+test "a double click on a remedy doesn't also take the next one" {
+  tab = open_tab("/")
+  tab.type("Most players", "6")
+  expect tab.count(css(".listed .danger")) == 7
+  tab.double_click("List 96")
+  expect tab.count(css(".listed .danger")) == 6
+}

@@ -13,7 +13,7 @@ pub view PackedHeight() {
   left_out =
     state.project.ordered_parts().filter(part => not packing.is_packed(part, state.project))
 
-  <section class="panel">
+  <section id="packed_height" class="panel" tabindex="-1">
     <hgroup>
       <h2>"Packed height"</h2>
       <p>"An estimate of the game as it leaves the factory, unpunched and with no insert."</p>

@@ -32,7 +32,7 @@ pub view PartsStep() {
   live table =
     data_table.table(@rows, row => "{row.id}", @columns, @query, on.query: @query = value)
 
-  <section class="panel">
+  <section id="parts" class="panel" tabindex="-1">
     <header>
       <hgroup>
         <h2>"Parts"</h2>

@@ -12,7 +12,7 @@ view RequestForm() {
   live blockers = state.findings.filter(finding => finding.severity == :blocker)
   live others = state.findings.size - @blockers.size
 
-  <section class="panel">
+  <section id="request" class="panel" tabindex="-1">
     <hgroup>
       <h2>"Request"</h2>
       <p>"Finishing writes a specification for you to send. This page sends nothing itself."</p>
@@ -21,6 +21,7 @@ view RequestForm() {
       <label>
         "Your name or studio"
         <input
+          id="designer"
           autocomplete="name"
           value={state.project.designer}
           on.input={state.change(it => it.designer = copy value, gesture: "designer")}
@@ -29,6 +30,7 @@ view RequestForm() {
       <label>
         "Email for quotes"
         <input
+          id="email"
           inputmode="email"
           autocomplete="email"
           value={state.project.email}
@@ -68,7 +70,7 @@ fn readiness(blockers: [Text], others: Int) -> Text {
 }
 
 view PrintRuns() {
-  <fieldset>
+  <fieldset id="print_runs" tabindex="-1">
     <legend>"Copies to be priced"</legend>
     <div class="runs">
       for run in PrintRun.all {

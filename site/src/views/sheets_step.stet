@@ -16,7 +16,7 @@ import ./sheet_drawing { SheetDrawing }
 const most_previews = 4
 
 pub view SheetsStep() {
-  <section class="panel">
+  <section id="sheets" class="panel" tabindex="-1">
     <hgroup>
       <h2>"Printing sheets"</h2>
       <p>

@@ -31,6 +31,8 @@
 .mark[data-severity="warning"] { background: var(--warning-mark) }
 .mark[data-severity="saving"] { background: var(--chart-1) }
 
+.next { justify-self: end }
+
 @media (width < 40rem) {
   .steps { gap: 0.3rem }
   .steps :global([role="tab"]) { align-items: start; padding: 0.5rem }

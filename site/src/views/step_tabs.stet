@@ -1,4 +1,5 @@
 // The four steps, each with its main figure and a mark for its most serious finding.
+import icons { Icon }
 import widgets/tabs
 import ../rules/findings { Step }
 import ../rules/packing
@@ -17,7 +18,7 @@ pub view StepTabs() {
     view label(step) {
       <span class="number" aria-hidden="true">{Int(step) + 1}</span>
       <span class="words"><b>{step.label}</b><small>{summary(step)}</small></span>
-      if state.findings.first_where(finding => finding.step == step) is some(worst) {
+      if state.findings.first_where(finding => finding.place.step == step) is some(worst) {
         <span
           class="mark"
           data-severity={worst.severity.name}
@@ -41,4 +42,17 @@ fn summary(step: Step) -> Text {
       if state.order is none { "Ready" } else { "Finished" }
     }
   }
+}
+
+pub view NextStep() {
+  if Step.all.get(Int(state.step) + 1) is some(next) {
+    <button class="primary next screen-only" on.click={go_on_to(next)}>
+      "Next: {next.label}" <Icon name={icons.arrow_right}/>
+    </button>
+  }
+}
+
+fn go_on_to(step: Step) {
+  state.go_to(step)
+  Window.focus(step.name)
 }
