@@ -13,7 +13,7 @@
   --shadow: 0 1px 2px rgb(60 45 20 / 0.06), 0 4px 16px rgb(60 45 20 / 0.05);
 }
 
-body { background: var(--desk) }
+html, body { background: var(--desk) }
 
 /* A part has the same color wherever it's drawn. */
 [data-tone="0"] { --tone: #7f9a3c }
@@ -30,7 +30,6 @@ body { background: var(--desk) }
 [data-contents="rulebook"] { --tone: #f4efe2 }
 
 .panel {
-  --background: var(--card);
   display: grid;
   grid-template-columns: minmax(0, 1fr);
   gap: 1rem;
@@ -47,6 +46,8 @@ body { background: var(--desk) }
 .panel > header hgroup { flex: 1 1 18rem }
 .panel h2 { font: 600 1.35rem var(--font-heading) }
 .panel hgroup p { color: var(--muted-foreground) }
+
+.panel :is(table, thead, tr, th) { --background: var(--card); --row-background: var(--card) }
 
 .fields { display: grid; grid-template-columns: repeat(auto-fit, minmax(7.5rem, 1fr)); gap: 0.75rem; align-items: start }
 
@@ -66,6 +67,6 @@ body { background: var(--desk) }
 }
 
 @media print {
-  body { background: none }
+  html, body { background: none }
   .screen-only, .toasts { display: none !important }
 }

@@ -1,4 +1,5 @@
 import test_tabs { css, open_tab }
+import ./views/steps { go_to }
 
 with test_tabs
 
@@ -30,9 +31,25 @@ test "the game is still there after a reload, and the same in another tab" {
 
 test "Next leads through the steps, and the tabs sum each one up" {
   tab = open_tab("/")
-  expect tab.texts(css("[role=tab] small")) == ["347 pieces", "9 sheets", "40 mm of 70", "1 to fix"]
+  expect tab.texts(css("[role=tab] small")) == ["347 pieces", "9 sheets", "Too small", "1 to fix"]
+  tab.click("Fold it in six")
+  expect tab.texts(css("[role=tab] small"))[2..] == ["52 mm of 70", "Ready"]
   for step in ["Sheets", "Box", "Request"] {
     tab.click("Next: {step}")
     expect tab.texts(css("[aria-selected=true] b")) == [step]
   }
+}
+
+test "every step fits a phone, even with twelve players" {
+  tab = open_tab("/")
+  tab.resize(360, 740)
+  tab.type("Most players", "12")
+  tab.click("Fold it in six")
+  for step in ["Parts", "Sheets", "Box", "Request"] {
+    go_to(tab, step)
+    expect not tab.overflows_horizontally(css("html"))
+  }
+
+  tab.click("Finish the request")
+  expect not tab.overflows_horizontally(css("html"))
 }

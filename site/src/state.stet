@@ -18,6 +18,10 @@ live saved = storage.slot("project", example.harbor_lights(), on.outside_change:
 pub live project = @saved.value
 pub live jobs = printing.jobs(@project)
 pub live layers = packing.layers(@project, @jobs)
+
+pub live left_unpacked =
+  @project.ordered_parts().filter(part => not packing.is_packed(part, @project))
+
 pub live findings = findings.check(@project, @jobs)
 
 // It's checked again here, since a file may say that it's finished when it shouldn't be.

@@ -38,3 +38,11 @@ p { margin: 0; font-size: 0.85rem }
 }
 
 .all-clear :global(svg) { width: 2.25rem; height: 2.25rem; color: var(--success) }
+
+/* With no room at the side, the findings are a row above the steps, which scrolls sideways. */
+@media (width < 64rem) {
+  .checks { order: -1; grid-template-columns: minmax(0, 1fr) }
+  .checks .findings { grid-auto-columns: min(19rem, 85%); grid-auto-flow: column; overflow-x: auto; scroll-snap-type: x proximity }
+  .checks li { grid-template-rows: auto auto 1fr; scroll-snap-align: start }
+  .all-clear { padding-block: 0.75rem }
+}

@@ -1,11 +1,9 @@
-.need-bars { display: flex; gap: 2px; margin: 0; padding: 0; list-style: none }
+.need-bars { display: grid; grid-template-columns: repeat(var(--columns), minmax(2.1rem, 1fr)); gap: 2px; margin: 0; padding: 0; list-style: none }
 
 li {
   position: relative;
   display: grid;
-  flex: 1;
   place-content: center;
-  min-width: 1.6rem;
   height: 2.5rem;
   margin: 0;
   overflow: hidden;

@@ -5,10 +5,13 @@ import ../rules/wording
 import ./piece
 
 pub view NeedBars(part: Part, players: Players) {
-  peak = part.need.peak(players)
+  (peak, counts) = (part.need.peak(players), players.counts())
 
-  <ol class="need-bars" data-tone={piece.tone(part.id)}>
-    for count in players.counts() {
+  // More than six bars go in two even rows.
+  columns = if counts.size > 6 { counts.size.ceil_div(2) } else { counts.size }
+
+  <ol class="need-bars" style.--columns={columns} data-tone={piece.tone(part.id)}>
+    for count in counts {
       needed = part.need.at(count)
       <li
         class.peak={needed == peak}

@@ -10,8 +10,7 @@ pub view PackedHeight() {
   (box, layers) = (state.project.box, state.layers)
   height = packing.total_height(layers)
   spare = box.depth_microns() - height
-  left_out =
-    state.project.ordered_parts().filter(part => not packing.is_packed(part, state.project))
+  left_out = state.left_unpacked
 
   <section id="packed_height" class="panel" tabindex="-1">
     <hgroup>

@@ -10,7 +10,7 @@ header input { flex: 1; min-width: 0; height: 2.75rem; font: 600 1.3rem var(--fo
 section { display: grid; grid-template-columns: minmax(0, 1fr); gap: 0.7rem; padding: 1rem 1.25rem; border-top: 1px solid var(--border) }
 h3 { margin: 0; color: var(--primary-text); font-size: 0.75rem; letter-spacing: 0.06em; text-transform: uppercase }
 
-.exceptions { display: grid; grid-template-columns: repeat(auto-fill, minmax(4.4rem, 1fr)); gap: 0.4rem }
+.exceptions { display: grid; grid-template-columns: repeat(auto-fill, minmax(3.9rem, 1fr)); gap: 0.4rem }
 .exceptions :global(label) { gap: 0.15rem; color: var(--muted-foreground); font-size: 0.75rem; text-align: center }
 .exceptions :global(input) { width: 100%; text-align: center }
 .exceptions :global(.is-set input) { border-color: var(--primary); background: var(--selected); font-weight: 700 }

@@ -8,3 +8,10 @@
 
 .part-name button { font-weight: 600; text-align: start; white-space: normal }
 .add-buttons { display: flex; flex-wrap: wrap; gap: 0.4rem }
+
+@media (width < 40rem) {
+  .add-buttons { flex: 1 1 100%; gap: 0.25rem }
+  .add-buttons button { flex: auto; gap: 0.2rem; padding-inline: 0.4rem }
+  .part-name small { font-weight: 400; white-space: normal }
+  .parts-table :global(td.need-cell) { flex-basis: 100%; grid-column: 1 / -1; width: 100% }
+}

@@ -31,7 +31,9 @@ pub view SheetsStep() {
     }
     if state.jobs.is_empty() { <p class="empty">"There's nothing to print yet."</p> }
   </section>
-  for job in state.jobs key wording.job_title(job.stock) { <JobPanel job={job}/> }
+  <div class="jobs">
+    for job in state.jobs key wording.job_title(job.stock) { <JobPanel job={job}/> }
+  </div>
 }
 
 view SheetSettings() {
@@ -67,7 +69,7 @@ view JobPanel(job: Job) {
   live last = job.layout.sheet_count - 1
   live has_spill = not spill.spilled(job.layout).is_empty()
 
-  <section class="panel job">
+  <section class="panel job" class.single={@last == 0}>
     <header>
       <hgroup>
         <h3>{wording.job_title(job.stock)}</h3>

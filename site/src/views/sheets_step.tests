@@ -15,9 +15,9 @@ test "each job says how many sheets it takes, and what's on each" {
     == ["3 sheets", "1 sheet", "3 punchboards", "1 sheet", "1 sheet"]
   expect tab.is_visible("9 sheets")
   expect tab.is_visible("110 cards on 650 × 590 mm. A sheet holds 54, so there's room for 52 more.")
-  expect tab.texts(css(".job:nth-of-type(2) figcaption"))
+  expect tab.texts(css(".job:nth-of-type(1) figcaption"))
     == ["54 cards", "54 cards", "Only 2 cards"]
-  expect tab.texts(css(".job:nth-of-type(4) .legend li"))
+  expect tab.texts(css(".job:nth-of-type(3) .legend li"))
     == ["Coins × 70", "Cargo crates × 45", "Island tiles × 24"]
 }
 
@@ -39,7 +39,7 @@ test "a card is drawn inside the margin and its bleed" {
 test "dropping the spares saves the sheet" {
   tab = open_sheets()
   tab.click("Order 90 Voyage cards")
-  expect tab.texts(css(".job:nth-of-type(2) figcaption")) == ["54 cards", "54 cards"]
+  expect tab.texts(css(".job:nth-of-type(1) figcaption")) == ["54 cards", "54 cards"]
   expect tab.is_visible("108 cards on 650 × 590 mm. A sheet holds 54, and none is wasted.")
 }
 
@@ -48,7 +48,7 @@ test "a long job shows its ends, and the rest are a click away" {
   tab = open_sheets()
   tab.type("Sheet for cards", "digital")
   expect tab.texts(css(".sheet-count"))[0] == "7 sheets"
-  expect tab.texts(css(".job:nth-of-type(2) figcaption"))
+  expect tab.texts(css(".job:nth-of-type(1) figcaption"))
     == ["18 cards", "18 cards", "18 cards", "Only 2 cards"]
   tab.click("3 more")
   expect tab.is_visible("Sheet 4 of 7: 18 cards")

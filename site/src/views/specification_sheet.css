@@ -10,11 +10,16 @@ article.panel h2 { margin: 0.2rem 0 1rem; font-size: 2.3rem }
 
 dl { display: grid; grid-template-columns: minmax(0, 1fr); gap: 0.3rem; margin: 0 }
 dl div { display: grid; grid-template-columns: 7rem minmax(0, 1fr) }
-dt { color: var(--muted-foreground) }
+dt { color: var(--muted-foreground); font-size: inherit }
 dd { margin: 0 }
 
 h3 { margin: 0 0 0.4rem; font: 600 1.15rem var(--font-heading); break-after: avoid }
 ul { margin: 0 }
+
+@media print, (width >= 40rem) {
+  article :global(td.wrap) { min-width: 0; height: auto; padding-block: 0.35rem }
+  article :global(tr) { height: auto }
+}
 
 @media screen and (width < 40rem) {
   .summary { grid-template-columns: minmax(0, 1fr) }

@@ -83,7 +83,7 @@ view TableSection(content: Table) {
 
   <section>
     <h3>{content.title}</h3>
-    <data_table.Table table={@table} label={content.title} cards={false}>
+    <data_table.Table table={@table} label={content.title}>
       view cell(row, field) {
         cells = content.rows.get(row.position) else return
         {cells[field.to_int() else panic("a column is named by its position")]}

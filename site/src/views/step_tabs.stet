@@ -35,6 +35,7 @@ fn summary(step: Step) -> Text {
     :parts =>
       counted(state.project.parts.sum(part => Int(part.ordered(state.project.players))), "piece")
     :sheets => counted(state.jobs.sum(job => job.layout.sheet_count), "sheet")
+    :box if not state.left_unpacked.is_empty() => "Too small"
     :box => "{wording.millimeters(packing.total_height(state.layers))} of {state.project.box.depth}"
     :request => {
       blockers = state.findings.count(finding => finding.severity == :blocker)
