@@ -31,6 +31,11 @@ view Page() {
     <TopBar/>
     <ExampleNote/>
     <main>
+      if state.is_unreadable {
+        <p class="alert warning" role="alert">
+          "The game that was saved in this browser couldn't be read, so this is the example."
+        </p>
+      }
       <GameHeading/>
       <div class="workbench">
         <div class="step">

@@ -1,5 +1,5 @@
-import test_tabs { css, open_tab }
-import ./views/steps { go_to }
+import test_tabs { css, open_tab, role }
+import ./views/steps { enter, go_to }
 
 with test_tabs
 
@@ -52,4 +52,35 @@ test "every step fits a phone, even with twelve players" {
 
   tab.click("Finish the request")
   expect not tab.overflows_horizontally(css("html"))
+}
+
+test "a saved game that can't be read is owned up to" {
+  tab = open_tab("/")
+  expect tab.count(role(:alert)) == 0
+  tab.store(:local, "project", `{"bleed": -1}`)
+  tab.reload()
+  expect tab.has_text(role(:alert), "couldn't be read")
+}
+
+test "the largest order of the largest boards can be shown at every step" {
+  tab = open_tab("/")
+  tab.click("Fold it in six")
+  for part in ["Harbor board", "Ships", "Contracts"] {
+    tab.click("Edit {part}")
+    enter(tab, "On your parts list", "15000")
+    tab.click("Done")
+  }
+
+  go_to(tab, "Sheets")
+  expect tab.texts(css(".sheet-count"))[1..4] == ["171 sheets", "3 punchboards", "15,000 sheets"]
+  go_to(tab, "Box")
+  expect tab.is_visible("180,000 mm") and tab.is_visible("The lid may not close")
+  go_to(tab, "Request")
+  tab.click("Finish the request")
+  expect tab.is_visible("Finished")
+}
+
+test "clicking and typing at random never breaks the page" {
+  set_time_limit(120s)
+  open_tab("/").run_random_steps(120)
 }

@@ -16,6 +16,7 @@ import ./rules/project { Project }
 live saved = storage.slot("project", example.harbor_lights(), on.outside_change: forget_history())
 
 pub live project = @saved.value
+pub live is_unreadable = @saved.is_unreadable
 pub live jobs = printing.jobs(@project)
 pub live layers = packing.layers(@project, @jobs)
 
@@ -118,18 +119,25 @@ pub fn go_to(step: Step) { @step = step }
 var editing_id: Int? = none
 pub live editing: Part? = if @editing_id is some(id) { @project.part(id) } else { none }
 
+// Otherwise the editor would open by itself if Undo brought its part back.
+task forget_removed_part {
+  run while @editing_id is not none and @editing is none
+
+  close_editor()
+}
+
 pub fn open_editor(id: Int) { @editing_id = id }
 
 pub fn close_editor() { @editing_id = none }
 
-pub fn add_part(name: Str, design: Design, need: Need) {
-  change(it => it.parts.push(Part { id: it.unused_id(), name, design, need }))
+// It starts with no name, so that a stand-in such as "New deck" can't reach a factory.
+pub fn add_part(design: Design, need: Need) {
+  change(it => it.parts.push(Part { id: it.unused_id(), name: "", design, need }))
   @editing_id = @project.parts.last()?.id
 }
 
 pub fn remove_part(id: Int) {
   title = @project.part(id)?.title() else return
-  close_editor()
   change(it => it.parts.retain(part => part.id != id))
   offer_undo("Removed {title}.")
 }

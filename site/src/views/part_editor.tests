@@ -74,3 +74,12 @@ test "a refused entry goes back to the saved number" {
   enter(tab, "In every game", "1000")
   expect tab.value("On your parts list") == "58" and tab.value("In every game") == "10"
 }
+
+test "a part that Undo brings back doesn't reopen its editor" {
+  tab = open_tab("/")
+  tab.type("Fewest players", "2")
+  tab.click("Edit Solo rival deck")
+  tab.click(css("dialog button", text: "Remove it"))
+  tab.click("Undo last change")
+  expect tab.is_visible("Edit Solo rival deck") and not tab.is_visible("Done")
+}

@@ -62,28 +62,22 @@ pub view PartsStep() {
 
 view AddButtons() {
   <div class="add-buttons">
-    <button
-      aria-label="Add a deck"
-      on.click={state.add_part("New deck", :deck(Deck {}), Need { shared: 54 })}
-    >
+    <button aria-label="Add a deck" on.click={state.add_part(:deck(Deck {}), Need { shared: 54 })}>
       <Icon name={icons.plus}/>"Deck"
     </button>
     <button
       aria-label="Add tokens"
-      on.click={state.add_part("New tokens", :tokens(Tokens {}), Need { per_player: 5 })}
+      on.click={state.add_part(:tokens(Tokens {}), Need { per_player: 5 })}
     >
       <Icon name={icons.plus}/>"Tokens"
     </button>
     <button
       aria-label="Add a board"
-      on.click={state.add_part("New board", :board(Board {}), Need { shared: 1 })}
+      on.click={state.add_part(:board(Board {}), Need { shared: 1 })}
     >
       <Icon name={icons.plus}/>"Board"
     </button>
-    <button
-      aria-label="Add bits"
-      on.click={state.add_part("New bits", :bits(Bits {}), Need { per_player: 1 })}
-    >
+    <button aria-label="Add bits" on.click={state.add_part(:bits(Bits {}), Need { per_player: 1 })}>
       <Icon name={icons.plus}/>"Bits"
     </button>
   </div>

@@ -27,13 +27,16 @@ test "a game goes from a blank page to a finished request" {
   tab.type("Email for quotes", "ada@example.com")
   go_to(tab, "Parts")
   tab.click("Add a deck")
+  expect tab.is_focused("Name")
+    and tab.texts(css("dialog .findings strong")) == ["A part has no name"]
+  tab.type("Name", "Wings")
   enter(tab, "In every game", "56")
   expect tab.texts(css("dialog .findings strong")) == ["2 extra cards cost a whole sheet"]
   tab.click("Done")
   go_to(tab, "Request")
   tab.click("Finish the request")
   expect tab.texts(css("article td"))[..9] == [
-    "New deck",
+    "Wings",
     "deck",
     "63 × 88 mm",
     "300 gsm ivory core",

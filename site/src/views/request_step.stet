@@ -60,7 +60,7 @@ view RequestForm() {
 
 fn finish() {
   state.finish()
-  Window.focus("specification")
+  Window.focus("sending")
 }
 
 fn readiness(blockers: [Text], others: Int) -> Text {

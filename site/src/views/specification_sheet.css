@@ -1,7 +1,7 @@
-.sending { display: flex; flex-wrap: wrap; gap: 0.5rem }
+.sending { display: flex; flex-wrap: wrap; gap: 0.5rem; outline: none; scroll-margin: 1rem }
 .sending .ghost { margin-inline-start: auto }
 
-article.panel { gap: 1.5rem; padding: clamp(1rem, 4vw, 3rem); border-radius: 4px; outline: none; color: var(--foreground); overflow-wrap: break-word }
+article.panel { gap: 1.5rem; padding: clamp(1rem, 4vw, 3rem); border-radius: 4px; color: var(--foreground); overflow-wrap: break-word }
 
 .summary { display: grid; grid-template-columns: minmax(0, 1fr) 11rem; gap: 1.5rem; align-items: center }
 .summary :global(svg.exploded) { height: 14rem }

@@ -14,7 +14,13 @@ import ./exploded_box { ExplodedBox }
 pub view SpecificationSheet(order: Order) {
   live document = specification.write(order)
 
-  <div class="sending screen-only">
+  <div
+    id="sending"
+    class="sending screen-only"
+    role="group"
+    aria-label="Send the finished request"
+    tabindex="-1"
+  >
     <button class="primary" on.click={Window.print()}>
       <Icon name={icons.printer}/>"Print or save as PDF"
     </button>
@@ -24,7 +30,7 @@ pub view SpecificationSheet(order: Order) {
     <button on.click={download(@document)}><Icon name={icons.download}/>"Download CSV"</button>
     <button class="ghost" on.click={state.reopen()}><Icon name={icons.pencil}/>"Reopen"</button>
   </div>
-  <article id="specification" class="panel light" tabindex="-1" aria-label="Specification">
+  <article class="panel light" aria-label="Specification">
     <div class="summary">
       <div>
         <p class="kicker">"Request for quotation"</p>
