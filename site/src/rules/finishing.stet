@@ -70,6 +70,10 @@ pub type Order {
         or (any line in @lines { line.part == part and line.quantity >= part.need.at(count) })
     }
   }
+  // Nothing else is ordered.
+  claim every line in @lines {
+    @project.parts.has(line.part) and line.quantity == line.part.ordered(@project.players)
+  }
   // Every board goes in the box.
   claim every part in @project.parts {
     if part.design is :board(board) { game_box.folds_into(board, @project.box) }

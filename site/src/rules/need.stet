@@ -22,6 +22,8 @@ pub data Need {
 }
 
 pub fn Players.counts(self) -> List<PlayerCount> {
+  claim result.size == @most - @fewest + 1 and (every i, count in result { count == @fewest + i })
+
   List.filled_by(@most - @fewest + 1, step => PlayerCount(@fewest + step))
 }
 

@@ -15,6 +15,8 @@ pub data Job { stock: Stock, layout: Layout }
 
 // Bits aren't printed, so they have no stock.
 pub fn stock_of(design: Design) -> Stock? {
+  claim (result is none) == (design is :bits(_))
+
   match design {
     :deck(deck) => Stock.cards(Deck {
       ..deck,
@@ -28,6 +30,9 @@ pub fn stock_of(design: Design) -> Stock? {
 }
 
 pub fn sheet_for(stock: Stock, project: Project) -> Sheet {
+  claim result.margin == project.margin > 0 and result.bleed == project.bleed > 0
+  claim if stock is :punchboard(_) { project.box.clearance(result.outline) > 0 }
+
   outline = match stock {
     :cards(_) => project.card_sheet.outline
     :punchboard(_) => Outline {
