@@ -108,14 +108,10 @@ proof fn line_is_laid_out(line: Line, jobs: [Job], project: Project) {
   claim is_laid_out(line, jobs)
 
   if printing.stock_of(line.part.design) is some(stock) {
-    prove printing.is_printed_on(stock, line.part, project)
-    prove any job in jobs { job.stock == stock }
     prove every job in jobs {
       if job.stock == stock {
         job.layout.batches.has(printing.batch_of(line.part, project))
       }
-    } by {
-      printing.job_has_batch(job, line.part, project)
     }
   }
 }

@@ -123,11 +123,6 @@ pub fn lay_out_in_order(batches: [Batch], sheet: Sheet) -> Layout {
 
   var spots = List<Spot>(), cursor = Cursor.at_top(0, sheet)
   for index, batch in batches {
-    invariant is_sound_so_far(spots, cursor, batches, sheet)
-    invariant every i, other in batches {
-      spots.count(spot => spot.batch == i) == (if i < index { other.count } else { 0 })
-    }
-
     outline = sheet.best_way_round(batch.outline)
     for placed in 0..batch.count {
       invariant is_sound_so_far(spots, cursor, batches, sheet)

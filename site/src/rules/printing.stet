@@ -80,27 +80,6 @@ pub spec fn is_job_of(job: Job, project: Project) -> Bool {
     and is_permutation(job.layout.batches, batches_on(job.stock, project))
 }
 
-pub proof fn job_has_batch(job: Job, part: Part, project: Project) {
-  require is_job_of(job, project)
-  require any other in project.parts { identical(other, part) }
-  claim if is_printed_on(job.stock, part, project) {
-    job.layout.batches.has(batch_of(part, project))
-  }
-
-  if is_printed_on(job.stock, part, project) {
-    prove any other in project.parts.filter(it => is_printed_on(job.stock, it, project)) {
-      identical(other, part)
-    }
-
-    prove batches_on(job.stock, project).has(batch_of(part, project))
-    permutation_count_of(
-      job.layout.batches,
-      batches_on(job.stock, project),
-      batch_of(part, project),
-    )
-  }
-}
-
 // Each stock that has anything printed on it has exactly one job.
 pub spec fn are_jobs_of(all_jobs: [Job], project: Project) -> Bool {
   (every job in all_jobs { is_job_of(job, project) })
