@@ -15,6 +15,8 @@ test "each player count's need is shown, and marked if the list falls short of i
   tab = open_tab("/")
   expect tab.texts(css("tbody tr:nth-of-type(4) .need-bars b")) == ["22", "34", "46", "58", "70"]
   expect tab.texts(css("tbody tr:nth-of-type(9) .need-bars b")) == ["4", "22", "12", "16", "20"]
+  expect (tab.attribute(css("tbody tr:nth-of-type(4) li:first-child .bar"), "style")
+    else "").contains("height: 31%")
   expect tab.texts(css(".need-bars .short b")) == ["70"]
   expect tab.texts(css(".listed small")) == ["2 spare", "12 short", "3 spare"]
 }
@@ -32,6 +34,10 @@ test "the game is still there after a reload, and the same in another tab" {
 test "Next leads through the steps, and the tabs sum each one up" {
   tab = open_tab("/")
   expect tab.texts(css("[role=tab] small")) == ["347 pieces", "9 sheets", "Too small", "1 to fix"]
+  marks = [1, 2, 3].map(
+    step => tab.attribute(css("[role=tab]:nth-of-type({step}) .mark"), "data-severity") else ""
+  )
+  expect marks == ["warning", "saving", "blocker"] and tab.count(css(".mark")) == 3
   tab.click("Fold it in six")
   expect tab.texts(css("[role=tab] small"))[2..] == ["52 mm of 70", "Ready"]
   for step in ["Sheets", "Box", "Request"] {

@@ -21,6 +21,10 @@ test "the drawings have each pile, and the rulebook's top is at the packed heigh
   tab.click("Fold it in six")
   expect tab.count(css(".exploded [data-contents=board] .top")) == 1 + 2
   expect tab.attribute(css(".side-view [data-contents=rulebook] rect"), "y") == "-51.98"
+
+  // The punchboards are 6 mm high, 2 mm in from each wall, and lifted 58 mm above the 70 mm box.
+  expect tab.attribute(css(".exploded [data-contents=punchboards] .right"), "points")
+    == "0.0,-129.4 247.9,-232.0 247.9,-238.0 0.0,-135.4"
   expect tab.attribute(css(".side-view .lid"), "d") == "M0 -70H290"
 }
 

@@ -84,3 +84,16 @@ test "a printout has just the specification" {
     expect not tab.is_visible(target)
   }
 }
+
+test "the rulebook, the print runs and the notes reach the specification" {
+  tab = open_tab("/")
+  go_to(tab, "Box")
+  enter(tab, "Rulebook pages", "40")
+  go_to(tab, "Request")
+  for run in ["5,000", "250"] { tab.click(run) }
+  tab.type("Notes for the factory", "Linen finish, please.")
+  finish_example(tab)
+  expect tab.is_visible("40 pages, up to 280 × 280 mm") and tab.is_visible("about 53.5 mm")
+  expect column(tab, 3, 1) == ["250", "1000", "2000"]
+  expect tab.texts(css("article li")).last() == "Linen finish, please."
+}

@@ -34,6 +34,9 @@ test "a card is drawn inside the margin and its bleed" {
   second = css(".spill g:nth-of-type(2) .piece")
   expect ["x", "y", "width", "height"].map(name => tab.attribute(second, name) else "")
     == ["79", "12", "63", "88"]
+  bleed = css(".spill g:nth-of-type(2) .bleed")
+  expect ["x", "y", "width", "height"].map(name => tab.attribute(bleed, name) else "")
+    == ["77", "10", "67", "92"]
 }
 
 test "dropping the spares saves the sheet" {
