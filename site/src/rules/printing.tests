@@ -1,7 +1,8 @@
 import ./example
 import ./game_box
 import ./parts { Board, Tokens }
-import ./sample { with_parts }
+import ./sample { coin_of, hex_tile, with_parts }
+import ./spill
 
 fn sheet_counts(project: Project) -> List<Int> { jobs(project).map(job => job.layout.sheet_count) }
 
@@ -33,4 +34,41 @@ test "a part that's oversized, unprinted or not ordered makes no job" {
   expect jobs(project).is_empty()
   expect project.parts.map(part => is_oversized(part, project)) == [true, false, false]
   expect sheet_counts(with_parts([(:board(Board { width: 998 }), 1)])) == [1]
+}
+
+// How many pieces are on each sheet of the first job.
+fn pieces_by_sheet(project: Project) -> List<Int> {
+  placed = jobs(project)[0].layout
+  List.filled_by(placed.sheet_count, number => Int(placed.spots_on(number).size))
+}
+
+test "coins go at the ends of the rows of tiles, one above the other" {
+  expect pieces_by_sheet(with_parts([(hex_tile, 16), (coin_of(20), 4)])) == [20]
+  expect pieces_by_sheet(with_parts([(hex_tile, 16), (coin_of(20), 9)])) == [24, 1]
+
+  placed = jobs(with_parts([(hex_tile, 16), (coin_of(20), 8)]))[0].layout
+  expect placed.sheet_count == 1
+  expect placed.spots.filter(spot => placed.part_at(spot) == 2).map(spot => (spot.x, spot.y))
+    == [11, 37, 78, 104, 145, 171, 212, 238].map(y => (243, y))
+}
+
+test "a coin may fit the end of a row exactly" {
+  expect pieces_by_sheet(with_parts([(hex_tile, 16), (coin_of(31), 4)])) == [20]
+  expect pieces_by_sheet(with_parts([(hex_tile, 16), (coin_of(32), 4)])) == [16, 4]
+}
+
+test "coins also go under the last row of an earlier punchboard" {
+  square = Design.tokens(Tokens { shape: :rectangle, width: 100, height: 100 })
+  expect pieces_by_sheet(with_parts([(square, 8), (coin_of(20), 72)])) == [40, 40]
+  expect pieces_by_sheet(with_parts([(square, 8), (coin_of(20), 73)])) == [40, 40, 1]
+}
+
+test "small boards go beside a large one" {
+  var project = with_parts([
+    (:board(Board { width: 600, height: 600 }), 2),
+    (:board(Board { width: 290, height: 290, fold: :flat }), 2),
+  ])
+  project.box = game_box.GameBox { length: 310, width: 310, depth: 70 }
+  expect pieces_by_sheet(project) == [3, 1]
+  expect spill.spilled(jobs(project)[0].layout).is_empty()
 }

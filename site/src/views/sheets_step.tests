@@ -1,5 +1,6 @@
 import test_tabs { BrowserTab, css, open_tab }
-import ./steps { enter, go_to }
+import ../rules/sample { coin_of, hex_tile, with_parts }
+import ./steps { enter, go_to, open_game }
 
 with test_tabs
 
@@ -17,6 +18,7 @@ test "each job says how many sheets it takes, and what's on each" {
   expect tab.is_visible("110 cards on 650 × 590 mm. A sheet holds 54, so there's room for 52 more.")
   expect tab.texts(css(".job:nth-of-type(1) figcaption"))
     == ["54 cards", "54 cards", "Only 2 cards"]
+  expect tab.texts(css(".job:nth-of-type(3) figcaption")) == ["24 tokens", "40 tokens", "75 tokens"]
   expect tab.texts(css(".job:nth-of-type(3) .legend li"))
     == ["Coins × 70", "Cargo crates × 45", "Island tiles × 24"]
 }
@@ -66,4 +68,32 @@ test "a board that's too large to print is said to be left out" {
   tab.click("Done")
   expect tab.is_visible("Harbor board is too large for its sheet, so it isn't counted here.")
   expect tab.is_visible("8 sheets")
+}
+
+test "tiles and a few coins take one punchboard, in the drawing, the box and the specification" {
+  tab = open_game(with_parts([(hex_tile, 16), (coin_of(20), 4)]))
+  go_to(tab, "Sheets")
+  expect tab.texts(css(".sheet-count")) == ["1 punchboard"]
+  expect tab.texts(css("figcaption")) == ["20 tokens"] and tab.count(css(".chipboard .piece")) == 20
+  expect tab.count(css(".findings strong")) == 0
+  go_to(tab, "Box")
+  expect tab.texts(css(".total > *"))[0] == "2.8 mm"
+  go_to(tab, "Request")
+  tab.click("Finish the request")
+  expect tab.texts(css("article > section:nth-of-type(3) td"))[..2] == ["1000", "1000"]
+}
+
+test "coins cost a punchboard only once the rows' ends are full" {
+  var project = with_parts([(hex_tile, 16), (coin_of(20), 9)])
+  expect open_game(project).texts(css(".findings strong"))
+    == ["1 extra token costs a whole punchboard"]
+
+  project.parts[1].need.shared = 8
+  project.parts[1].listed = 10
+  tab = open_game(project)
+  go_to(tab, "Sheets")
+  expect tab.texts(css("figcaption")) == ["24 tokens", "Only 2 tokens"]
+  expect tab.texts(css(".findings strong")) == ["2 extra tokens cost a whole punchboard"]
+  tab.click("Order 8 Part 2")
+  expect tab.texts(css("figcaption")) == ["24 tokens"]
 }

@@ -1,5 +1,15 @@
 // Steps that several page tests take.
-import test_tabs { BrowserTab, css }
+import json
+import test_tabs { BrowserTab, css, open_tab }
+import ../rules/project { Project }
+
+// Opens the page as if the browser had kept this game.
+pub fn open_game(project: Project) -> BrowserTab {
+  tab = open_tab("/")
+  tab.store(:local, "project", json.encode(project))
+  tab.reload()
+  tab
+}
 
 // Types into a field, and then finishes the entry.
 pub fn enter(tab: BrowserTab, field: Str, text: Str) {
