@@ -55,6 +55,33 @@ spec fn are_apart(a: Spot, b: Spot, bleed: Int) -> Bool {
     or b.y + b.outline.height + bleed <= a.y - bleed
 }
 
+// No piece has gone past an empty space that holds it, on an earlier sheet or higher up its own.
+pub spec fn skips_no_space(layout: Layout) -> Bool {
+  every spot in layout.spots {
+    every place: Spot {
+      if place.outline == spot.outline and is_vacant(place, layout.spots, layout.sheet) {
+        place.sheet > spot.sheet or (place.sheet == spot.sheet and place.y >= spot.y)
+      }
+    }
+  }
+}
+
+// Whether one more piece could go here, either beginning a row at the margin or carrying one on.
+spec fn is_vacant(place: Spot, spots: [Spot], sheet: Sheet) -> Bool {
+  is_inside_margins(place, sheet)
+    and (every spot in spots { are_apart(spot, place, sheet.bleed) })
+    and (place.x - sheet.bleed == sheet.margin
+      or (any spot in spots { is_next_in_row(place, spot, sheet.bleed) }))
+}
+
+// The place is just to the right of the spot, and reaches neither above nor below it.
+spec fn is_next_in_row(place: Spot, spot: Spot, bleed: Int) -> Bool {
+  place.sheet == spot.sheet
+    and place.x - bleed == spot.x + spot.outline.width + bleed
+    and place.y >= spot.y
+    and place.y + place.outline.height <= spot.y + spot.outline.height
+}
+
 pub fn Outline.turned(self) -> Outline { Outline { width: @height, height: @width } }
 
 pub fn Outline.area(self) -> Int { @width * @height }
@@ -113,6 +140,7 @@ fn Cursor.place(edit self, batch: Size, outline: Outline, sheet: Sheet) -> Spot 
 pub fn lay_out(batches: [Batch], sheet: Sheet) -> Layout {
   require batches.all(batch => sheet.holds(batch.outline))
   claim result.sheet == sheet and is_permutation(result.batches, batches)
+  claim skips_no_space(result)
 
   lay_out_in_order(batches.sorted_by(batch => -sheet.best_way_round(batch.outline).height), sheet)
 }

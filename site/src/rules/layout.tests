@@ -1,3 +1,5 @@
+import random
+
 const poker_card = Outline { width: 63, height: 88 }
 
 fn sheet_of(width: Int, height: Int, margin: Allowance = 8, bleed: Allowance = 3) -> Sheet {
@@ -53,4 +55,73 @@ test "pieces of one size fill each sheet before the next" (
   columns_by_rows = (304 / (width + 6)) * (434 / (height + 6))
   turned = (304 / (height + 6)) * (434 / (width + 6))
   expect layout.sheet_count == (Int(a) + b).ceil_div(max(columns_by_rows, turned))
+}
+
+// An empty rectangle on a sheet.
+data Space { sheet: Size, x: Int, y: Int, width: Int, height: Int }
+
+// The rule, followed slowly: piece by piece, each looks through every empty space from the first.
+fn slow_spots(batches: [Batch], sheet: Sheet) -> List<(Int, Size, Int, Int, Outline)> {
+  pieces = batches
+    .flat_map(
+      batch => List.filled(batch.count, (batch.part_id, sheet.best_way_round(batch.outline)))
+    )
+    .sorted_by(((_, outline)) => -outline.height)
+  var spaces = List<Space>(), spots = List<(Int, Size, Int, Int, Outline)>(), sheet_count = 0
+  for (part_id, outline) in pieces {
+    (width, height) = (outline.width + 2 * sheet.bleed, outline.height + 2 * sheet.bleed)
+    at = spaces.find_where(space => space.width >= width and space.height >= height)
+      else spaces.size
+    if at == spaces.size {
+      spaces.push(Space {
+        sheet: sheet_count,
+        x: sheet.margin,
+        y: sheet.margin,
+        width: sheet.outline.width - 2 * sheet.margin,
+        height: sheet.outline.height - 2 * sheet.margin,
+      })
+
+      sheet_count += 1
+    }
+
+    // The piece leaves the end of its row, and after that the space under the row.
+    space = spaces.remove(at)
+    spaces.insert(at, Space { ..space, x: space.x + width, width: space.width - width, height })
+    spaces.insert(at + 1, Space { ..space, y: space.y + height, height: space.height - height })
+    spots.push((part_id, space.sheet, space.x + sheet.bleed, space.y + sheet.bleed, outline))
+  }
+
+  spots
+}
+
+// A few sizes of piece, on a sheet that holds some of each. Coarse sizes often tie or fit exactly.
+fn drawn_job(seed: u64) -> (List<Batch>, Sheet) {
+  var rng = random.new(seed)
+  unit = [1, 5, 10][rng.below(3)]
+  sheet = sheet_of(
+    140 + unit * rng.below(160 / unit),
+    140 + unit * rng.below(160 / unit),
+    margin: 5 * rng.below(3),
+    bleed: [0, 3, 5][rng.below(3)],
+  )
+  var batches = List<Batch>()
+  for part_id in 0..=rng.below(6) {
+    steps = [30, 60, 110][rng.below(3)] / unit
+    outline = Outline {
+      width: unit * (1 + rng.below(steps)),
+      height: unit * (1 + rng.below(steps)),
+    }
+
+    batches.push(Batch { part_id, outline, count: rng.below(30) })
+  }
+
+  (batches, sheet)
+}
+
+test "each piece takes the first empty space that holds it" (seed: u64) {
+  (batches, sheet) = drawn_job(seed)
+  layout = lay_out(batches, sheet)
+  spots = layout.spots.map(spot => (layout.part_at(spot), spot.sheet, spot.x, spot.y, spot.outline))
+  expect spots.sorted_by(spot => (spot.1, spot.3, spot.2))
+    == slow_spots(batches, sheet).sorted_by(spot => (spot.1, spot.3, spot.2))
 }

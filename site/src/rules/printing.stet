@@ -73,11 +73,12 @@ pub fn job_for(stock: Stock, project: Project) -> Job {
   Job { stock, layout: layout.lay_out(batches_on(stock, project), sheet_for(stock, project)) }
 }
 
-// The job is on the right sheet, and has the whole order of each part on its stock and nothing
-// else.
+// The job is on the right sheet, has the whole order of each part on its stock and nothing else,
+// and uses the room on each sheet before the next.
 pub spec fn is_job_of(job: Job, project: Project) -> Bool {
   job.layout.sheet == sheet_for(job.stock, project)
     and is_permutation(job.layout.batches, batches_on(job.stock, project))
+    and layout.skips_no_space(job.layout)
 }
 
 // Each stock that has anything printed on it has exactly one job.
