@@ -1,4 +1,7 @@
 // Lays pieces out in rows on sheets. Every length is in millimeters.
+import ./spaces { Space, Waiting }
+
+part proofs/layout
 
 // The outline of something flat.
 pub data Outline { width: Int, height: Int } where 1 <= width <= 2000 and 1 <= height <= 2000
@@ -56,10 +59,10 @@ spec fn are_apart(a: Spot, b: Spot, bleed: Int) -> Bool {
 }
 
 // No piece has gone past an empty space that holds it, on an earlier sheet or higher up its own.
-pub spec fn skips_no_space(layout: Layout) -> Bool {
-  every spot in layout.spots {
+pub spec fn skips_no_space(spots: [Spot], sheet: Sheet) -> Bool {
+  every spot in spots {
     every place: Spot {
-      if place.outline == spot.outline and is_vacant(place, layout.spots, layout.sheet) {
+      if place.outline == spot.outline and is_vacant(place, spots, sheet) {
         place.sheet > spot.sheet or (place.sheet == spot.sheet and place.y >= spot.y)
       }
     }
@@ -117,6 +120,61 @@ pub fn Sheet.best_way_round(self, piece: Outline) -> Outline {
   if @upright_capacity(turned) > @upright_capacity(piece) { turned } else { piece }
 }
 
+// In this order, each row wastes little of its height.
+fn tallest_first(batches: [Batch], sheet: Sheet) -> List<Batch> {
+  batches.sorted_by(batch => -sheet.best_way_round(batch.outline).height)
+}
+
+// Each piece takes the first empty space that holds it, and the tallest go first.
+pub fn lay_out(batches: [Batch], sheet: Sheet) -> Layout {
+  require batches.all(batch => sheet.holds(batch.outline))
+  claim result.sheet == sheet and is_permutation(result.batches, batches)
+  claim skips_no_space(result.spots, sheet)
+
+  fill_spaces(tallest_first(batches, sheet), sheet)
+}
+
+// Gives each space in turn to the first waiting piece that it holds. That comes to the same as
+// giving each piece its first space, and no space is looked at twice.
+fn fill_spaces(batches: [Batch], sheet: Sheet) -> Layout {
+  require batches.all(batch => sheet.holds(batch.outline))
+  claim result.sheet == sheet and result.batches == batches
+  claim skips_no_space(result.spots, sheet)
+
+  var waiting =
+    Waiting(batches.map(batch => Batch { ..batch, outline: sheet.best_way_round(batch.outline) }))
+  var spots = List<Spot>(), sheet_count: Size = 0
+
+  // What's left of the latest sheet, from the bottom up.
+  var open = List<Space>()
+  while not waiting.is_empty() {
+    invariant is_shared_out(batches, spots, waiting.batches, sheet)
+    invariant are_sound(spots, batches, sheet_count, sheet)
+    invariant are_empty(open, spots, sheet_count, sheet)
+    invariant are_passed_over(open, waiting.batches, sheet)
+    invariant has_every_vacancy(open, spots, waiting.batches, sheet_count, sheet)
+    invariant skips_no_space(spots, sheet)
+
+    space = open.pop() else Space.whole(sheet_count, sheet)
+    sheet_count = space.sheet + 1
+    batch = waiting.first_for(space, sheet) else continue
+    outline = waiting.batches[batch].outline
+    (x, y) = (space.left + sheet.bleed, space.top + sheet.bleed)
+    (right, bottom) = (x + outline.width + sheet.bleed, y + outline.height + sheet.bleed)
+    spots.push(Spot { batch, sheet: space.sheet, x, y, outline })
+    waiting.remove_one(batch)
+
+    // The end of the piece's row is filled before any space under it.
+    if bottom < space.bottom {
+      open.push(Space { ..space, top: bottom, first_batch: batch })
+    }
+
+    open.push(Space { ..space, left: right, bottom, first_batch: batch })
+  }
+
+  Layout { sheet, batches, spots, sheet_count }
+}
+
 // Where the next piece's bleed may begin, and how far down the current row reaches.
 data Cursor { sheet: Size, x: Int, y: Int, row_bottom: Int }
 
@@ -136,16 +194,16 @@ fn Cursor.place(edit self, batch: Size, outline: Outline, sheet: Sheet) -> Spot 
   spot
 }
 
-// Lays out the tallest pieces first, so that each row wastes little of its height.
-pub fn lay_out(batches: [Batch], sheet: Sheet) -> Layout {
+// The same rows, but it never goes back to a space that it has passed. This is how things stand in
+// the box.
+pub fn lay_out_plainly(batches: [Batch], sheet: Sheet) -> Layout {
   require batches.all(batch => sheet.holds(batch.outline))
   claim result.sheet == sheet and is_permutation(result.batches, batches)
-  claim skips_no_space(result)
 
-  lay_out_in_order(batches.sorted_by(batch => -sheet.best_way_round(batch.outline).height), sheet)
+  lay_out_in_order(tallest_first(batches, sheet), sheet)
 }
 
-pub fn lay_out_in_order(batches: [Batch], sheet: Sheet) -> Layout {
+fn lay_out_in_order(batches: [Batch], sheet: Sheet) -> Layout {
   require batches.all(batch => sheet.holds(batch.outline))
   claim result.sheet == sheet and result.batches == batches
 

@@ -34,11 +34,18 @@ test "a piece is turned when that fits more, or is the only way" {
   expect sheet_of(10, 10).capacity(poker_card) == 0
 }
 
+fn corners(layout: Layout) -> List<(Int, Int, Int)> {
+  layout.spots.map(spot => (layout.part_at(spot), spot.x, spot.y))
+}
+
 test "rows are filled from the left, tallest pieces first" {
-  layout = lay_out([squares(10, 4), squares(30, 2)], sheet_of(110, 70, margin: 5, bleed: 1))
-  expect layout.spots.map(spot => (layout.part_at(spot), spot.x, spot.y))
+  (batches, sheet) = ([squares(10, 4), squares(30, 2)], sheet_of(110, 70, margin: 5, bleed: 1))
+  (filled, plain) = (lay_out(batches, sheet), lay_out_plainly(batches, sheet))
+  expect corners(filled)
+    == [(30, 6, 6), (30, 38, 6), (10, 70, 6), (10, 82, 6), (10, 94, 6), (10, 70, 18)]
+  expect corners(plain)
     == [(30, 6, 6), (30, 38, 6), (10, 70, 6), (10, 82, 6), (10, 94, 6), (10, 6, 38)]
-  expect layout.sheet_count == 1
+  expect filled.sheet_count == 1 and plain.sheet_count == 1
 }
 
 type Side = Int where 1 <= it <= 120
@@ -58,7 +65,7 @@ test "pieces of one size fill each sheet before the next" (
 }
 
 // An empty rectangle on a sheet.
-data Space { sheet: Size, x: Int, y: Int, width: Int, height: Int }
+data Gap { sheet: Size, x: Int, y: Int, width: Int, height: Int }
 
 // The rule, followed slowly: piece by piece, each looks through every empty space from the first.
 fn slow_spots(batches: [Batch], sheet: Sheet) -> List<(Int, Size, Int, Int, Outline)> {
@@ -67,13 +74,13 @@ fn slow_spots(batches: [Batch], sheet: Sheet) -> List<(Int, Size, Int, Int, Outl
       batch => List.filled(batch.count, (batch.part_id, sheet.best_way_round(batch.outline)))
     )
     .sorted_by(((_, outline)) => -outline.height)
-  var spaces = List<Space>(), spots = List<(Int, Size, Int, Int, Outline)>(), sheet_count = 0
+  var spaces = List<Gap>(), spots = List<(Int, Size, Int, Int, Outline)>(), sheet_count = 0
   for (part_id, outline) in pieces {
     (width, height) = (outline.width + 2 * sheet.bleed, outline.height + 2 * sheet.bleed)
     at = spaces.find_where(space => space.width >= width and space.height >= height)
       else spaces.size
     if at == spaces.size {
-      spaces.push(Space {
+      spaces.push(Gap {
         sheet: sheet_count,
         x: sheet.margin,
         y: sheet.margin,
@@ -86,8 +93,8 @@ fn slow_spots(batches: [Batch], sheet: Sheet) -> List<(Int, Size, Int, Int, Outl
 
     // The piece leaves the end of its row, and after that the space under the row.
     space = spaces.remove(at)
-    spaces.insert(at, Space { ..space, x: space.x + width, width: space.width - width, height })
-    spaces.insert(at + 1, Space { ..space, y: space.y + height, height: space.height - height })
+    spaces.insert(at, Gap { ..space, x: space.x + width, width: space.width - width, height })
+    spaces.insert(at + 1, Gap { ..space, y: space.y + height, height: space.height - height })
     spots.push((part_id, space.sheet, space.x + sheet.bleed, space.y + sheet.bleed, outline))
   }
 
@@ -124,4 +131,20 @@ test "each piece takes the first empty space that holds it" (seed: u64) {
   spots = layout.spots.map(spot => (layout.part_at(spot), spot.sheet, spot.x, spot.y, spot.outline))
   expect spots.sorted_by(spot => (spot.1, spot.3, spot.2))
     == slow_spots(batches, sheet).sorted_by(spot => (spot.1, spot.3, spot.2))
+}
+
+test "filling the spaces never takes more sheets than plain rows do" (seed: u64) {
+  (batches, sheet) = drawn_job(seed)
+  expect lay_out(batches, sheet).sheet_count <= lay_out_plainly(batches, sheet).sheet_count
+}
+
+test "pieces of one size lie just as they do in plain rows" (
+  width: Side,
+  height: Side,
+  a: u8,
+  b: u8,
+) {
+  batches = [a, b].map(count => Batch { part_id: count, outline: Outline { width, height }, count })
+  expect lay_out(batches, sheet_of(320, 450)).spots
+    == lay_out_plainly(batches, sheet_of(320, 450)).spots
 }

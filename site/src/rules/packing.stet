@@ -42,7 +42,7 @@ pub fn layers(project: Project, jobs: [Job]) -> List<Layer> {
 
 pub fn total_height(stack: [Layer]) -> Int { stack.sum(layer => layer.height) }
 
-// The box's floor is laid out as a sheet is, but nothing is trimmed off.
+// The box's floor is laid out in plain rows, as a sheet from which nothing is trimmed off.
 fn floor_of(box: GameBox) -> Sheet { Sheet { outline: box.floor(), margin: 0, bleed: 0 } }
 
 fn centered_pile(outline: Outline, play: Int, height: Int) -> Block {
@@ -65,8 +65,10 @@ fn punchboard_layer(job: Job) -> Layer? {
 fn board_layer(part: Part, board: Board, project: Project) -> Layer {
   (count, floor) = (part.ordered(project.players), floor_of(project.box))
   piles = min(count, floor.capacity(board.folded()))
-  spots =
-    layout.lay_out([Batch { part_id: part.id, outline: board.folded(), count: piles }], floor).spots
+  spots = layout.lay_out_plainly(
+    [Batch { part_id: part.id, outline: board.folded(), count: piles }],
+    floor,
+  ).spots
   var blocks = List<Block>()
   for pile, spot in spots {
     height = (count - pile).ceil_div(piles) * board.folded_microns()
@@ -107,7 +109,7 @@ fn bags_of(part_id: Int, bits: Bits, count: Int, box: GameBox) -> Bundles {
 
 // When the floor is full, the rest start another level, on top of the highest below.
 fn deck_and_bag_layer(all_bundles: [Bundles], box: GameBox) -> Layer {
-  placed = layout.lay_out(all_bundles.map(bundles => bundles.batch), floor_of(box))
+  placed = layout.lay_out_plainly(all_bundles.map(bundles => bundles.batch), floor_of(box))
   heights = Map.of(all_bundles, bundles => (bundles.batch.part_id, bundles.height))
   var blocks = List<Block>(), level = 0, lift = 0, top = 0
   for spot in placed.spots {

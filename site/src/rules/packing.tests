@@ -30,6 +30,16 @@ test "a large deck is split, and the halves stand side by side if they can" {
     == [120 * 310]
 }
 
+test "a small deck doesn't go back to a gap beside the large ones" {
+  lines: List<(Design, Amount)> = [
+    (:deck(Deck { width: 200, height: 200 }), 10),
+    (:deck(Deck { width: 290, height: 100 }), 20),
+    (:deck(Deck { width: 290, height: 190 }), 30),
+    (:deck(Deck { width: 50, height: 50 }), 100),
+  ]
+  expect heights(lines, roomy) == [(10 + 30 + 100) * 310]
+}
+
 test "a bag is never lower than one of its bits" {
   expect heights([(:bits(Bits { size: 16 }), 1)], roomy) == [16_000]
 

@@ -78,7 +78,7 @@ pub fn job_for(stock: Stock, project: Project) -> Job {
 pub spec fn is_job_of(job: Job, project: Project) -> Bool {
   job.layout.sheet == sheet_for(job.stock, project)
     and is_permutation(job.layout.batches, batches_on(job.stock, project))
-    and layout.skips_no_space(job.layout)
+    and layout.skips_no_space(job.layout.spots, job.layout.sheet)
 }
 
 // Each stock that has anything printed on it has exactly one job.
