@@ -36,10 +36,15 @@ pub fn cuts_that_save_a_sheet(job: Job, project: Project) -> List<Cut>? {
   }
 }
 
-// Drops as many spares as there are spilled pieces. The smallest go first, as those are what spill.
+// Drops a spare for each spilled piece, from its own part or else from the nearest that's laid out
+// before it. A later part only gets the room that's left over, so cutting that wouldn't help.
 fn propose_cuts(job: Job, project: Project) -> List<Cut> {
-  var cuts = List<Cut>(), left = spilled(job.layout).size
-  for batch in reverse job.layout.batches {
+  var extra = List.filled(job.layout.batches.size, 0)
+  for spot in spilled(job.layout) { extra[spot.batch] += 1 }
+
+  var cuts = List<Cut>(), left = 0
+  for index, batch in reverse job.layout.batches {
+    left += extra[index]
     part = project.part(batch.part_id) else continue
     dropped = min(left, part.spares(project.players))
     if dropped > 0 {

@@ -1,5 +1,7 @@
+import random
 import ./need { Amount, Need }
 import ./parts { Deck, Design, Part, Tokens }
+import ./sample { coin_of, hex_tile }
 
 const poker = Design.deck(Deck {})
 
@@ -55,4 +57,30 @@ test "a spare tile can make room for a coin that spills" {
   coin = Design.tokens(Tokens { width: 30 })
   expect cuts_for([(tile, 9, 9), (coin, 1, 1)]) is none
   expect cuts_for([(tile, 8, 9), (coin, 1, 1)]) == [Cut { part_id: 1, listed: 8 }]
+}
+
+test "a tile that spills is cut, and not the coins that found room before it" {
+  expect cuts_for([(hex_tile, 16, 17), (coin_of(20), 2, 4)]) == [Cut { part_id: 1, listed: 16 }]
+  expect cuts_for([(hex_tile, 17, 17), (coin_of(20), 2, 4)]) is none
+  expect cuts_for([(hex_tile, 8, 9), (hex_tile, 8, 8), (coin_of(20), 2, 4)])
+    == [Cut { part_id: 1, listed: 8 }]
+}
+
+test "if only spares spill, the fix drops just those" (seed: u64) {
+  var rng = random.new(seed)
+  var lines = List<(Design, Amount, Quantity)>()
+  for _ in 0..3 {
+    lines.push((coin_of(15 + rng.below(80)), 0, 1 + rng.below(30)))
+  }
+
+  project = with_parts(lines)
+  job = printing.jobs(project)[0]
+  extra = spilled(job.layout).map(spot => job.layout.part_at(spot))
+  if extra.is_empty() { return }
+
+  var fixed = copy project
+  apply_cuts(edit fixed, cuts_that_save_a_sheet(job, project) else [])
+  for i, part in project.parts {
+    expect fixed.parts[i].listed == lines[i].2 - extra.count(id => id == part.id)
+  }
 }
