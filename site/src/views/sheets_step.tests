@@ -1,4 +1,5 @@
 import test_tabs { BrowserTab, css, open_tab }
+import ../rules/parts { Deck, Design }
 import ../rules/sample { coin_of, hex_tile, with_parts }
 import ./steps { enter, go_to, open_game }
 
@@ -96,4 +97,15 @@ test "coins cost a punchboard only once the rows' ends are full" {
   expect tab.texts(css(".findings strong")) == ["2 extra tokens cost a whole punchboard"]
   tab.click("Order 8 Part 2")
   expect tab.texts(css("figcaption")) == ["24 tokens"]
+}
+
+// A sheet holds 18 of these either way round, so neither deck is turned.
+test "cards that lie both ways round aren't said to leave less than no room" {
+  tab = open_game(with_parts([
+    (:deck(Deck { width: 85, height: 155 }), 36),
+    (:deck(Deck { width: 155, height: 85 }), 6),
+  ]))
+  go_to(tab, "Sheets")
+  expect tab.texts(css("figcaption")) == ["21 cards", "21 cards"]
+  expect tab.texts(css(".job hgroup p")) == ["42 cards on 650 × 590 mm."]
 }
