@@ -1,4 +1,6 @@
+import random
 import test_tabs { BrowserTab, css, open_tab }
+import ../rules/need
 import ../rules/parts { Deck, Design }
 import ../rules/sample { coin_of, hex_tile, with_parts }
 import ./steps { enter, go_to, open_game }
@@ -108,4 +110,27 @@ test "cards that lie both ways round aren't said to leave less than no room" {
   go_to(tab, "Sheets")
   expect tab.texts(css("figcaption")) == ["21 cards", "21 cards"]
   expect tab.texts(css(".job hgroup p")) == ["42 cards on 650 × 590 mm."]
+}
+
+fn card_job(decks: [Deck], counts: [Int]) -> Job {
+  var project = with_parts(decks.map(deck => (Design.deck(deck), need.Amount(1))))
+  project.card_sheet = :digital
+  for i, count in counts { project.parts[i].listed = need.Quantity(count) }
+  printing.jobs(project)[0]
+}
+
+test "any room that a job is said to have is there, for either of its decks" (seed: u64) {
+  var rng = random.new(seed)
+  (a, b) = (40 + rng.below(90), 40 + rng.below(90))
+  decks = [Deck { width: a, height: b }, Deck { width: b, height: a }]
+  (first, second) = (1 + rng.below(60), 1 + rng.below(60))
+  job = card_job(decks, [first, second])
+  (_, some(rest)) = describe(job).cut_text("room for ") else return
+  room = rest.cut(' ').0.to_int() else panic("it's a number")
+  expect room > 0
+  for more in [room, room + 1] {
+    expected = job.layout.sheet_count + more - room
+    expect card_job(decks, [first + more, second]).layout.sheet_count == expected
+    expect card_job(decks, [first, second + more]).layout.sheet_count == expected
+  }
 }
