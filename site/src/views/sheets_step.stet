@@ -105,8 +105,10 @@ fn describe(job: Job) -> Text {
   summary = "{wording.piece_count(job)} on {wording.size(sheet.outline)}"
   if job.stock is not :cards(_) { return "{summary}." }
 
-  // A job's cards are all of one size, so it's plain how many more would fit.
-  capacity = sheet.capacity(job.layout.batches[0].outline)
+  // A job's cards are all of one size, so if they lie the same way it's plain how many more fit.
+  outline = job.layout.spots[0].outline
+  if job.layout.spots.any(spot => spot.outline != outline) { return "{summary}." }
+  capacity = sheet.capacity(outline)
   room = capacity * job.layout.sheet_count - job.layout.spots.size
   ending = if room == 0 {
     "and none is wasted"
