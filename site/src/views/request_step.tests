@@ -60,6 +60,20 @@ test "the specification can be copied and downloaded" {
   expect tab.downloads()[0].text().contains("Coins,tokens,20 mm round,2 mm punchboard,70\r\n")
 }
 
+test "the factory is told how a hexagon is measured, on the page, in the email and in the CSV" {
+  tab = open_tab("/")
+  finish_example(tab)
+  expect column(tab, 1, 3)[5] == "52 mm hexagon, flat to flat"
+  tab.click("Copy for an email")
+  expect (tab.copied() else "").contains(
+    "- Island tiles | tokens | 52 mm hexagon, flat to flat | 2 mm"
+  )
+  tab.click("Download CSV")
+  expect tab.downloads()[0]
+    .text()
+    .contains(`Island tiles,tokens,"52 mm hexagon, flat to flat",2 mm`)
+}
+
 test "a finished request lasts until the game changes, in any tab" {
   tab = open_tab("/")
   finish_example(tab)
