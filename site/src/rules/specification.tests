@@ -1,4 +1,5 @@
-import ./parts { Bits, Board, Deck }
+import csv
+import ./parts { Bits, Board, Deck, Shape, Tokens }
 import ./project { Project }
 import ./sample { with_parts }
 
@@ -56,4 +57,32 @@ test "a name can't break the CSV, or run in it as a formula" {
   expect written(project)
     .as_csv()
     .contains(`"'=1+1, ""big""","deck","63 × 88 mm","300 gsm ivory core","10"`)
+}
+
+// What a factory would cut, given only these words: the shape, its width between opposite sides and
+// a rectangle's height. It's none if the words leave that open.
+fn as_cut(size: Str) -> (Shape, Int, Int?)? {
+  match size.words().list() {
+    [diameter, "mm", "round"] => (Shape.round, try diameter.to_int(), none)
+    [width, "×", height, "mm"] => (Shape.rectangle, try width.to_int(), height.to_int())
+    [width, "mm", "hexagon,", "flat", "to", "flat"] => (Shape.hexagon, try width.to_int(), none)
+    else => none
+  }
+}
+
+type Side = Int where 5 <= it <= 200
+
+test "a factory that has only the specification cuts the tokens that were entered" (
+  shape: Shape,
+  width: Side,
+  height: Side,
+) {
+  document = written(with_parts([(:tokens(Tokens { shape, width, height }), 1)]))
+  entered: (Shape, Int, Int?) = (shape, width, if shape == :rectangle { height } else { none })
+  text = document.as_text()
+  line = text.lines().first_where(it => it.starts_with("- Part 1")) else ""
+  row = csv.rows(document.as_csv(), ',').first_where(it => it[0] == "Part 1") else []
+  for size in [document.tables[0].rows[0][2][..], line.split_text(" | ").list()[2], row[2][..]] {
+    expect as_cut(size) == some(entered)
+  }
 }
