@@ -55,7 +55,7 @@ pub fn dimensions(design: Design) -> Text {
     :tokens(tokens) => match tokens.shape {
       :round => "{tokens.width} mm round"
       :rectangle => size(design.outline())
-      :hexagon => "{tokens.width} mm hexagon"
+      :hexagon => "{tokens.width} mm hexagon, flat to flat"
     }
     :board(board) if board.fold == :flat => size(design.outline())
     :board(board) =>

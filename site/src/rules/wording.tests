@@ -14,7 +14,7 @@ test "player counts read as a person would say them" {
 }
 
 test "a part's size is given in the terms of its kind" {
-  expect dimensions(:tokens(Tokens { shape: :hexagon, width: 52 })) == "52 mm hexagon"
+  expect dimensions(:tokens(Tokens { shape: :hexagon, width: 52 })) == "52 mm hexagon, flat to flat"
   expect dimensions(:board(Board { width: 840, height: 560, fold: :sixths }))
     == "840 × 560 mm, folded in six to 280 × 280 mm"
   expect job_title(:cards(Deck { width: 44, height: 67 })) == "Mini cards, 300 gsm ivory core"

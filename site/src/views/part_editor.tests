@@ -54,7 +54,7 @@ test "an entry that's left unfinished is kept by Done" {
   tab.click("Hexagon")
   tab.type("Flat to flat (mm)", "25")
   tab.click("Done")
-  expect tab.is_visible("25 mm hexagon")
+  expect tab.is_visible("25 mm hexagon, flat to flat")
 }
 
 test "a part that another tab removes closes its editor" {
