@@ -1,5 +1,6 @@
 import test_tabs { css, open_tab, role }
-import ./views/steps { enter, go_to }
+import ./rules/sample { coin_of, hex_tile, with_parts }
+import ./views/steps { enter, go_to, open_game }
 
 with test_tabs
 
@@ -84,6 +85,17 @@ test "the largest order of the largest boards can be shown at every step" {
   go_to(tab, "Request")
   tab.click("Finish the request")
   expect tab.is_visible("Finished")
+}
+
+// Each punchboard of 16 tiles has room for 8 coins, so the 15,000 tiles take 937 and a half. The
+// half has room for 4 and 50, and the other 7,450 coins go 100 to a punchboard.
+test "the largest order of tiles and coins fills the end of every row" {
+  var project = with_parts([(hex_tile, 1), (coin_of(20), 1)])
+  for edit part in project.parts { part.listed = 15_000 }
+  tab = open_game(project)
+  go_to(tab, "Sheets")
+  expect tab.texts(css(".sheet-count")) == ["1,013 punchboards"]
+  expect tab.texts(css("figcaption")) == ["24 tokens", "24 tokens", "24 tokens", "50 tokens"]
 }
 
 test "clicking and typing at random never breaks the page" {
