@@ -1,6 +1,6 @@
 import random
 import ./need { Amount, Need }
-import ./parts { Deck, Design, Part, Tokens }
+import ./parts { Board, Deck, Design, Part, Tokens }
 import ./sample { coin_of, hex_tile }
 
 const poker = Design.deck(Deck {})
@@ -64,6 +64,17 @@ test "a tile that spills is cut, and not the coins that found room before it" {
   expect cuts_for([(hex_tile, 17, 17), (coin_of(20), 2, 4)]) is none
   expect cuts_for([(hex_tile, 8, 9), (hex_tile, 8, 8), (coin_of(20), 2, 4)])
     == [Cut { part_id: 1, listed: 8 }]
+}
+
+test "large spares that make room for small pieces aren't dropped one for one" {
+  // The place of one tile, with the end of its row, holds 6 coins where 2 were.
+  expect cuts_for([(hex_tile, 10, 16), (coin_of(20), 12, 12)]) == [Cut { part_id: 1, listed: 15 }]
+  expect cuts_for([(hex_tile, 10, 16), (coin_of(20), 13, 13)]) == [Cut { part_id: 1, listed: 14 }]
+
+  // The large boards fill two sheets, and the place of one holds 13 small ones.
+  large = Design.board(Board { width: 120, height: 320 })
+  small = Design.board(Board { width: 21, height: 120 })
+  expect cuts_for([(large, 0, 30), (small, 17, 17)]) == [Cut { part_id: 1, listed: 28 }]
 }
 
 test "if only spares spill, the fix drops just those" (seed: u64) {
