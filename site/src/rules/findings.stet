@@ -52,6 +52,9 @@ pub data Finding {
 
 // The most serious come first.
 pub fn check(project: Project, jobs: [Job]) -> List<Finding> {
+  // The button that finishes goes by these, so they have to agree with `finishing.finish`.
+  claim result.any(finding => finding.severity == :blocker) == not finishing.is_ready(project)
+
   var found = finishing.blockers(project).map(blocker => explain(blocker, project))
   found.append(project.parts.filter_map(part => check_list(part, project)))
   found.append(project.ordered_parts().filter_map(part => check_clearance(part, project)))

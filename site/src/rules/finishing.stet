@@ -45,14 +45,18 @@ pub fn blockers(project: Project) -> List<Blocker> {
   found
 }
 
-spec fn is_ready(project: Project) -> Bool {
+// All that finishing takes. It calls none of the checks above, so a slip in one can't change it.
+pub spec fn is_ready(project: Project) -> Bool {
   (every part in project.parts {
-    project.box.holds(part.design)
-      and not printing.is_oversized(part, project)
+    game_box.goes_into(part.design, project.box)
+      and printing.goes_on_its_sheet(part.design, project)
       and not part.name.is_blank()
   })
     and (any part in project.parts { part.ordered(project.players) > 0 })
-    and (every detail: Detail { is_given(detail, project) })
+    and not project.title.is_blank()
+    and not project.designer.is_blank()
+    and Email.read(project.email.trim()) is not none
+    and project.print_runs.size > 0
 }
 
 pub data Line { part: Part, quantity: Quantity }
@@ -78,6 +82,8 @@ pub type Order {
   claim every part in @project.parts {
     if part.design is :board(board) { game_box.folds_into(board, @project.box) }
   }
+  // So does every other piece, and nothing else blocks it.
+  claim is_ready(@project)
   // Each printed line is laid out, in full, in one of the jobs whose sheets are counted.
   claim every line in @lines { is_laid_out(line, @jobs) }
   claim printing.are_jobs_of(@jobs, @project)

@@ -39,13 +39,28 @@ pub fn GameBox.clearance(self, outline: Outline) -> Int {
 
 // Whether one piece can lie flat in the box, with the lid on.
 pub fn GameBox.holds(self, design: Design) -> Bool {
-  claim if design is :board(board) { result == folds_into(board, self) }
+  claim result == goes_into(design, self)
 
   match design {
     :board(board) => @clearance(board.folded()) >= 0 and board.folded_microns() <= @depth_microns()
     :bits(bits) => bits.size <= min(@depth, min(@length, @width))
     :deck(_) | :tokens(_) => @clearance(design.outline()) >= 0
   }
+}
+
+// A card or a token lies on the floor and is under the lid. A bit goes in whichever way up it is.
+pub spec fn goes_into(design: Design, box: GameBox) -> Bool {
+  match design {
+    :board(board) => folds_into(board, box)
+    :deck(deck) => lies_in(deck.width, deck.height, deck.stock.microns, box)
+    :tokens(tokens) => lies_in(tokens.width, tokens.outline().height, tokens.thickness.microns, box)
+    :bits(bits) => lies_in(bits.size, bits.size, bits.size * 1000, box)
+  }
+}
+
+spec fn lies_in(width: Int, height: Int, microns: Int, box: GameBox) -> Bool {
+  ((width <= box.length and height <= box.width) or (width <= box.width and height <= box.length))
+    and microns <= box.depth * 1000
 }
 
 // The rule about boards, put without any rounding: the box's floor, repeated for each panel, covers

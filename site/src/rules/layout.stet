@@ -91,7 +91,28 @@ pub fn Outline.area(self) -> Int { @width * @height }
 
 // Whether there's room for one such piece, either way round.
 pub fn Sheet.holds(self, piece: Outline) -> Bool {
+  claim result == has_place_for(piece, self)
+
+  // If there's room anywhere, there's room in the top left corner.
+  spec corner = Spot {
+    batch: 0,
+    sheet: 0,
+    x: @margin + @bleed,
+    y: @margin + @bleed,
+    outline: piece,
+  }
+
+  prove @holds_upright(piece) == is_inside_margins(corner, self)
+  prove @holds_upright(piece.turned())
+    == is_inside_margins(Spot { ..corner, outline: piece.turned() }, self)
   @holds_upright(piece) or @holds_upright(piece.turned())
+}
+
+// The piece can be put somewhere on the sheet, with its bleed inside the margins.
+pub spec fn has_place_for(piece: Outline, sheet: Sheet) -> Bool {
+  any place: Spot {
+    is_same_size(place.outline, piece) and is_inside_margins(place, sheet)
+  }
 }
 
 fn Sheet.holds_upright(self, piece: Outline) -> Bool {

@@ -101,6 +101,13 @@ pub table Design.kind(self) -> Str {
 
 // The rectangle that one piece takes up on the table, and on a printing sheet.
 pub fn Design.outline(self) -> Outline {
+  claim match self {
+    :deck(deck) => result.width == deck.width and result.height == deck.height
+    :tokens(tokens) => is_outline_of(tokens, result)
+    :board(board) => result.width == board.width and result.height == board.height
+    :bits(bits) => result.width == bits.size and result.height == bits.size
+  }
+
   match self {
     :deck(deck) => Outline { width: deck.width, height: deck.height }
     :tokens(tokens) => tokens.outline()
@@ -109,7 +116,21 @@ pub fn Design.outline(self) -> Outline {
   }
 }
 
+// The outline takes in the whole token. A hexagon's points are never cut off, and the outline is
+// less than 1.5 mm longer than they need. Those lengths are squared, to be rid of the root.
+spec fn is_outline_of(tokens: Tokens, outline: Outline) -> Bool {
+  (width, height) = (tokens.width, outline.height)
+  outline.width == width and match tokens.shape {
+    :round => height == width
+    :rectangle => height == tokens.height
+    :hexagon => 3 * height * height >= 4 * width * width
+      and 3 * (2 * height - 3) * (2 * height - 3) < 16 * width * width
+  }
+}
+
 pub fn Tokens.outline(self) -> Outline {
+  claim is_outline_of(self, result)
+
   height = match @shape {
     :round => @width
     :rectangle => @height

@@ -15,7 +15,13 @@ pub data Job { stock: Stock, layout: Layout }
 
 // Bits aren't printed, so they have no stock.
 pub fn stock_of(design: Design) -> Stock? {
-  claim (result is none) == (design is :bits(_))
+  claim match design {
+    :deck(deck) =>
+      result is some(:cards(cut)) and is_same_card(cut, deck) and cut.width <= cut.height
+    :tokens(tokens) => result == Stock.punchboard(tokens.thickness)
+    :board(board) => result == Stock.boards(board.thickness)
+    :bits(_) => result is none
+  }
 
   match design {
     :deck(deck) => Stock.cards(Deck {
@@ -29,9 +35,18 @@ pub fn stock_of(design: Design) -> Stock? {
   }
 }
 
+spec fn is_same_card(a: Deck, b: Deck) -> Bool {
+  a == b or a == Deck { ..b, width: b.height, height: b.width }
+}
+
 pub fn sheet_for(stock: Stock, project: Project) -> Sheet {
   claim result.margin == project.margin > 0 and result.bleed == project.bleed > 0
   claim if stock is :punchboard(_) { project.box.clearance(result.outline) > 0 }
+  claim (result.outline.width, result.outline.height) == match stock {
+    :cards(_) => (project.card_sheet.outline.width, project.card_sheet.outline.height)
+    :punchboard(_) => (project.box.length - 5, project.box.width - 5)
+    :boards(_) => (1020, 720)
+  }
 
   outline = match stock {
     :cards(_) => project.card_sheet.outline
@@ -47,8 +62,16 @@ pub fn sheet_for(stock: Stock, project: Project) -> Sheet {
 
 // Whether a part has to be printed, and is too large for its sheet.
 pub fn is_oversized(part: Part, project: Project) -> Bool {
+  claim result == not goes_on_its_sheet(part.design, project)
+
   stock = stock_of(part.design) else return false
   not sheet_for(stock, project).holds(part.design.outline())
+}
+
+pub spec fn goes_on_its_sheet(design: Design, project: Project) -> Bool {
+  if stock_of(design) is some(stock) {
+    layout.has_place_for(design.outline(), sheet_for(stock, project))
+  }
 }
 
 pub fn is_printed_on(stock: Stock, part: Part, project: Project) -> Bool {
