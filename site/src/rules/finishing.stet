@@ -4,8 +4,10 @@ import ./game_box
 import ./layout { Batch }
 import ./need { Quantity }
 import ./parts { Part }
-import ./printing { Job }
+import ./printing { Job, Stock }
 import ./project { Project }
+
+part proofs/finishing
 
 pub type Detail = title | designer | email | print_runs
 
@@ -78,6 +80,12 @@ pub type Order {
   claim every line in @lines {
     @project.parts.has(line.part) and line.quantity == line.part.ordered(@project.players)
   }
+  // Each part that's ordered has one line, in the order of the parts list, so none is made twice.
+  claim @lines.map(line => line.part)
+    == @project.parts.filter(part => part.ordered(@project.players) > 0)
+  claim if @project.parts.all_distinct(part => part.id) {
+    @lines.all_distinct(line => line.part.id)
+  }
   // Every board goes in the box.
   claim every part in @project.parts {
     if part.design is :board(board) { game_box.folds_into(board, @project.box) }
@@ -87,6 +95,12 @@ pub type Order {
   // Each printed line is laid out, in full, in one of the jobs whose sheets are counted.
   claim every line in @lines { is_laid_out(line, @jobs) }
   claim printing.are_jobs_of(@jobs, @project)
+  // A job prints something, and just as many pieces as the lines on its stock ask for.
+  claim every job in @jobs { job.layout.spots.size == pieces_on(job.stock, @lines) > 0 }
+
+pub spec fn pieces_on(stock: Stock, lines: [Line]) -> Int {
+  lines.filter(line => printing.stock_of(line.part.design) == stock).sum(line => line.quantity)
+}
 
 spec fn is_laid_out(line: Line, jobs: [Job]) -> Bool {
   stock = printing.stock_of(line.part.design) else return true
@@ -103,21 +117,9 @@ pub fn finish(project: Project) -> Order? {
     project.ordered_parts().map(part => Line { part, quantity: part.ordered(project.players) })
   jobs = printing.jobs(project)
   prove every line in lines { is_laid_out(line, jobs) } by { line_is_laid_out(line, jobs, project) }
-  Order { project, lines, jobs }
-}
-
-proof fn line_is_laid_out(line: Line, jobs: [Job], project: Project) {
-  require any part in project.parts { identical(part, line.part) }
-  require not printing.is_oversized(line.part, project)
-  require line.quantity == line.part.ordered(project.players) > 0
-  require printing.are_jobs_of(jobs, project)
-  claim is_laid_out(line, jobs)
-
-  if printing.stock_of(line.part.design) is some(stock) {
-    prove every job in jobs {
-      if job.stock == stock {
-        job.layout.batches.has(printing.batch_of(line.part, project))
-      }
-    }
+  prove every job in jobs { job.layout.spots.size == pieces_on(job.stock, lines) } by {
+    job_adds_up(job, lines, project)
   }
+
+  Order { project, lines, jobs }
 }

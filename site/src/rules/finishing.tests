@@ -39,3 +39,11 @@ test "a part that nothing calls for isn't a line of the order" {
     finish(with_parts([(:deck(Deck {}), 0), (:tokens(Tokens {}), 3)])) else panic("it's ready")
   expect order.lines.map(line => line.part.id) == [2]
 }
+
+test "two parts that look alike each have a line, and only what's ordered has a job" {
+  var project = with_parts([(:deck(Deck {}), 30), (:tokens(Tokens {}), 0), (:deck(Deck {}), 30)])
+  project.parts[2].name = project.parts[0].name
+  order = finish(project) else panic("it's ready")
+  expect order.lines.map(line => (line.part.id, line.quantity)) == [(1, 30), (3, 30)]
+  expect order.jobs.map(job => (job.layout.spots.size, job.layout.sheet_count)) == [(60, 2)]
+}

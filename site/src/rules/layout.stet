@@ -25,6 +25,7 @@ pub type Layout {
 }
   // Each batch has exactly as many spots as it has pieces, and they're of its size.
   claim every i, batch in @batches { @spots.count(spot => spot.batch == i) == batch.count }
+  claim @spots.size == @batches.sum(batch => batch.count)
   claim every spot in @spots {
     spot.batch < @batches.size and is_same_size(spot.outline, @batches[spot.batch].outline)
   }
@@ -193,6 +194,7 @@ fn fill_spaces(batches: [Batch], sheet: Sheet) -> Layout {
     open.push(Space { ..space, left: right, bottom, first_batch: batch })
   }
 
+  proof spots_add_up(spots, batches, batches.size)
   Layout { sheet, batches, spots, sheet_count }
 }
 
@@ -242,6 +244,7 @@ fn lay_out_in_order(batches: [Batch], sheet: Sheet) -> Layout {
     }
   }
 
+  proof spots_add_up(spots, batches, batches.size)
   Layout { sheet, batches, spots, sheet_count: if spots.is_empty() { 0 } else { cursor.sheet + 1 } }
 }
 

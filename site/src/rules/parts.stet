@@ -83,7 +83,11 @@ pub type Design = deck(Deck) | tokens(Tokens) | board(Board) | bits(Bits)
 // `listed` is what the designer's own parts list says, if it has this part.
 pub data Part { key id: Int, name: Text, design: Design, need: Need, listed: Quantity? = none }
 
-pub fn Part.ordered(self, players: Players) -> Quantity { @need.to_order(players, @listed) }
+pub fn Part.ordered(self, players: Players) -> Quantity {
+  claim result == max(@need.peak(players), @listed else 0)
+
+  @need.to_order(players, @listed)
+}
 
 // The ordered pieces that no player count needs.
 pub fn Part.spares(self, players: Players) -> Int { @ordered(players) - @need.peak(players) }

@@ -92,23 +92,45 @@ fn batches_on(stock: Stock, project: Project) -> List<Batch> {
 
 pub fn job_for(stock: Stock, project: Project) -> Job {
   claim is_job_of(result, project) and result.stock == stock
+  claim if any part in project.parts { belongs_on(stock, part, project) } { has_pieces(result) }
 
-  Job { stock, layout: layout.lay_out(batches_on(stock, project), sheet_for(stock, project)) }
+  batches = batches_on(stock, project)
+  job = Job { stock, layout: layout.lay_out(batches, sheet_for(stock, project)) }
+  prove batches == batches_wanted(stock, project)
+  prove if batches.size > 0 { batches[0].count > 0 and job.layout.spots.size > 0 }
+  job
 }
 
 // The job is on the right sheet, has the whole order of each part on its stock and nothing else,
 // and uses the room on each sheet before the next.
 pub spec fn is_job_of(job: Job, project: Project) -> Bool {
   job.layout.sheet == sheet_for(job.stock, project)
-    and is_permutation(job.layout.batches, batches_on(job.stock, project))
+    and is_permutation(job.layout.batches, batches_wanted(job.stock, project))
     and layout.skips_no_space(job.layout.spots, job.layout.sheet)
 }
 
-// Each stock that has anything printed on it has exactly one job.
+pub spec fn batches_wanted(stock: Stock, project: Project) -> [Batch] {
+  project.parts.filter(part => belongs_on(stock, part, project)).map(part => Batch {
+    part_id: part.id,
+    outline: part.design.outline(),
+    count: part.ordered(project.players),
+  })
+}
+
+spec fn has_pieces(job: Job) -> Bool { job.layout.spots.size > 0 and job.layout.sheet_count > 0 }
+
+spec fn belongs_on(stock: Stock, part: Part, project: Project) -> Bool {
+  stock_of(part.design) == stock
+    and part.ordered(project.players) > 0
+    and goes_on_its_sheet(part.design, project)
+}
+
+// Each stock that has anything printed on it has exactly one job, and no job is empty.
 pub spec fn are_jobs_of(all_jobs: [Job], project: Project) -> Bool {
-  (every job in all_jobs { is_job_of(job, project) })
+  (every job in all_jobs { is_job_of(job, project) and has_pieces(job) })
+    and all_jobs.all_distinct(job => job.stock)
     and (every part in project.parts {
-      if stock_of(part.design) is some(stock) and is_printed_on(stock, part, project) {
+      if stock_of(part.design) is some(stock) and belongs_on(stock, part, project) {
         all_jobs.count(job => job.stock == stock) == 1
       }
     })

@@ -57,7 +57,11 @@ pub fn Project.change_part(edit self, id: Int, change: fn(edit Part)) {
   change(edit @parts[position])
 }
 
-pub fn Project.unused_id(self) -> Int { (@parts.map(part => part.id).max() else 0) + 1 }
+pub fn Project.unused_id(self) -> Int {
+  claim every part in @parts { part.id != result }
+
+  (@parts.map(part => part.id).max() else 0) + 1
+}
 
 pub fn Project.ordered_parts(self) -> List<Part> {
   @parts.filter(part => part.ordered(@players) > 0)

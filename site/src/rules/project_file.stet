@@ -10,6 +10,8 @@ pub fn write(project: Project) -> Text { json.encode(ProjectFile { punchlist_pro
 
 // The parts are numbered afresh, since a file that was edited by hand may repeat an id.
 pub fn read(text: Str) -> Project? {
+  claim if result is some(project) { project.parts.all_distinct(part => part.id) }
+
   var project = (try json.try_decode<ProjectFile>(text)).punchlist_project
   for i in 0..project.parts.size { project.parts[i].id = i + 1 }
   project
