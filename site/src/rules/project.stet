@@ -68,7 +68,12 @@ pub fn Project.ordered_parts(self) -> List<Part> {
 }
 
 // The chosen print runs, from the smallest up.
-pub fn Project.runs(self) -> List<PrintRun> { PrintRun.all.filter(run => @print_runs.has(run)) }
+pub fn Project.runs(self) -> List<PrintRun> {
+  claim every run: PrintRun { result.has(run) == @print_runs.has(run) }
+  claim every i in 1..result.size { result[i - 1].copies < result[i].copies }
+
+  PrintRun.all.filter(run => @print_runs.has(run))
+}
 
 pub fn Project.choose_run(edit self, run: PrintRun, is_chosen: Bool) {
   @print_runs.retain(other => other != run)

@@ -12,10 +12,17 @@ pub data Fact { label: Text, value: Text }
 // The columns from `first_number` on hold numbers. They have no commas, which many factories would
 // read as decimal marks.
 pub data Table { title: Text, headings: List<Text>, first_number: Int, rows: List<List<Text>> }
+  where headings.size > 0 and rows.all(row => row.size == headings.size)
 
 pub data Specification { title: Text, facts: List<Fact>, tables: List<Table>, notes: List<Text> }
 
 pub fn write(order: Order) -> Specification {
+  // A game that has only bits has no sheets to list.
+  claim result.tables.size == if order.jobs.is_empty() { 2 } else { 3 }
+  claim lists_components(result.tables[0], order)
+  claim if not order.jobs.is_empty() { lists_sheets(result.tables[1], order) }
+  claim lists_print_runs(result.tables[result.tables.size - 1], order)
+
   Specification {
     title: order.project.title.trim(),
     facts: facts(order),
@@ -23,6 +30,45 @@ pub fn write(order: Order) -> Specification {
       table => not table.rows.is_empty()
     ),
     notes: notes(order),
+  }
+}
+
+// Whether a row has this value under this heading.
+spec fn Table.says(self, row: Int, heading: Str, value: [u8]) -> Bool {
+  any column, other in @headings { other == heading and @rows[row][column] == value }
+}
+
+spec fn lists_components(table: Table, order: Order) -> Bool {
+  table.rows.size == order.lines.size and every i, line in order.lines {
+    table.says(i, "Part", line.part.name.trim())
+      and table.says(i, "Size", wording.dimensions(line.part.design))
+      and table.says(i, "Material", wording.material(line.part.design))
+      and table.says(i, "Quantity", "{line.quantity}")
+  }
+}
+
+spec fn lists_sheets(table: Table, order: Order) -> Bool {
+  table.rows.size == order.jobs.size and every i, job in order.jobs {
+    table.says(i, "Job", wording.job_title(job.stock))
+      and table.says(
+        i,
+        "Sheet size",
+        "{job.layout.sheet.outline.width} × {job.layout.sheet.outline.height} mm",
+      )
+      and table.says(i, "Pieces", "{finishing.pieces_on(job.stock, order.lines)}")
+      and table.says(i, "Sheets", "{job.layout.sheet_count}")
+  }
+}
+
+spec fn lists_print_runs(table: Table, order: Order) -> Bool {
+  runs = order.project.runs()
+  table.rows.size == runs.size and every i, run in runs {
+    table.says(i, "Copies", "{run.copies}")
+      and table.says(
+        i,
+        "Sheets in all",
+        "{run.copies * order.jobs.sum(job => job.layout.sheet_count)}",
+      )
   }
 }
 
