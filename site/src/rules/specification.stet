@@ -164,6 +164,8 @@ fn notes(order: Order) -> List<Text> {
 
 // For the body of an email, where columns wouldn't line up.
 pub fn Specification.as_text(self) -> Text {
+  claim result == email_lines(self).join("\n") + "\n"
+
   var lines: List<Text> = ["Request for quotation: {@title}", ""]
   lines.append(@facts.map(fact => "{fact.label}: {fact.value}"))
   for table in @tables {
@@ -176,8 +178,35 @@ pub fn Specification.as_text(self) -> Text {
   "{lines.join("\n")}\n"
 }
 
+spec fn email_lines(document: Specification) -> [[u8]] {
+  ["Request for quotation: {document.title}".bytes, "".bytes]
+    + document.facts.map(fact => "{fact.label}: {fact.value}".bytes)
+    + document.tables.flat_map(
+      table => ["".bytes, table.title.bytes]
+        + table.rows.map(row => "- " + row_in_email(table, row))
+    )
+    + ["".bytes, "Notes".bytes]
+    + document.notes.map(note => "- {note}".bytes)
+}
+
+spec fn row_in_email(table: Table, row: [Text]) -> [u8] {
+  require row.size == table.headings.size
+
+  range_list(0, row.size).map(column => cell_in_email(table, column, row[column])).join(" | ")
+}
+
+spec fn cell_in_email(table: Table, column: Int, cell: Str) -> [u8] {
+  require 0 <= column < table.headings.size
+
+  if column < table.first_number { return cell }
+  if cell == "" { "{table.headings[column]}: ____" } else { "{table.headings[column]}: {cell}" }
+}
+
 // Words speak for themselves, but a number needs its heading.
 fn Table.row_as_text(self, row: [Text]) -> Text {
+  require row.size == @headings.size
+  claim result == row_in_email(self, row)
+
   var cells = List<Text>()
   for column, cell in row {
     cells.push(
