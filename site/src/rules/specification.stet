@@ -222,19 +222,54 @@ fn Table.row_as_text(self, row: [Text]) -> Text {
 }
 
 pub fn Specification.as_csv(self) -> Text {
+  claim result.starts_with("\u{feff}") and reads_as(result.bytes[3..], spreadsheet(self))
+
+  rows = @csv_rows()
   var out = csv.Writer.for_people(',')
-  out.write_row(["Request for quotation", @title])
-  for fact in @facts { out.write_row([fact.label, fact.value]) }
-  for table in @tables {
-    out.write_row([""])
-    out.write_row([table.title])
-    out.write_row(table.headings)
-    for row in table.rows { out.write_row(row) }
+  for at, row in rows {
+    invariant csv.is_written_table(out.pending_text(), rows[..at], ',', true)
+
+    spec before = out.pending_text()
+    out.write_row(row)
+    proof csv.written_table_grows(out.pending_text(), before, rows, at, out)
   }
 
-  out.write_row([""])
-  for note in @notes { out.write_row(["Note", note]) }
+  text = out.take_text()
+  proof csv.written_table_reads_back(text, rows, ',', true)
 
   // Excel needs the mark at the start to read the file as UTF-8.
-  "\u{feff}{out.take_text()}"
+  "\u{feff}{text}"
+}
+
+fn Specification.csv_rows(self) -> List<List<Text>> {
+  claim result == spreadsheet(self)
+  claim every row in result { row.size > 0 }
+
+  var rows: List<List<Text>> = [["Request for quotation", @title]]
+  for fact in @facts { rows.push([fact.label, fact.value]) }
+  for table in @tables {
+    rows.append([[""], [table.title], table.headings])
+    rows.append(table.rows)
+  }
+
+  rows.push([""])
+  for note in @notes { rows.push(["Note", note]) }
+  rows
+}
+
+spec fn spreadsheet(document: Specification) -> [[Text]] {
+  [["Request for quotation", document.title]]
+    + document.facts.map(fact => [fact.label, fact.value])
+    + document.tables.flat_map(table => [[""], [table.title], table.headings] + table.rows)
+    + [[""]]
+    + document.notes.map(note => ["Note", note])
+}
+
+// The text is valid CSV with just these cells, but for any ' that stops one running as a formula.
+spec fn reads_as(text: [u8], rows: [[Text]]) -> Bool {
+  found = csv.table_of(text, ',')
+  csv.is_table(text, ',', Size.largest()) and found.size == rows.size and every i, row in rows {
+    found[i].size == row.size
+      and every j, cell in row { csv.reads_back_as(found[i][j], cell, true) }
+  }
 }
