@@ -1,4 +1,5 @@
 import random
+import ./model { slow_spots }
 
 const poker_card = Outline { width: 63, height: 88 }
 
@@ -62,43 +63,6 @@ test "pieces of one size fill each sheet before the next" (
   columns_by_rows = (304 / (width + 6)) * (434 / (height + 6))
   turned = (304 / (height + 6)) * (434 / (width + 6))
   expect layout.sheet_count == (Int(a) + b).ceil_div(max(columns_by_rows, turned))
-}
-
-// An empty rectangle on a sheet.
-data Gap { sheet: Size, x: Int, y: Int, width: Int, height: Int }
-
-// The rule, followed slowly: piece by piece, each looks through every empty space from the first.
-fn slow_spots(batches: [Batch], sheet: Sheet) -> List<(Int, Size, Int, Int, Outline)> {
-  pieces = batches
-    .flat_map(
-      batch => List.filled(batch.count, (batch.part_id, sheet.best_way_round(batch.outline)))
-    )
-    .sorted_by(((_, outline)) => -outline.height)
-  var spaces = List<Gap>(), spots = List<(Int, Size, Int, Int, Outline)>(), sheet_count = 0
-  for (part_id, outline) in pieces {
-    (width, height) = (outline.width + 2 * sheet.bleed, outline.height + 2 * sheet.bleed)
-    at = spaces.find_where(space => space.width >= width and space.height >= height)
-      else spaces.size
-    if at == spaces.size {
-      spaces.push(Gap {
-        sheet: sheet_count,
-        x: sheet.margin,
-        y: sheet.margin,
-        width: sheet.outline.width - 2 * sheet.margin,
-        height: sheet.outline.height - 2 * sheet.margin,
-      })
-
-      sheet_count += 1
-    }
-
-    // The piece leaves the end of its row, and after that the space under the row.
-    space = spaces.remove(at)
-    spaces.insert(at, Gap { ..space, x: space.x + width, width: space.width - width, height })
-    spaces.insert(at + 1, Gap { ..space, y: space.y + height, height: space.height - height })
-    spots.push((part_id, space.sheet, space.x + sheet.bleed, space.y + sheet.bleed, outline))
-  }
-
-  spots
 }
 
 // A few sizes of piece, on a sheet that holds some of each. Coarse sizes often tie or fit exactly.

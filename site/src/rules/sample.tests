@@ -1,7 +1,9 @@
 // Builds small projects for the rules' tests.
-import ./need { Amount, Need }
-import ./parts { Design, Length, Part, Tokens }
-import ./project { Project }
+import random { Rng }
+import ./game_box { GameBox }
+import ./need { Amount, Need, Players }
+import ./parts { Bits, Board, CardStock, Deck, Design, Length, Part, Shape, Thickness, Tokens }
+import ./project { CardSheet, PrintRun, Project }
 
 // In the usual box, a punchboard holds four rows of four, and has 37 mm left at the end of each.
 pub const hex_tile = Design.tokens(Tokens { shape: :hexagon, width: 52 })
@@ -17,4 +19,66 @@ pub fn with_parts(lines: [(Design, Amount)]) -> Project {
   }
 
   project
+}
+
+// These would upset a careless CSV or email, and there are few enough that parts often share one.
+const odd_names: List<Text> = [
+  "Coins",
+  " Maps ",
+  `Tiles, "large"`,
+  "=1+1",
+  "Dés | 骰子",
+  "Quantity: 7",
+]
+
+// A game that can be finished. Its parts often share a job, and some aren't ordered at all.
+pub fn drawn_game(seed: u64) -> Project {
+  var rng = random.new(seed), project = with_parts([])
+  fewest = 1 + rng.below(12)
+  project.players = Players { fewest, most: fewest + rng.below(13 - fewest) }
+  project.card_sheet = CardSheet.all[rng.below(CardSheet.all.size)]
+  (project.margin, project.bleed) = (3 + rng.below(28), 1 + rng.below(10))
+  project.box = GameBox { length: 250 + rng.below(200), width: 250 + rng.below(200), depth: 60 }
+  project.rulebook_pages = 8 * rng.below(3)
+
+  var runs: List<PrintRun> = PrintRun.all
+  rng.shuffle(edit runs)
+  project.print_runs = runs[..1 + rng.below(3)]
+
+  for _ in 0..=rng.below(8) {
+    project.parts.push(Part {
+      id: project.unused_id(),
+      name: odd_names[rng.below(odd_names.size)],
+      design: drawn_design(edit rng),
+      need: drawn_need(edit rng),
+      listed: if rng.below(2) == 0 { none } else { rng.below(60) },
+    })
+  }
+
+  if project.ordered_parts().is_empty() { project.parts[0].listed = 1 }
+  project
+}
+
+fn drawn_design(edit rng: Rng) -> Design {
+  thickness = Thickness.all[rng.below(2)]
+  match rng.below(6) {
+    0 | 1 => {
+      (width, height) = [(63, 88), (88, 63), (85, 155), (155, 85)][rng.below(4)]
+      :deck(Deck { width, height, stock: CardStock.all[rng.below(2)] })
+    }
+    2 | 3 => :tokens(Tokens {
+      shape: Shape.all[rng.below(3)],
+      width: 10 + rng.below(80),
+      height: 10 + rng.below(80),
+      thickness,
+    })
+    4 => :board(Board { width: 100 + rng.below(400), height: 100 + rng.below(400), thickness })
+    else => :bits(Bits { size: 4 + rng.below(57) })
+  }
+}
+
+fn drawn_need(edit rng: Rng) -> Need {
+  var need = Need { shared: rng.below(2) * rng.below(40), per_player: rng.below(3) }
+  for _ in 0..rng.below(3) { need.exceptions[1 + rng.below(12)] = rng.below(70) }
+  need
 }

@@ -1,7 +1,8 @@
 import csv
+import ./model { Figures }
 import ./parts { Bits, Board, Deck, Shape, Tokens }
 import ./project { Project }
-import ./sample { with_parts }
+import ./sample { drawn_game, with_parts }
 
 fn written(project: Project) -> Specification {
   write(finishing.finish(project) else panic("it's ready"))
@@ -85,4 +86,71 @@ test "a factory that has only the specification cuts the tokens that were entere
   for size in [document.tables[0].rows[0][2][..], line.split_text(" | ").list()[2], row[2][..]] {
     expect as_cut(size) == some(entered)
   }
+}
+
+// Reads the email as a factory would, by the label in front of each number.
+fn figures_in_email(text: Str) -> Figures {
+  var found = Figures {}
+  for line in text.lines() {
+    row = line.strip_prefix("- ") else continue
+    cells = row.split_text(" | ").list()
+    if labeled(cells, "Quantity") is some(quantity) {
+      found.parts.push([cells[..cells.size - 4].join(" | "), quantity])
+    } else if labeled(cells, "Sheets") is some(sheets) {
+      found.jobs.push([cells[1], labeled(cells, "Pieces") else "", sheets])
+    } else if labeled(cells, "Sheets in all") is some(sheets) {
+      found.runs.push([labeled(cells, "Copies") else "", sheets])
+    }
+  }
+
+  found
+}
+
+fn labeled(cells: [Str], label: Str) -> Text? {
+  cell = try cells.last_where(it => it.starts_with("{label}: "))
+  Text(cell[label.size + 2..])
+}
+
+// The cells under some headings, in the CSV's table that has those.
+fn csv_columns(text: Str, headings: [Text]) -> List<List<Text>> {
+  rows = csv.rows(text, ',')
+  top = rows.find_where(row => headings.all(heading => row.has(heading))) else return []
+  columns = headings.filter_map(heading => rows[top].find(heading))
+  var found = List<List<Text>>()
+  for row in rows[top + 1..] {
+    if row == [""] { break }
+    found.push(columns.map(column => csv.unescape_formula(row[column])))
+  }
+
+  found
+}
+
+fn figures_in_csv(text: Str) -> Figures {
+  Figures {
+    parts: csv_columns(text, ["Part", "Quantity"]),
+    jobs: csv_columns(text, ["Sheet size", "Pieces", "Sheets"]),
+    runs: csv_columns(text, ["Copies", "Sheets in all"]),
+  }
+}
+
+test "the email and the CSV give the figures that the slow model does" (seed: u64) {
+  project = drawn_game(seed)
+  (document, expected) = (written(project), model.figures(project))
+  expect figures_in_email(document.as_text()) == expected
+  expect figures_in_csv(document.as_csv()) == expected
+}
+
+test "the largest figures are written in full, with no commas" {
+  var project = with_parts([(:board(Board { width: 560, height: 560 }), 1)])
+  project.parts[0].listed = 15_000
+  project.print_runs = [:of_10000]
+  document = written(project)
+  expected = Figures {
+    parts: [["Part 1", "15000"]],
+    jobs: [["1020 × 720 mm", "15000", "15000"]],
+    runs: [["10000", "150000000"]],
+  }
+
+  expect figures_in_email(document.as_text()) == expected
+  expect figures_in_csv(document.as_csv()) == expected
 }
