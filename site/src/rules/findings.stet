@@ -55,6 +55,21 @@ pub fn check(project: Project, jobs: [Job]) -> List<Finding> {
   // The button that finishes goes by these, so they have to agree with `finishing.finish`.
   claim result.any(finding => finding.severity == :blocker) == not finishing.is_ready(project)
 
+  // Every job that spills gets its note, and there's no other note of that kind.
+  claim every job in jobs {
+    if spill.is_nearly_empty(job.layout) {
+      any note in result { tells_of_spill(note, job) }
+    }
+  }
+
+  claim every note in result {
+    if note.severity == :saving {
+      any job in jobs {
+        spill.is_nearly_empty(job.layout) and tells_of_spill(note, job)
+      }
+    }
+  }
+
   var found = finishing.blockers(project).map(blocker => explain(blocker, project))
   found.append(project.parts.filter_map(part => check_list(part, project)))
   found.append(project.ordered_parts().filter_map(part => check_clearance(part, project)))
@@ -218,6 +233,9 @@ fn check_height(project: Project, jobs: [Job]) -> Finding? {
 }
 
 fn check_spill(job: Job, project: Project) -> Finding? {
+  claim (result is not none) == spill.is_nearly_empty(job.layout)
+  claim if result is some(note) { tells_of_spill(note, job) }
+
   extra = spill.spilled(job.layout).size
   if extra == 0 { return none }
 
@@ -239,6 +257,25 @@ fn check_spill(job: Job, project: Project) -> Finding? {
     detail: "{rest} {advice}",
     remedies: if cuts is some(found) { [drop_spares(found, project)] } else { [] },
   }
+}
+
+// The extra pieces are all those on the last sheet. The others are all the rest, and they lie on
+// just the sheets that the note says, with none of those blank.
+spec fn tells_of_spill(note: Finding, job: Job) -> Bool {
+  (spots, sheets) = (job.layout.spots, job.layout.sheet_count - 1)
+  extra = spots.filter(spot => spot.sheet >= sheets)
+  others = spots.filter(spot => spot.sheet < sheets)
+  (every number in 0..sheets {
+    any spot in others { spot.sheet == number }
+  })
+    and note.title.starts_with(decimal_with_commas(extra.size) + " extra ")
+    and note.detail.starts_with(
+      "{wording.job_title(job.stock)}: the other "
+        + decimal_with_commas(others.size)
+        + " would take "
+        + decimal_with_commas(sheets)
+        + " "
+    )
 }
 
 fn drop_spares(cuts: [spill.Cut], project: Project) -> Remedy {
