@@ -18,6 +18,17 @@ import ./views/sheets_step { SheetsStep }
 import ./views/step_tabs { NextStep, StepTabs }
 import ./views/top_bar { TopBar }
 
+// Whatever a handler edits goes through `state.change`, which makes the request a draft again. The
+// others only set or clear its date, or put a whole game in its place.
+claim never uses Storage.set except [
+  state.change,
+  state.finish,
+  state.reopen,
+  state.replace_project,
+  state.undo,
+  state.redo,
+]
+
 type Shortcut = undo | redo
 
 view Page() {

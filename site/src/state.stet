@@ -44,6 +44,8 @@ pub live can_redo = @history.can_redo()
 // Any change takes a finished request back to being a draft.
 pub fn change(make_change: pure fn(edit Project), gesture: Str? = none) {
   save(it => {
+    claim it == old it or it.finished_on is none
+
     before = copy it
     make_change(edit it)
     if it != before { it.finished_on = none }
@@ -52,7 +54,12 @@ pub fn change(make_change: pure fn(edit Project), gesture: Str? = none) {
 
 pub fn finish() {
   today = locale.local_date(Clock.now())
-  save(it => if finishing.blockers(it).is_empty() { it.finished_on = today })
+  save(it => {
+    claim it
+      == if finishing.is_ready(old it) { Project { ..old it, finished_on: today } } else { old it }
+
+    if finishing.blockers(it).is_empty() { it.finished_on = today }
+  })
 }
 
 pub fn reopen() { save(it => it.finished_on = none) }
