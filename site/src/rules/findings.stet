@@ -55,6 +55,13 @@ pub fn check(project: Project, jobs: [Job]) -> List<Finding> {
   // The button that finishes goes by these, so they have to agree with `finishing.finish`.
   claim result.any(finding => finding.severity == :blocker) == not finishing.is_ready(project)
 
+  // A list that runs out at any supported player count is warned of, with the fix for it.
+  claim every part in project.parts {
+    if runs_out(part, project) {
+      any finding in result { offers_enough(finding, part, project) }
+    }
+  }
+
   // Every job that spills gets its note, and there's no other note of that kind.
   claim every job in jobs {
     if spill.is_nearly_empty(job.layout) {
@@ -159,6 +166,11 @@ fn oversized(part: Part, project: Project) -> Finding {
 
 // Compares the designer's parts list with the rules, at every supported player count.
 fn check_list(part: Part, project: Project) -> Finding? {
+  claim (result is not none) == (runs_out(part, project) or part.need.peak(project.players) == 0)
+  claim if runs_out(part, project) {
+    result is some(finding) and offers_enough(finding, part, project)
+  }
+
   (players, peak) = (project.players, part.need.peak(project.players))
   if peak == 0 { return unused(part, project) }
   listed = try part.listed
@@ -179,6 +191,18 @@ fn check_list(part: Part, project: Project) -> Finding? {
       },
     ],
   }
+}
+
+spec fn runs_out(part: Part, project: Project) -> Bool {
+  part.listed is some(listed)
+    and any count in project.players.fewest..=project.players.most { listed < part.need.at(count) }
+}
+
+spec fn offers_enough(finding: Finding, part: Part, project: Project) -> Bool {
+  enough = spill.Cut { part_id: part.id, listed: part.need.peak(project.players) }
+  finding.severity == :warning
+    and finding.part_ids == [part.id]
+    and any remedy in finding.remedies { remedy.fix is :relist(cuts) and cuts == [enough] }
 }
 
 fn unused(part: Part, project: Project) -> Finding {

@@ -71,5 +71,11 @@ pub fn Need.to_order(self, players: Players, listed: Quantity?) -> Quantity {
 
 // The supported player counts at which this many pieces would run out.
 pub fn Need.counts_short_of(self, players: Players, quantity: Int) -> List<PlayerCount> {
-  players.counts().filter(count => @at(count) > quantity)
+  claim every count: PlayerCount {
+    result.has(count) == (players.fewest <= count <= players.most and @at(count) > quantity)
+  }
+
+  counts = players.counts()
+  prove every count in players.fewest..=players.most { counts[count - players.fewest] == count }
+  counts.filter(count => @at(count) > quantity)
 }

@@ -1,4 +1,5 @@
-import test_tabs { BrowserTab, css }
+import json
+import test_tabs { BrowserTab, css, wait }
 import time
 import ../rules/model { Figures }
 import ../rules/need
@@ -65,4 +66,15 @@ test "a long parts list is shown in full, though the Parts step has it in pages"
   tab = open_game(project)
   finish(tab)
   expect_request_for(project, tab)
+}
+
+test "the request that's on show follows another tab from one finished game to the next" {
+  tab = open_game(drawn_game(0))
+  finish(tab)
+  for seed in 1..=12 {
+    project = Project { ..drawn_game(u64(seed)), finished_on: time.date(Clock.now()) }
+    tab.store(:local, "project", json.encode(project))
+    wait(1s)  // A page may only begin ten downloads at a time.
+    expect_request_for(project, tab)
+  }
 }
