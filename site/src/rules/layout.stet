@@ -103,6 +103,7 @@ pub fn Sheet.holds(self, piece: Outline) -> Bool {
     outline: piece,
   }
 
+  // That goes for each way round.
   prove @holds_upright(piece) == is_inside_margins(corner, self)
   prove @holds_upright(piece.turned())
     == is_inside_margins(Spot { ..corner, outline: piece.turned() }, self)

@@ -227,6 +227,7 @@ pub fn Specification.as_csv(self) -> Text {
   rows = @csv_rows()
   var out = csv.Writer.for_people(',')
   for at, row in rows {
+    // The text so far holds just the rows so far.
     invariant csv.is_written_table(out.pending_text(), rows[..at], ',', true)
 
     spec before = out.pending_text()
