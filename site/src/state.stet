@@ -62,7 +62,13 @@ pub fn finish() {
   })
 }
 
-pub fn reopen() { save(it => it.finished_on = none) }
+pub fn reopen() {
+  save(it => {
+    claim it == Project { ..old it, finished_on: none }
+
+    it.finished_on = none
+  })
+}
 
 pub fn replace_project(next: Project) {
   save(it => it = copy next)

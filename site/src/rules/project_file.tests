@@ -1,6 +1,10 @@
 import time
 import ./example
 import ./sample { drawn_game }
+import ./findings
+import ./printing
+import ./finishing
+import ./specification
 
 const saved = write(example.harbor_lights())
 
@@ -25,4 +29,26 @@ test "a game reads back as it was saved, whether or not it's finished" (
   }
 
   expect read(write(project)) == project
+}
+
+// The claims say nothing of a call that panics, which would leave the page blank.
+test "any file that opens can be checked, and written up once its blockers are gone" (
+  saved_game: Project,
+) {
+  set_time_limit(120s)
+  few = saved_game.parts[..min(saved_game.parts.size, 6)]
+  var project = read(write(Project { ..saved_game, parts: few })) else panic("it was just saved")
+  found = findings.check(project, printing.jobs(project))
+  expect Set.of(found.map(finding => finding.id)).size == found.size
+
+  blocked = found.filter(it => it.severity == :blocker).flat_map(it => it.part_ids)
+  project.parts.retain(part => not blocked.has(part.id))
+  (project.title, project.designer, project.email) = ("Moths", "Ada", "ada@example.com")
+  project.choose_run(:of_500, true)
+  order = finishing.finish(project)
+  expect (order is none) == project.ordered_parts().is_empty()
+  if order is some(ready) {
+    document = specification.write(ready)
+    expect document.as_text().contains("Quantity: ") and document.as_csv().contains("Quantity")
+  }
 }
