@@ -38,12 +38,19 @@ spec fn Table.says(self, row: Int, heading: Str, value: [u8]) -> Bool {
   any column, other in @headings { other == heading and @rows[row][column] == value }
 }
 
+// The same for a number, which has to be in a column that the email labels.
+spec fn Table.counts(self, row: Int, heading: Str, number: Int) -> Bool {
+  any column, other in @headings {
+    other == heading and column >= @first_number and @rows[row][column] == "{number}"
+  }
+}
+
 spec fn lists_components(table: Table, order: Order) -> Bool {
   table.rows.size == order.lines.size and every i, line in order.lines {
     table.says(i, "Part", line.part.name.trim())
       and table.says(i, "Size", wording.dimensions(line.part.design))
       and table.says(i, "Material", wording.material(line.part.design))
-      and table.says(i, "Quantity", "{line.quantity}")
+      and table.counts(i, "Quantity", line.quantity)
   }
 }
 
@@ -55,19 +62,19 @@ spec fn lists_sheets(table: Table, order: Order) -> Bool {
         "Sheet size",
         "{job.layout.sheet.outline.width} × {job.layout.sheet.outline.height} mm",
       )
-      and table.says(i, "Pieces", "{finishing.pieces_on(job.stock, order.lines)}")
-      and table.says(i, "Sheets", "{job.layout.sheet_count}")
+      and table.counts(i, "Pieces", finishing.pieces_on(job.stock, order.lines))
+      and table.counts(i, "Sheets", job.layout.sheet_count)
   }
 }
 
 spec fn lists_print_runs(table: Table, order: Order) -> Bool {
   runs = order.project.runs()
   table.rows.size == runs.size and every i, run in runs {
-    table.says(i, "Copies", "{run.copies}")
-      and table.says(
+    table.counts(i, "Copies", run.copies)
+      and table.counts(
         i,
         "Sheets in all",
-        "{run.copies * order.jobs.sum(job => job.layout.sheet_count)}",
+        run.copies * order.jobs.sum(job => job.layout.sheet_count),
       )
   }
 }
