@@ -47,3 +47,8 @@ test "two parts that look alike each have a line, and only what's ordered has a 
   expect order.lines.map(line => (line.part.id, line.quantity)) == [(1, 30), (3, 30)]
   expect order.jobs.map(job => (job.layout.spots.size, job.layout.sheet_count)) == [(60, 2)]
 }
+
+test "a part that can't go in the box blocks it, even if none is ordered" {
+  project = with_parts([(:deck(Deck {}), 1), (:board(Board { fold: :flat }), 0)])
+  expect blockers(project) == [Blocker.outside_box(project.parts[1])]
+}

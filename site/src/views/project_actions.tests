@@ -74,6 +74,18 @@ test "a saved file opens in another browser" {
   expect other.texts(css(".ordered")) == tab.texts(css(".ordered"))
 }
 
+test "a finished request is still finished when its file is opened" {
+  tab = open_tab("/")
+  steps.finish_example(tab)
+  tab.click("Save to a file")
+
+  other = open_tab("/", browser: "laptop")
+  open_file(other, tab.downloads()[0].text())
+  go_to(other, "Request")
+  expect other.is_visible("Finished")
+  expect other.texts(css("article td")) == tab.texts(css("article td"))
+}
+
 test "a file that isn't a game is refused" {
   tab = open_tab("/")
   open_file(tab, `{"name": "something else"}`)
