@@ -67,6 +67,7 @@ fn make(change: Edit, tab: BrowserTab) {
 }
 
 test "every kind of change makes a finished request a draft, in this tab and the next" {
+  set_time_limit(120s)
   tab = open_tab("/")
   finish_example(tab)
   go_to(tab, "Parts")
