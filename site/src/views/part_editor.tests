@@ -83,3 +83,12 @@ test "a part that Undo brings back doesn't reopen its editor" {
   tab.click("Undo last change")
   expect tab.is_visible("Edit Solo rival deck") and not tab.is_visible("Done")
 }
+
+test "an entry that's left unfinished is kept by Escape" {
+  tab = open_tab("/")
+  tab.click("Edit Coins")
+  tab.type("In every game", "40")
+  tab.press("escape")
+  expect not tab.is_visible("Done") and tab.texts(css(".ordered"))[3] == "100"
+  expect tab.is_focused("Edit Coins")
+}
