@@ -1,4 +1,4 @@
-import test_tabs { css, open_tab }
+import test_tabs { BrowserTab, css, open_tab, wait }
 import ./steps { enter }
 
 with test_tabs
@@ -91,4 +91,38 @@ test "an entry that's left unfinished is kept by Escape" {
   tab.press("escape")
   expect not tab.is_visible("Done") and tab.texts(css(".ordered"))[3] == "100"
   expect tab.is_focused("Edit Coins")
+}
+
+type WayOut = done | escape | click_outside | swipe
+
+fn leave_by(way: WayOut, tab: BrowserTab) {
+  match way {
+    :done => tab.click("Done")
+    :escape => tab.press("escape")
+    :click_outside => {
+      tab.point_at(css("dialog"), -300.0, 300.0)
+      tab.pointer_down()
+      tab.pointer_up()
+    }
+    :swipe => {
+      tab.finger_down(css("dialog"), 200.0, 100.0)
+      tab.finger_move(css("dialog"), 490.0, 100.0)
+      tab.finger_up()
+      wait(1s)
+    }
+  }
+}
+
+test "every way out of the editor saves what Enter would have" {
+  set_time_limit(120s)
+  field = each("Name", "Diameter (mm)", "3 players", "On your parts list")
+  (entered, left) = (open_tab("/"), open_tab("/", browser: "laptop"))
+  entered.click("Edit Coins")
+  enter(entered, field, "40")
+
+  left.click("Edit Coins")
+  left.type(field, "40")
+  leave_by(each(WayOut.all), left)
+  expect not left.is_visible("Done") and left.stored(:local, "project") is not none
+  expect left.stored(:local, "project") == entered.stored(:local, "project")
 }
