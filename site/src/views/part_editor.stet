@@ -15,12 +15,16 @@ pub view PartEditor(part: Part) {
   live players = state.project.players
   live findings = state.findings.filter(finding => finding.part_ids.has(part.id))
 
-  <dialog.Sheet
-    side={:right}
-    class="part-editor"
-    aria-label="Edit part"
-    on.close={state.close_editor()}
-  >
+  // A number that's still being typed is only sent if its field loses the focus before it goes.
+  action close() {
+    skip if running
+
+    Window.focus("done")
+    await next_draw()
+    state.close_editor()
+  }
+
+  <dialog.Sheet side={:right} class="part-editor" aria-label="Edit part" on.close={close()}>
     <div class="editor">
       <header>
         <Swatch part={part}/>
@@ -58,7 +62,7 @@ pub view PartEditor(part: Part) {
         <button class="ghost danger" on.click={state.remove_part(part.id)}>
           <Icon name={icons.trash_2}/>"Remove"
         </button>
-        <button class="primary" on.click={state.close_editor()}>"Done"</button>
+        <button id="done" class="primary" on.click={close()}>"Done"</button>
       </footer>
     </div>
   </dialog.Sheet>
