@@ -1,4 +1,5 @@
 import test_tabs { css, open_tab }
+import ./views/steps
 
 with test_tabs
 
@@ -46,4 +47,15 @@ test "two tabs' changes are both kept, and Undo can't erase the other's" {
   for each_tab in [tab, other] {
     expect each_tab.texts(css(".checks .findings strong")) == ["2 extra cards cost a whole sheet"]
   }
+}
+
+test "notes that are typed over later can be brought back" {
+  tab = open_tab("/")
+  steps.go_to(tab, "Request")
+  tab.type("Notes for the factory", "Linen finish, please.")
+  steps.go_to(tab, "Box")
+  steps.go_to(tab, "Request")
+  tab.type("Notes for the factory", "x")
+  tab.click("Undo last change")
+  expect tab.value("Notes for the factory") == "Linen finish, please."
 }
