@@ -1,4 +1,4 @@
-import test_tabs { css, open_tab }
+import test_tabs { BrowserTab, css, open_tab }
 import ./views/steps
 
 with test_tabs
@@ -58,4 +58,36 @@ test "notes that are typed over later can be brought back" {
   tab.type("Notes for the factory", "x")
   tab.click("Undo last change")
   expect tab.value("Notes for the factory") == "Linen finish, please."
+}
+
+// Goes to a control, makes each entry in turn, and leaves. It returns what the control held before.
+fn visit(tab: BrowserTab, control: Str, entries: [Text]) -> Text {
+  if control == "Name" {
+    tab.click(css("tbody tr:nth-of-type(1) button"))
+  } else {
+    steps.go_to(tab, "Request")
+  }
+
+  found = tab.value(control)
+  for entry in entries { tab.type(control, entry) }
+  if control == "Name" { tab.press("escape") }
+  found
+}
+
+test "each visit to a control that saves as it goes is one step" {
+  control = each(
+    "Game title",
+    "Most players",
+    "Name",
+    "Your name or studio",
+    "Email for quotes",
+    "Notes for the factory",
+  )
+  tab = open_tab("/")
+  first = visit(tab, control, ["6", "7"])
+  second = visit(tab, control, ["8", "9"])
+  for earlier in [second, first] {
+    tab.click("Undo last change")
+    expect visit(tab, control, []) == earlier
+  }
 }
