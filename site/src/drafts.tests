@@ -96,8 +96,8 @@ type Move = slide(most: Int) | finish | reopen | undo | redo | reload
 // The game, as far as these moves change it.
 data Version { most_players: Int = 4, is_finished: Bool = false }
 
-// What one tab can undo and redo. While `is_sliding`, another slide joins the latest step.
-data Memory { past: List<Version> = [], future: List<Version> = [], is_sliding: Bool = false }
+// What one tab can undo and redo.
+data Memory { past: List<Version> = [], future: List<Version> = [] }
 
 fn possible_moves(now: Version, memory: Memory) -> List<Move> {
   var moves: List<Move> = [:slide(4), :slide(5), :reload]
@@ -136,12 +136,11 @@ fn after_move(move: Move, now: Version, edit memory: Memory) -> Version {
     :undo => memory.future.push(now)
     :redo => memory.past.push(now)
     else => {
-      if not (memory.is_sliding and move is :slide(_)) { memory.past.push(now) }
+      memory.past.push(now)
       memory.future = []
     }
   }
 
-  memory.is_sliding = move is :slide(_)
   next
 }
 

@@ -34,9 +34,11 @@ pub live order: Order? = if @project.finished_on is none {
 
 var history = undo.History<Project>.new(max_steps: 200)
 
-// The control that made the latest change, if its changes in a row count as one step of the
-// history.
+// The control that made the latest change, if its changes count as one step of the history for as
+// long as it keeps the focus.
 var gesture: Text? = none
+
+pub fn end_gesture() { @gesture = none }
 
 pub live can_undo = @history.can_undo()
 pub live can_redo = @history.can_redo()
@@ -96,12 +98,12 @@ pub fn redo() {
 
 fn restore(version: Project) {
   @saved.set(version)
-  @gesture = none
+  end_gesture()
 }
 
 fn forget_history() {
   @history.clear()
-  @gesture = none
+  end_gesture()
 }
 
 // Announces the change that was just made. The toast's button undoes that change, and never a later
