@@ -95,3 +95,9 @@ test "if only spares spill, the fix drops just those" (seed: u64) {
     expect fixed.parts[i].listed == lines[i].2 - extra.count(id => id == part.id)
   }
 }
+
+test "several narrow spares can make room for one wide tile" {
+  strip = Design.tokens(Tokens { shape: :rectangle, width: 25, height: 80 })
+  tile = Design.tokens(Tokens { shape: :hexagon, width: 65 })
+  expect cuts_for([(tile, 8, 8), (strip, 3, 7)]) == [Cut { part_id: 2, listed: 4 }]
+}
