@@ -101,3 +101,27 @@ test "several narrow spares can make room for one wide tile" {
   tile = Design.tokens(Tokens { shape: :hexagon, width: 65 })
   expect cuts_for([(tile, 8, 8), (strip, 3, 7)]) == [Cut { part_id: 2, listed: 4 }]
 }
+
+test "the rules are never blamed for a sheet that only the spares need" (seed: u64) {
+  var rng = random.new(seed)
+  for _ in 0..20 {
+    var lines = List<(Design, Amount, Quantity)>()
+    for _ in 0..3 {
+      (width, height, needed) = (15 + rng.below(70), 15 + rng.below(70), 1 + rng.below(30))
+      lines.push(
+        (:tokens(Tokens { shape: :rectangle, width, height }), needed, needed + rng.below(6))
+      )
+    }
+
+    project = with_parts(lines)
+    job = printing.jobs(project)[0]
+    if spilled(job.layout).is_empty() { continue }
+    bare = printing.jobs(with_parts(lines.map(line => (line.0, line.1, Quantity(0)))))[0]
+    if bare.layout.sheet_count >= job.layout.sheet_count { continue }
+
+    var fixed = copy project
+    apply_cuts(edit fixed, cuts_that_save_a_sheet(job, project) else [])
+    expect printing.jobs(fixed)[0].layout.sheet_count < job.layout.sheet_count
+    for i, part in fixed.parts { expect lines[i].1 <= (part.listed else 0) <= lines[i].2 }
+  }
+}
