@@ -74,7 +74,7 @@ pub fn cuts_that_save_a_sheet(job: Job, project: Project) -> List<Cut>? {
 
   var too_few = -1, enough = extra.sum()
   var cuts = propose_cuts(job, project, extra, enough)
-  if not saves_a_sheet(cuts, job, project) { return none }
+  if not saves_a_sheet(cuts, job, project) { return deeper_cuts(job, project) }
 
   // One large spare can make room for many small pieces, so close in on just enough of them.
   while enough - too_few > 1 {
@@ -88,6 +88,33 @@ pub fn cuts_that_save_a_sheet(job: Job, project: Project) -> List<Cut>? {
   }
 
   cuts
+}
+
+// A wide piece may need the room of several narrow spares. So this drops every spare in the job,
+// and then gives each part back those that still fit, in the order of the layout.
+fn deeper_cuts(job: Job, project: Project) -> List<Cut>? {
+  with_spares = job.layout.batches
+    .filter_map(batch => project.part(batch.part_id))
+    .filter(part => part.spares(project.players) > 0)
+  var cuts =
+    with_spares.map(part => Cut { part_id: part.id, listed: part.need.peak(project.players) })
+  if cuts.is_empty() or not saves_a_sheet(cuts, job, project) { return none }
+
+  var needed = List<Cut>()
+  for i, part in with_spares {
+    ordered = part.ordered(project.players)
+    var fits: Int = cuts[i].listed, too_many: Int = ordered + 1
+    while too_many - fits > 1 {
+      middle = (fits + too_many) / 2
+      cuts[i].listed = middle
+      if saves_a_sheet(cuts, job, project) { fits = middle } else { too_many = middle }
+    }
+
+    cuts[i].listed = fits
+    if fits < ordered { needed.push(cuts[i]) }
+  }
+
+  needed
 }
 
 fn saves_a_sheet(cuts: [Cut], job: Job, project: Project) -> Bool {
