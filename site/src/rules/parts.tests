@@ -20,3 +20,7 @@ test "each thickness is what its label says" {
     expect wording.millimeters(thickness.microns) == thickness.label
   }
 }
+
+test "a hexagon of 84 mm is under 97 mm from point to point" {
+  expect Tokens { shape: :hexagon, width: 84 }.outline().height == 97
+}
