@@ -38,7 +38,10 @@ view Page() {
     Command { id: Shortcut.redo, label: "Redo", keys: "mod+shift+z" },
   ]
 
-  <div on.keydown={if @listener.press(event, @commands) is some(shortcut) { run(shortcut) }} on.focusin={state.end_gesture()}>
+  <div
+    on.keydown={if @listener.press(event, @commands) is some(shortcut) { run(shortcut) }}
+    on.focusin={state.end_gesture()}
+  >
     <TopBar/>
     <ExampleNote/>
     <main>

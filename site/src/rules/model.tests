@@ -61,6 +61,12 @@ fn quantity(part: Part, project: Project) -> Int {
   most
 }
 
+fn point_to_point(flat_to_flat: Int) -> Int {
+  var length = flat_to_flat
+  while 3 * length * length < 4 * flat_to_flat * flat_to_flat { length += 1 }
+  length
+}
+
 // What a piece is printed on, the size of that sheet, and the piece's own size.
 fn printed_as(design: Design, project: Project) -> (Text, Outline, Outline)? {
   match design {
@@ -77,7 +83,7 @@ fn printed_as(design: Design, project: Project) -> (Text, Outline, Outline)? {
         height: match tokens.shape {
           :round => Int(tokens.width)
           :rectangle => Int(tokens.height)
-          :hexagon => (tokens.width * 1155 + 999) / 1000
+          :hexagon => point_to_point(tokens.width)
         },
       },
     )

@@ -120,15 +120,15 @@ pub fn Design.outline(self) -> Outline {
   }
 }
 
-// The outline takes in the whole token. A hexagon's points are never cut off, and the outline is
-// less than 1.5 mm longer than they need. Those lengths are squared, to be rid of the root.
+// The outline takes in the whole token. A hexagon's points are never cut off, and would be if it
+// were a millimeter shorter. Those lengths are squared, to be rid of the root.
 spec fn is_outline_of(tokens: Tokens, outline: Outline) -> Bool {
   (width, height) = (tokens.width, outline.height)
   outline.width == width and match tokens.shape {
     :round => height == width
     :rectangle => height == tokens.height
     :hexagon => 3 * height * height >= 4 * width * width
-      and 3 * (2 * height - 3) * (2 * height - 3) < 16 * width * width
+      and 3 * (height - 1) * (height - 1) < 4 * width * width
   }
 }
 
