@@ -138,8 +138,8 @@ pub fn Tokens.outline(self) -> Outline {
   height = match @shape {
     :round => @width
     :rectangle => @height
-    // From point to point, a hexagon is 2 / √3 times its width.
-    :hexagon => (@width * 1155).ceil_div(1000)
+    // From point to point, a hexagon is 2 / √3 times its width. This rounds that up.
+    :hexagon => ((4 * @width * @width - 1) / 3).isqrt() + 1
   }
 
   Outline { width: @width, height }
