@@ -126,3 +126,14 @@ test "every way out of the editor saves what Enter would have" {
   expect not left.is_visible("Done") and left.stored(:local, "project") is not none
   expect left.stored(:local, "project") == entered.stored(:local, "project")
 }
+
+test "the reason for a refusal doesn't cover the editor's buttons" {
+  tab = open_tab("/")
+  tab.resize(each(360, 1280), 740)
+  tab.click("Edit Coins")
+  enter(tab, "In every game", "4000")
+  wait(1s)
+  for button in tab.bounding_boxes(css("dialog footer button")) {
+    expect not button.overlaps(tab.bounding_box(css(".toast")))
+  }
+}
