@@ -55,6 +55,9 @@ html, body { background: var(--desk) }
   .panel { padding: 1rem }
 }
 
+/* Toasts stay above the buttons at the foot of the part editor. */
+.toasts { --toasts-inset: auto 1rem 5rem auto }
+
 /* Drawings lie on a cutting mat. */
 .mat {
   --line: rgb(255 255 255 / 0.07);
