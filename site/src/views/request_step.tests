@@ -111,3 +111,23 @@ test "the rulebook, the print runs and the notes reach the specification" {
   expect column(tab, 3, 1) == ["250", "1000", "2000"]
   expect tab.texts(css("article li")).last() == "Linen finish, please."
 }
+
+test "no long word pushes the quantities off the paper" {
+  set_time_limit(120s)
+  long = "harbor_coins_final_".repeat(8)
+  tab = open_tab("/")
+  tab.type("Game title", long)
+  tab.click("Edit Coins")
+  tab.type("Name", long)
+  tab.click("Done")
+  go_to(tab, "Request")
+  for field in ["Your name or studio", "Notes for the factory"] { tab.type(field, long) }
+  finish_example(tab)
+  tab.resize(718, 1000)
+  tab.set_printing(true)
+  for cell in tab.bounding_boxes(css("article td:last-child")) {
+    expect cell.x + cell.width <= 718.0
+  }
+
+  expect not tab.overflows_horizontally(css("html"))
+}
