@@ -15,6 +15,7 @@ dd { margin: 0 }
 
 h3 { margin: 0 0 0.4rem; font: 600 1.15rem var(--font-heading); break-after: avoid }
 ul { margin: 0 }
+article :global(td.wrap:first-child) { overflow-wrap: anywhere }
 
 @media print, (width >= 40rem) {
   article :global(td.wrap) { min-width: 0; height: auto; padding-block: 0.35rem }
