@@ -91,3 +91,13 @@ test "each visit to a control that saves as it goes is one step" {
     expect visit(tab, control, []) == earlier
   }
 }
+
+test "the keys undo and redo in the part editor too" {
+  tab = open_tab("/")
+  tab.click("Edit Coins")
+  for shape in ["Rectangle", "Hexagon"] { tab.click(shape) }
+  tab.press("ctrl+z")
+  expect tab.texts(css("dialog [aria-pressed=true]")) == ["Rectangle"]
+  tab.press("ctrl+shift+z")
+  expect tab.texts(css("dialog [aria-pressed=true]")) == ["Hexagon"]
+}
