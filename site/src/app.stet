@@ -1,6 +1,5 @@
 // Punchlist checks a board game's parts, and writes the request that goes to factories.
 import widgets/dialog
-import widgets/shortcuts { Command }
 import widgets/tabs
 import widgets/toasts
 import widgets/tooltips
@@ -17,6 +16,7 @@ import ./views/request_step { RequestStep }
 import ./views/sheets_step { SheetsStep }
 import ./views/step_tabs { NextStep, StepTabs }
 import ./views/top_bar { TopBar }
+import ./views/undo_keys
 
 // Whatever a handler edits goes through `state.change`, which makes the request a draft again. The
 // others only set or clear its date, or put a whole game in its place.
@@ -29,17 +29,9 @@ claim never uses Storage.set except [
   state.redo,
 ]
 
-type Shortcut = undo | redo
-
 view Page() {
-  var listener = shortcuts.Listener()
-  live commands = [
-    Command { id: Shortcut.undo, label: "Undo", keys: "mod+z" },
-    Command { id: Shortcut.redo, label: "Redo", keys: "mod+shift+z" },
-  ]
-
   <div
-    on.keydown={if @listener.press(event, @commands) is some(shortcut) { run(shortcut) }}
+    on.keydown={undo_keys.press(event)}
     on.focusin={state.end_gesture()}
   >
     <TopBar/>
@@ -76,11 +68,4 @@ view Page() {
     <toasts.ToastList/>
     <tooltips.Tooltips/>
   </div>
-}
-
-fn run(shortcut: Shortcut) {
-  match shortcut {
-    :undo => state.undo()
-    :redo => state.redo()
-  }
 }

@@ -10,6 +10,7 @@ import ./checks { FindingList }
 import ./design_fields { DesignFields }
 import ./number_field { NumberField, OptionalNumberField }
 import ./piece { Swatch }
+import ./undo_keys
 
 pub view PartEditor(part: Part) {
   live players = state.project.players
@@ -24,7 +25,7 @@ pub view PartEditor(part: Part) {
     state.close_editor()
   }
 
-  <dialog.Sheet side={:right} class="part-editor" aria-label="Edit part" on.close={close()}>
+  <dialog.Sheet side={:right} class="part-editor" aria-label="Edit part" on.close={close()} on.keydown={undo_keys.press(event)}>
     <div class="editor">
       <header>
         <Swatch part={part}/>
