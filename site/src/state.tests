@@ -101,3 +101,12 @@ test "the keys undo and redo in the part editor too" {
   tab.press("ctrl+shift+z")
   expect tab.texts(css("dialog [aria-pressed=true]")) == ["Hexagon"]
 }
+
+test "Undo can't erase a change that this tab slept through" {
+  tab = open_tab("/")
+  tab.click("List 70")
+  tab.store(:local, "project", `{"title": "Moths"}`, is_heard: false)
+  tab.click("Undo last change")
+  tab.reload()
+  expect tab.value("Game title") == "Moths"
+}
