@@ -110,3 +110,19 @@ test "Undo can't erase a change that this tab slept through" {
   tab.reload()
   expect tab.value("Game title") == "Moths"
 }
+
+test "no two moves erase a change that this tab slept through" {
+  tab = open_tab("/")
+  for button in ["List 70", "Fold it in six", "Undo last change"] { tab.click(button) }
+  tab.store(:local, "project", `{"title": "Moths"}`, is_heard: false)
+  for move in [each("ctrl+z", "ctrl+shift+z", "edit"), each("ctrl+z", "ctrl+shift+z", "edit")] {
+    if move == "edit" {
+      tab.type("Most players", "6")
+    } else {
+      tab.press_in("Save to a file", move)
+    }
+  }
+
+  tab.reload()
+  expect tab.value("Game title") == "Moths"
+}
