@@ -79,6 +79,7 @@ pub fn replace_project(next: Project) {
 }
 
 fn save(make_change: pure fn(edit Project), gesture: Str? = none) {
+  catch_up()
   before = copy @project
   @saved.change(it => make_change(edit it))
   if @project == before { return }
@@ -87,11 +88,13 @@ fn save(make_change: pure fn(edit Project), gesture: Str? = none) {
 }
 
 pub fn undo() {
+  catch_up()
   var earlier = copy @project
   if @history.undo(edit earlier) { restore(earlier) }
 }
 
 pub fn redo() {
+  catch_up()
   var later = copy @project
   if @history.redo(edit later) { restore(later) }
 }
@@ -99,6 +102,13 @@ pub fn redo() {
 fn restore(version: Project) {
   @saved.set(version)
   end_gesture()
+}
+
+// A tab that was frozen may not have heard of another's change.
+fn catch_up() {
+  known = copy @project
+  @saved.read_again()
+  if @project != known { forget_history() }
 }
 
 fn forget_history() {

@@ -126,3 +126,17 @@ test "no two moves erase a change that this tab slept through" {
   tab.reload()
   expect tab.value("Game title") == "Moths"
 }
+
+test "changes that a full storage refused are kept, and saved once there's room" {
+  tab = open_tab("/")
+  tab.type("Game title", "Tide")
+  tab.set_storage_full(true)
+  for button in ["List 70", "Fold it in six", "Order 90 Voyage cards", "Undo last change"] {
+    tab.click(button)
+  }
+
+  tab.set_storage_full(false)
+  tab.type("Game title", "Ebb")
+  tab.reload()
+  expect tab.texts(css(".checks .findings strong")) == ["2 extra cards cost a whole sheet"]
+}
