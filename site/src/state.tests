@@ -140,3 +140,15 @@ test "changes that a full storage refused are kept, and saved once there's room"
   tab.reload()
   expect tab.texts(css(".checks .findings strong")) == ["2 extra cards cost a whole sheet"]
 }
+
+test "a removal's toast doesn't bring back another part" {
+  tab = open_tab("/")
+  for opener in ["Edit Ships", "Add a deck"] {
+    tab.click(opener)
+    tab.click("Remove")
+  }
+
+  expect tab.has_text(css(".toast:last-of-type"), "Removed Ships.")
+  tab.click(css(".toast:last-of-type button", text: "Undo"))
+  expect tab.count(css(".ordered")) == 8
+}
