@@ -152,3 +152,20 @@ test "a removal's toast doesn't bring back another part" {
   tab.click(css(".toast:last-of-type button", text: "Undo"))
   expect tab.count(css(".ordered")) == 8
 }
+
+test "whatever comes between, a removal's toast brings its part back or says that it can't" {
+  tab = open_tab("/")
+  tab.click("Edit Ships")
+  tab.click("Remove")
+  for move in [each("Tide", "Harbor Lights"), each("Ebb", "Harbor Lights", "undo")] {
+    if move == "undo" { tab.click("Undo last change") } else { tab.type("Game title", move) }
+  }
+
+  before = tab.stored(:local, "project")
+  tab.click(css(".toast button", text: "Undo"))
+  if tab.has_text(css("body"), "nothing was undone") {
+    expect tab.stored(:local, "project") == before
+  } else {
+    expect tab.is_visible("Edit Ships")
+  }
+}
