@@ -118,16 +118,21 @@ fn forget_history() {
 
 // Announces the change that was just made. The toast's button undoes that change, and never a later
 // one.
-action offer_undo(message: Text) {
+action offer_undo(message: Text, before: Project) {
   overlap if running
 
   changed = copy @project
   if not await toasts.show_with_button(message, "Undo", duration: 6s) { return }
-  if @project == changed and @can_undo {
+  if @project == changed and would_undo_to(before) {
     undo()
   } else {
     toasts.show("The game has changed since then, so nothing was undone.")
   }
+}
+
+fn would_undo_to(version: Project) -> Bool {
+  var trial = copy @history, earlier = copy @project
+  trial.undo(edit earlier) and earlier == version
 }
 
 pub fn apply(remedy: Remedy) { change(it => remedy.fix.apply(edit it)) }
@@ -163,6 +168,7 @@ pub fn add_part(design: Design, need: Need) {
 
 pub fn remove_part(id: Int) {
   title = @project.part(id)?.title() else return
+  before = copy @project
   change(it => it.parts.retain(part => part.id != id))
-  offer_undo("Removed {title}.")
+  offer_undo("Removed {title}.", before)
 }
