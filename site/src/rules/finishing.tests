@@ -52,3 +52,8 @@ test "a part that can't go in the box blocks it, even if none is ordered" {
   project = with_parts([(:deck(Deck {}), 1), (:board(Board { fold: :flat }), 0)])
   expect blockers(project) == [Blocker.outside_box(project.parts[1])]
 }
+
+test "an address that was pasted with a no-break space is one" {
+  project = with_parts([(:deck(Deck {}), 1)])
+  expect blockers(Project { ..project, email: "ada@example.com\u{a0}" }).is_empty()
+}
