@@ -1,5 +1,6 @@
 // What stops a request from being finished, and what's ordered once nothing does.
 import email { Email }
+import unicode
 import ./game_box
 import ./layout { Batch }
 import ./need { Quantity }
@@ -22,7 +23,7 @@ fn is_given(detail: Detail, project: Project) -> Bool {
   match detail {
     :title => not project.title.is_blank()
     :designer => not project.designer.is_blank()
-    :email => Email.read(project.email.trim()) is not none
+    :email => Email.read(unicode.trim(project.email)) is not none
     :print_runs => not project.print_runs.is_empty()
   }
 }
@@ -57,7 +58,7 @@ pub spec fn is_ready(project: Project) -> Bool {
     and (any part in project.parts { part.ordered(project.players) > 0 })
     and not project.title.is_blank()
     and not project.designer.is_blank()
-    and Email.read(project.email.trim()) is not none
+    and Email.read(unicode.trim(project.email)) is not none
     and project.print_runs.size > 0
 }
 

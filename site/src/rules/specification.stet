@@ -87,7 +87,7 @@ fn facts(order: Order) -> List<Fact> {
   project = order.project
   rulebook = "{wording.counted(project.rulebook_pages, "page")}, up to {wording.size(packing.rulebook_outline(project.box))}"
   var found: List<Fact> = [
-    Fact { label: "From", value: "{project.designer.trim()}, {project.email.trim()}" },
+    Fact { label: "From", value: "{project.designer.trim()}, {unicode.trim(project.email)}" },
     Fact { label: "Plays with", value: wording.player_range(project.players) },
     Fact { label: "Box, inside", value: wording.box_size(project.box) },
     Fact { label: "Packed height", value: "about {wording.millimeters(packed_height(order))}" },
