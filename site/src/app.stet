@@ -30,10 +30,7 @@ claim never uses Storage.set except [
 ]
 
 view Page() {
-  <div
-    on.keydown={undo_keys.press(event)}
-    on.focusin={state.end_gesture()}
-  >
+  <div on.keydown={undo_keys.press(event)} on.focusin={state.end_gesture()}>
     <TopBar/>
     <ExampleNote/>
     <main>

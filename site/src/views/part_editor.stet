@@ -25,7 +25,13 @@ pub view PartEditor(part: Part) {
     state.close_editor()
   }
 
-  <dialog.Sheet side={:right} class="part-editor" aria-label="Edit part" on.close={close()} on.keydown={undo_keys.press(event)}>
+  <dialog.Sheet
+    side={:right}
+    class="part-editor"
+    aria-label="Edit part"
+    on.close={close()}
+    on.keydown={undo_keys.press(event)}
+  >
     <div class="editor">
       <header>
         <Swatch part={part}/>

@@ -5,6 +5,7 @@ import ../state
 type Shortcut = undo | redo
 
 var listener = shortcuts.Listener()
+
 live commands = [
   Command { id: Shortcut.undo, label: "Undo", keys: "mod+z" },
   Command { id: Shortcut.redo, label: "Redo", keys: "mod+shift+z" },
