@@ -2,6 +2,7 @@ import random
 import test_tabs { BrowserTab, css, open_tab }
 import ../rules/need
 import ../rules/parts { Deck, Design }
+import ../rules/project { Project }
 import ../rules/sample { coin_of, hex_tile, with_parts }
 import ./steps { enter, go_to, open_game }
 
@@ -101,15 +102,55 @@ test "coins cost a punchboard only once the rows' ends are full" {
   expect tab.texts(css("figcaption")) == ["24 tokens"]
 }
 
-// A sheet holds 18 of these either way round, so neither deck is turned.
-test "cards that lie both ways round aren't said to leave less than no room" {
+// A sheet holds 40 of these either way round.
+fn leaders_and_events(events: need.Amount) -> Project {
+  var project = with_parts([
+    (:deck(Deck { width: 65, height: 100 }), 7),
+    (:deck(Deck { width: 100, height: 65 }), events),
+  ])
+  (project.parts[0].name, project.parts[1].name) = ("Leaders", "Events")
+  project
+}
+
+test "a deck that was entered sideways shares one grid with the rest" {
+  tab = open_game(leaders_and_events(32))
+  go_to(tab, "Sheets")
+  expect tab.texts(css(".sheet-count")) == ["1 sheet"] and tab.count(css(".findings strong")) == 0
+  expect tab.texts(css(".job hgroup p"))
+    == ["39 cards on 650 × 590 mm. A sheet holds 40, so there's room for 1 more."]
+  expect tab.count(css(`.sheet .piece[width="65"][height="100"]`)) == 39
+  expect [11, 117, 223, 329, 435].map(y => tab.count(css(".sheet .piece[y='{y}']")))
+    == [8, 8, 8, 8, 7]
+
+  go_to(tab, "Request")
+  tab.click("Finish the request")
+  expect tab.texts(css("article > section:nth-of-type(1) td:nth-child(3)"))
+    == ["65 × 100 mm", "100 × 65 mm"]
+  expect tab.texts(css("article > section:nth-of-type(3) td"))[..2] == ["1000", "1000"]
+}
+
+test "a sideways deck's spares are dropped to save a sheet" {
+  var project = leaders_and_events(33)
+  project.parts[1].listed = 35
+  tab = open_game(project)
+  go_to(tab, "Sheets")
+  expect tab.texts(css("figcaption")) == ["40 cards", "Only 2 cards"]
+  expect tab.texts(css(".findings strong")) == ["2 extra cards cost a whole sheet"]
+  tab.click("Order 33 Events")
+  expect tab.texts(css(".sheet-count")) == ["1 sheet"]
+}
+
+// A sheet holds 18 of these either way round, and would hold 21 if they lay both ways.
+test "cards are never turned to fill each other's spaces" {
   tab = open_game(with_parts([
     (:deck(Deck { width: 85, height: 155 }), 36),
     (:deck(Deck { width: 155, height: 85 }), 6),
   ]))
   go_to(tab, "Sheets")
-  expect tab.texts(css("figcaption")) == ["21 cards", "21 cards"]
-  expect tab.texts(css(".job hgroup p")) == ["42 cards on 650 × 590 mm."]
+  expect tab.texts(css("figcaption")) == ["18 cards", "18 cards", "6 cards"]
+  expect tab.texts(css(".job hgroup p"))
+    == ["42 cards on 650 × 590 mm. A sheet holds 18, so there's room for 12 more."]
+  expect tab.count(css(".findings strong")) == 0
 }
 
 fn card_job(decks: [Deck], counts: [Int]) -> Job {
