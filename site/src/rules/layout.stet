@@ -86,6 +86,19 @@ spec fn is_next_in_row(place: Spot, spot: Spot, bleed: Int) -> Bool {
     and place.y + place.outline.height <= spot.y + spot.outline.height
 }
 
+// How many pieces that lie this way fill a sheet, with their bleed and inside the margin.
+pub spec fn grid_size(width: Int, height: Int, sheet: Sheet) -> Int {
+  require width > 0 and height > 0
+
+  ((sheet.outline.width - 2 * sheet.margin) / (width + 2 * sheet.bleed))
+    * ((sheet.outline.height - 2 * sheet.margin) / (height + 2 * sheet.bleed))
+}
+
+// The sheets are enough for the pieces, at so many each, and one fewer wouldn't be.
+pub spec fn takes_fewest_sheets(placed: Layout, per_sheet: Int) -> Bool {
+  (placed.sheet_count - 1) * per_sheet < placed.spots.size <= placed.sheet_count * per_sheet
+}
+
 pub fn Outline.turned(self) -> Outline { Outline { width: @height, height: @width } }
 
 pub fn Outline.area(self) -> Int { @width * @height }

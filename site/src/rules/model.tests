@@ -67,13 +67,14 @@ fn point_to_point(flat_to_flat: Int) -> Int {
   length
 }
 
-// What a piece is printed on, the size of that sheet, and the piece's own size.
+// What a piece is printed on, the size of that sheet, and how the piece lies unless a sheet holds
+// more of it turned.
 fn printed_as(design: Design, project: Project) -> (Text, Outline, Outline)? {
   match design {
     :deck(deck) => (
       "cards {min(deck.width, deck.height)} {max(deck.width, deck.height)} {deck.stock.name}",
       project.card_sheet.outline,
-      Outline { width: deck.width, height: deck.height },
+      Outline { width: min(deck.width, deck.height), height: max(deck.width, deck.height) },
     )
     :tokens(tokens) => (
       "tokens {tokens.thickness.name}",

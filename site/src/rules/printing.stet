@@ -102,11 +102,24 @@ pub fn job_for(stock: Stock, project: Project) -> Job {
 }
 
 // The job is on the right sheet, has the whole order of each part on its stock and nothing else,
-// and uses the room on each sheet before the next.
+// and uses the room on each sheet before the next. Cards are also one grid.
 pub spec fn is_job_of(job: Job, project: Project) -> Bool {
   job.layout.sheet == sheet_for(job.stock, project)
     and is_permutation(job.layout.batches, batches_wanted(job.stock, project))
     and layout.skips_no_space(job.layout.spots, job.layout.sheet)
+    and (if job.stock is :cards(card) { is_one_grid(job.layout, card) })
+}
+
+// The cards all lie the way that a sheet holds more of, and upright on a tie. They take their
+// number divided by what a sheet holds, rounded up.
+spec fn is_one_grid(placed: Layout, card: Deck) -> Bool {
+  (short, long) = (min(card.width, card.height), max(card.width, card.height))
+  upright = layout.grid_size(short, long, placed.sheet)
+  sideways = layout.grid_size(long, short, placed.sheet)
+  (every spot in placed.spots {
+    (spot.outline.width, spot.outline.height)
+      == if sideways > upright { (long, short) } else { (short, long) }
+  }) and (if placed.spots.size > 0 { layout.takes_fewest_sheets(placed, max(upright, sideways)) })
 }
 
 pub spec fn batches_wanted(stock: Stock, project: Project) -> [Batch] {

@@ -1,6 +1,9 @@
+import random
 import ./example
 import ./game_box
+import ./need { Amount }
 import ./parts { Board, Tokens }
+import ./project { CardSheet }
 import ./sample { coin_of, hex_tile, with_parts }
 import ./spill
 
@@ -71,4 +74,25 @@ test "small boards go beside a large one" {
   project.box = game_box.GameBox { length: 310, width: 310, depth: 70 }
   expect pieces_by_sheet(project) == [3, 1]
   expect spill.spilled(jobs(project)[0].layout).is_empty()
+}
+
+test "no deck costs or saves a sheet by the way round that its size was entered" (seed: u64) {
+  var rng = random.new(seed)
+  for _ in 0..20 {
+    (a, b) = (30 + rng.below(140), 30 + rng.below(140))
+    var alike = with_parts([])
+    alike.card_sheet = CardSheet.all[rng.below(CardSheet.all.size)]
+    (alike.margin, alike.bleed) = (3 + rng.below(28), 1 + rng.below(10))
+    alike.parts = with_parts(
+      List.filled_by(3, _ => (Design.deck(Deck { width: a, height: b }), Amount(1 + rng.below(40))))
+    ).parts
+
+    var mixed = copy alike
+    for edit part in mixed.parts {
+      if rng.below(2) == 0 { part.design = :deck(Deck { width: b, height: a }) }
+    }
+
+    expect sheet_counts(mixed) == sheet_counts(alike)
+    expect jobs(mixed)[0].layout.spots == jobs(alike)[0].layout.spots
+  }
 }
