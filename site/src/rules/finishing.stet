@@ -105,7 +105,12 @@ pub spec fn pieces_on(stock: Stock, lines: [Line]) -> Int {
 
 spec fn is_laid_out(line: Line, jobs: [Job]) -> Bool {
   stock = printing.stock_of(line.part.design) else return true
-  batch = Batch { part_id: line.part.id, outline: line.part.design.outline(), count: line.quantity }
+  batch = Batch {
+    part_id: line.part.id,
+    outline: printing.printed_outline(line.part.design),
+    count: line.quantity,
+  }
+
   any job in jobs { job.stock == stock and job.layout.batches.has(batch) }
 }
 

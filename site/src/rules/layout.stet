@@ -40,7 +40,7 @@ pub type Layout {
     any spot in @spots { spot.sheet == number }
   }
 
-spec fn is_same_size(a: Outline, b: Outline) -> Bool {
+pub spec fn is_same_size(a: Outline, b: Outline) -> Bool {
   (a.width == b.width and a.height == b.height) or (a.width == b.height and a.height == b.width)
 }
 
@@ -97,6 +97,17 @@ pub spec fn grid_size(width: Int, height: Int, sheet: Sheet) -> Int {
 // The sheets are enough for the pieces, at so many each, and one fewer wouldn't be.
 pub spec fn takes_fewest_sheets(placed: Layout, per_sheet: Int) -> Bool {
   (placed.sheet_count - 1) * per_sheet < placed.spots.size <= placed.sheet_count * per_sheet
+}
+
+spec fn are_alike(batches: [Batch]) -> Bool {
+  batches.size > 0 and every batch in batches { batch.outline == batches[0].outline }
+}
+
+// The pieces all lie the better way round, and fill each sheet before the next.
+spec fn is_grid_of(piece: Outline, placed: Layout) -> Bool {
+  outline = placed.sheet.best_way_round(piece)
+  (every spot in placed.spots { spot.outline == outline })
+    and takes_fewest_sheets(placed, grid_size(outline.width, outline.height, placed.sheet))
 }
 
 pub fn Outline.turned(self) -> Outline { Outline { width: @height, height: @width } }
@@ -166,6 +177,7 @@ pub fn lay_out(batches: [Batch], sheet: Sheet) -> Layout {
   require batches.all(batch => sheet.holds(batch.outline))
   claim result.sheet == sheet and is_permutation(result.batches, batches)
   claim skips_no_space(result.spots, sheet)
+  claim if are_alike(batches) { is_grid_of(batches[0].outline, result) }
 
   fill_spaces(tallest_first(batches, sheet), sheet)
 }
@@ -176,6 +188,7 @@ fn fill_spaces(batches: [Batch], sheet: Sheet) -> Layout {
   require batches.all(batch => sheet.holds(batch.outline))
   claim result.sheet == sheet and result.batches == batches
   claim skips_no_space(result.spots, sheet)
+  claim if are_alike(batches) { is_grid_of(batches[0].outline, result) }
 
   var waiting =
     Waiting(batches.map(batch => Batch { ..batch, outline: sheet.best_way_round(batch.outline) }))
@@ -190,6 +203,16 @@ fn fill_spaces(batches: [Batch], sheet: Sheet) -> Layout {
     invariant are_passed_over(open, waiting.batches, sheet)
     invariant has_every_vacancy(open, spots, waiting.batches, sheet_count, sheet)
     invariant skips_no_space(spots, sheet)
+    invariant if are_alike(batches) {
+      is_grid_so_far(
+        sheet.best_way_round(batches[0].outline),
+        spots,
+        waiting.batches,
+        open,
+        sheet_count,
+        sheet,
+      )
+    }
 
     space = open.pop() else Space.whole(sheet_count, sheet)
     sheet_count = space.sheet + 1
@@ -201,11 +224,11 @@ fn fill_spaces(batches: [Batch], sheet: Sheet) -> Layout {
     waiting.remove_one(batch)
 
     // The end of the piece's row is filled before any space under it.
-    if bottom < space.bottom {
-      open.push(Space { ..space, top: bottom, first_batch: batch })
-    }
-
-    open.push(Space { ..space, left: right, bottom, first_batch: batch })
+    under = Space { ..space, top: bottom, first_batch: batch }
+    end = Space { ..space, left: right, bottom, first_batch: batch }
+    proof takes_room_of_one(space, outline, sheet, under, end)
+    if bottom < space.bottom { open.push(under) }
+    open.push(end)
   }
 
   proof spots_add_up(spots, batches, batches.size)

@@ -80,8 +80,20 @@ pub fn is_printed_on(stock: Stock, part: Part, project: Project) -> Bool {
     and not is_oversized(part, project)
 }
 
+// A deck is handed to the layout upright, however it was entered, so a job's cards all turn alike.
+pub fn printed_outline(design: Design) -> Outline {
+  claim layout.is_same_size(result, design.outline())
+
+  outline = design.outline()
+  if design is :deck(_) and outline.width > outline.height { outline.turned() } else { outline }
+}
+
 pub fn batch_of(part: Part, project: Project) -> Batch {
-  Batch { part_id: part.id, outline: part.design.outline(), count: part.ordered(project.players) }
+  Batch {
+    part_id: part.id,
+    outline: printed_outline(part.design),
+    count: part.ordered(project.players),
+  }
 }
 
 fn batches_on(stock: Stock, project: Project) -> List<Batch> {
@@ -98,6 +110,12 @@ pub fn job_for(stock: Stock, project: Project) -> Job {
   job = Job { stock, layout: layout.lay_out(batches, sheet_for(stock, project)) }
   prove batches == batches_wanted(stock, project)
   prove if batches.size > 0 { batches[0].count > 0 and job.layout.spots.size > 0 }
+  prove if stock is :cards(card) {
+    every batch in batches {
+      batch.outline.width == card.width and batch.outline.height == card.height
+    }
+  }
+
   job
 }
 
@@ -125,7 +143,7 @@ spec fn is_one_grid(placed: Layout, card: Deck) -> Bool {
 pub spec fn batches_wanted(stock: Stock, project: Project) -> [Batch] {
   project.parts.filter(part => belongs_on(stock, part, project)).map(part => Batch {
     part_id: part.id,
-    outline: part.design.outline(),
+    outline: printed_outline(part.design),
     count: part.ordered(project.players),
   })
 }

@@ -105,10 +105,8 @@ fn describe(job: Job) -> Text {
   summary = "{wording.piece_count(job)} on {wording.size(sheet.outline)}"
   if job.stock is not :cards(_) { return "{summary}." }
 
-  // A job's cards are all of one size, so if they lie the same way it's plain how many more fit.
-  outline = job.layout.spots[0].outline
-  if job.layout.spots.any(spot => spot.outline != outline) { return "{summary}." }
-  capacity = sheet.capacity(outline)
+  // A job's cards are one grid, so it's plain how many more fit.
+  capacity = sheet.capacity(job.layout.spots[0].outline)
   room = capacity * job.layout.sheet_count - job.layout.spots.size
   ending = if room == 0 {
     "and none is wasted"

@@ -166,6 +166,7 @@ test "any room that a job is said to have is there, for either of its decks" (se
   decks = [Deck { width: a, height: b }, Deck { width: b, height: a }]
   (first, second) = (1 + rng.below(60), 1 + rng.below(60))
   job = card_job(decks, [first, second])
+  expect describe(job).contains("A sheet holds")
   (_, some(rest)) = describe(job).cut_text("room for ") else return
   room = rest.cut(' ').0.to_int() else panic("it's a number")
   expect room > 0

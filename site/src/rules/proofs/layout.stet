@@ -81,6 +81,50 @@ spec fn is_in(place: Spot, space: Space, bleed: Int) -> Bool {
     and place.y + place.outline.height + bleed <= space.bottom
 }
 
+// If the pieces are alike, those with spots and those that the spaces would hold fill the sheets.
+spec fn is_grid_so_far(
+  piece: Outline,
+  spots: [Spot],
+  waiting: [Batch],
+  open: [Space],
+  sheet_count: Int,
+  sheet: Sheet,
+) -> Bool {
+  per_sheet = grid_size(piece.width, piece.height, sheet)
+  room = open.sum(space => room_in(space, piece, sheet))
+  (every batch in waiting { batch.outline == piece })
+    and (every spot in spots { spot.outline == piece })
+    and 0 <= room < per_sheet
+    and spots.size + room == sheet_count * per_sheet
+}
+
+// How many such pieces a space holds, in rows.
+spec fn room_in(space: Space, piece: Outline, sheet: Sheet) -> Int {
+  claim result >= 0
+
+  if not space.holds(piece, sheet) { return 0 }
+  ((sheet.outline.width - sheet.margin - space.left) / (piece.width + 2 * sheet.bleed))
+    * ((space.bottom - space.top) / (piece.height + 2 * sheet.bleed))
+}
+
+// A piece takes the room of just one, and leaves the rest under its row and at the end of it.
+proof fn takes_room_of_one(space: Space, piece: Outline, sheet: Sheet, under: Space, end: Space) {
+  require space.holds(piece, sheet)
+  require under.left == space.left and under.bottom == space.bottom
+  require end.left == space.left + piece.width + 2 * sheet.bleed and end.top == space.top
+  require under.top == end.bottom == space.top + piece.height + 2 * sheet.bleed
+  claim room_in(space, piece, sheet)
+    == 1 + room_in(under, piece, sheet) + room_in(end, piece, sheet)
+
+  spec (width, height) = (piece.width + 2 * sheet.bleed, piece.height + 2 * sheet.bleed)
+  spec columns = (sheet.outline.width - sheet.margin - space.left) / width
+  spec rows = (space.bottom - space.top) / height
+  prove (sheet.outline.width - sheet.margin - end.left) / width == columns - 1
+  prove (under.bottom - under.top) / height == rows - 1
+  prove room_in(under, piece, sheet) == columns * (rows - 1)
+  prove room_in(end, piece, sheet) == columns - 1
+}
+
 // The spots of the first few batches are as many as those batches' pieces.
 proof fn spots_add_up(spots: [Spot], batches: [Batch], few: Int) {
   require 0 <= few <= batches.size
