@@ -1,7 +1,7 @@
 import random
 import test_tabs { BrowserTab, css, open_tab }
 import ../rules/need
-import ../rules/parts { Deck, Design }
+import ../rules/parts { Board, Deck, Design }
 import ../rules/project { Project }
 import ../rules/sample { coin_of, hex_tile, with_parts }
 import ./steps { enter, go_to, open_game }
@@ -175,4 +175,43 @@ test "any room that a job is said to have is there, for either of its decks" (se
     expect card_job(decks, [first + more, second]).layout.sheet_count == expected
     expect card_job(decks, [first, second + more]).layout.sheet_count == expected
   }
+}
+
+fn map_and_mats() -> Project {
+  var project = with_parts([
+    (:board(Board { width: 1120, height: 560, fold: :eighths }), 1),
+    (:board(Board { width: 270, height: 140, fold: :flat }), 4),
+  ])
+  (project.parts[0].name, project.parts[1].name) = ("Map", "Mats")
+  project
+}
+
+test "a board that folds into the box can be priced on the large sheet" {
+  tab = open_game(map_and_mats())
+  go_to(tab, "Request")
+  expect tab.is_disabled("Finish the request")
+  expect tab.texts(css(".findings strong")) == ["Map won't fit on a sheet"]
+  tab.click("Use the large sheet")
+  go_to(tab, "Sheets")
+  expect tab.value("Sheet for boards") == "large" and tab.count(css(".findings strong")) == 0
+  expect tab.texts(css(".sheet-count")) == ["1 sheet"] and tab.count(css(".sheet .piece")) == 5
+  expect tab.texts(css(".job hgroup p")) == ["5 boards on 1420 × 1020 mm."]
+  expect tab.attribute(css("svg.sheet"), "viewBox") == "0 0 1420 1020"
+  go_to(tab, "Box")
+  expect tab.texts(css(".total > *"))[0] == "20.8 mm"
+
+  tab.click("Undo last change")
+  go_to(tab, "Sheets")
+  expect tab.value("Sheet for boards") == "standard"
+  expect tab.texts(css(".findings strong")) == ["Map won't fit on a sheet"]
+
+  tab.click("Use the large sheet")
+  go_to(tab, "Request")
+  tab.click("Finish the request")
+  expect tab.texts(css("article > section:nth-of-type(2) td"))
+    == ["Boards, 2 mm", "1420 × 1020 mm", "5", "1"]
+  tab.click("Copy for an email")
+  expect (tab.copied() else "").contains("- Boards, 2 mm | 1420 × 1020 mm | Pieces: 5 | Sheets: 1")
+  tab.click("Download CSV")
+  expect tab.downloads()[0].text().contains(`"Boards, 2 mm",1420 × 1020 mm,5,1`)
 }
