@@ -1,3 +1,4 @@
+import random
 import ./example
 import ./game_box { GameBox }
 import ./model
@@ -141,5 +142,35 @@ test "dropping spares saves a sheet, and leaves what the rules need and the othe
       expect job.has_part(part.id) and fixed.parts[i] == Part { ..part, listed }
       expect part.need.peak(project.players) <= listed < part.ordered(project.players)
     }
+  }
+}
+
+test "a board that folds into the box is at most one fix from a price, if any sheet holds it" (
+  seed: u64,
+) {
+  var rng = random.new(seed)
+  for _ in 0..20 {
+    (margin, bleed) = (3 + rng.below(28), 1 + rng.below(10))
+    edges = 2 * (margin + bleed)
+
+    // Each side is often within a millimeter of what one of the sheets holds.
+    width = [720, 1020, 1420, 200 + rng.below(1200)][rng.below(4)] - edges + rng.below(3) - 1
+    height = [720, 1020, 1420, 200 + rng.below(1200)][rng.below(4)] - edges + rng.below(3) - 1
+    var project = Project {
+      ..with_parts([(:board(Board { width, height, fold: :eighths }), 1)]),
+      margin,
+      bleed,
+      box: GameBox { length: 700, width: 700, depth: 70 },
+    }
+
+    if not project.box.holds(project.parts[0].design) { continue }
+    (long, short) = (max(width, height) + edges, min(width, height) + edges)
+    (fits_standard, fits_large) = (long <= 1020 and short <= 720, long <= 1420 and short <= 1020)
+    expect (finishing.finish(project) is not none) == fits_standard
+
+    remedies = findings_of(project).flat_map(finding => finding.remedies)
+    expect remedies.size == if fits_large and not fits_standard { 1 } else { 0 }
+    for remedy in remedies { remedy.fix.apply(edit project) }
+    expect (finishing.finish(project) is not none) == fits_large
   }
 }
