@@ -22,6 +22,7 @@ type Edit =
   | add_part
   | remove_part
   | card_sheet
+  | board_sheet
   | margin
   | bleed
   | stock_box
@@ -34,7 +35,7 @@ type Edit =
 fn make(change: Edit, tab: BrowserTab) {
   match change {
     :name | :design | :need | :exception | :listed | :remove_part => tab.click("Edit Coins")
-    :card_sheet | :margin | :bleed => go_to(tab, "Sheets")
+    :card_sheet | :board_sheet | :margin | :bleed => go_to(tab, "Sheets")
     :stock_box | :length | :width | :depth | :rulebook | :fold => go_to(tab, "Box")
     else => {}
   }
@@ -55,6 +56,7 @@ fn make(change: Edit, tab: BrowserTab) {
     }
     :remove_part => tab.click("Remove")
     :card_sheet => tab.type("Sheet for cards", "b1")
+    :board_sheet => tab.type("Sheet for boards", "large")
     :margin => enter(tab, "Margin (mm)", "9")
     :bleed => enter(tab, "Bleed (mm)", "2")
     :stock_box => tab.click(css(".choice b", text: "Deep square"))

@@ -151,6 +151,10 @@ fn box_remedies(project: Project) -> List<Remedy> {
 }
 
 fn oversized(part: Part, project: Project) -> Finding {
+  claim result.remedies.any(remedy => remedy.fix is :use_large_sheet)
+    == (part.design is :board(_)
+      and printing.goes_on_its_sheet(part.design, Project { ..project, board_sheet: :large }))
+
   stock = printing.stock_of(part.design) else panic("only a printed part can be oversized")
   (sheet, noun) = (printing.sheet_for(stock, project), wording.sheet_noun(stock))
   Finding {
@@ -160,8 +164,17 @@ fn oversized(part: Part, project: Project) -> Finding {
     part_ids: [part.id],
     title: "{part.title()} won't fit on a {noun}",
     detail: "One piece is {wording.size(part.design.outline())}. The {noun} is {wording.size(sheet.outline)}, and margin and bleed take {sheet.margin + sheet.bleed} mm from each edge.",
-    remedies: if stock is :punchboard(_) { box_remedies(project) } else { [] },
+    remedies: match stock {
+      :cards(_) => []
+      :punchboard(_) => box_remedies(project)
+      :boards(_) => sheet_remedies(part, project)
+    },
   }
+}
+
+fn sheet_remedies(board: Part, project: Project) -> List<Remedy> {
+  if printing.is_oversized(board, Project { ..project, board_sheet: :large }) { return [] }
+  [Remedy { label: "Use the large sheet", fix: :use_large_sheet }]
 }
 
 // Compares the designer's parts list with the rules, at every supported player count.

@@ -4,6 +4,7 @@ import ./game_box { GameBox }
 import ./model
 import ./need { Need, Quantity }
 import ./parts { Board, Deck, Design, Tokens }
+import ./project { BoardSheet }
 import ./sample { coin_of, drawn_game, hex_tile, with_parts }
 
 fn findings_of(project: Project) -> List<Finding> { check(project, printing.jobs(project)) }
@@ -172,5 +173,26 @@ test "a board that folds into the box is at most one fix from a price, if any sh
     expect remedies.size == if fits_large and not fits_standard { 1 } else { 0 }
     for remedy in remedies { remedy.fix.apply(edit project) }
     expect (finishing.finish(project) is not none) == fits_large
+  }
+}
+
+test "the large sheet is offered up to the last millimeter that it holds" {
+  box = GameBox { length: 510, width: 360, depth: 70 }
+  var largest = Project {
+    ..with_parts([(:board(Board { width: 1398, height: 998, fold: :eighths }), 1)]),
+    box,
+  }
+
+  expect told(largest) == [
+    "Part 1 won't fit on a sheet | One piece is 1398 × 998 mm. The sheet is 1020 × 720 mm, and margin and bleed take 11 mm from each edge. | Use the large sheet",
+  ]
+  Fix.use_large_sheet.apply(edit largest)
+  expect told(largest).is_empty() and sheets_in(largest) == 1
+
+  too_long = with_parts([(:board(Board { width: 1399, height: 998, fold: :eighths }), 1)])
+  for board_sheet in BoardSheet.all {
+    expect findings_of(Project { ..too_long, box, board_sheet })
+        .map(it => (it.title[..], it.remedies.size))
+      == [("Part 1 won't fit on a sheet", 0)]
   }
 }

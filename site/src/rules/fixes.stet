@@ -12,6 +12,7 @@ pub type Fix =
   | remove(part_id: Int)
   | use_box(StockBox)
   | deepen(BoxDepth)
+  | use_large_sheet
 
 pub fn Fix.apply(self, edit project: Project) {
   match self {
@@ -22,6 +23,7 @@ pub fn Fix.apply(self, edit project: Project) {
     :remove(id) => project.parts.retain(part => part.id != id)
     :use_box(stock) => project.box = stock.inside()
     :deepen(depth) => project.box.depth = depth
+    :use_large_sheet => project.board_sheet = :large
   }
 }
 

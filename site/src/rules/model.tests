@@ -90,7 +90,10 @@ fn printed_as(design: Design, project: Project) -> (Text, Outline, Outline)? {
     )
     :board(board) => (
       "boards {board.thickness.name}",
-      Outline { width: 1020, height: 720 },
+      match project.board_sheet {
+        :standard => Outline { width: 1020, height: 720 }
+        :large => Outline { width: 1420, height: 1020 }
+      },
       Outline { width: board.width, height: board.height },
     )
     :bits(_) => none

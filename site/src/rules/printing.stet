@@ -6,8 +6,6 @@ import ./project { Project }
 // A punchboard is this much shorter and narrower than the inside of the box, so that it lifts out.
 pub const punchboard_play = 5
 
-pub const board_sheet = Outline { width: 1020, height: 720 }
-
 // Parts share sheets if they have the same stock. Cards also need the same size, for the cutter.
 pub type Stock = cards(Deck) | punchboard(Thickness) | boards(Thickness)
 
@@ -45,7 +43,7 @@ pub fn sheet_for(stock: Stock, project: Project) -> Sheet {
   claim (result.outline.width, result.outline.height) == match stock {
     :cards(_) => (project.card_sheet.outline.width, project.card_sheet.outline.height)
     :punchboard(_) => (project.box.length - 5, project.box.width - 5)
-    :boards(_) => (1020, 720)
+    :boards(_) => if project.board_sheet == :large { (1420, 1020) } else { (1020, 720) }
   }
 
   outline = match stock {
@@ -54,7 +52,7 @@ pub fn sheet_for(stock: Stock, project: Project) -> Sheet {
       width: project.box.length - punchboard_play,
       height: project.box.width - punchboard_play,
     }
-    :boards(_) => board_sheet
+    :boards(_) => project.board_sheet.outline
   }
 
   Sheet { outline, margin: project.margin, bleed: project.bleed }

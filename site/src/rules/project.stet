@@ -18,6 +18,11 @@ pub table CardSheet | label: Str     | outline: Outline {
   b1                | "B1 offset"    | Outline { width: 1000, height: 707 }
 }
 
+pub table BoardSheet | label: Str | outline: Outline {
+  standard           | "Standard" | Outline { width: 1020, height: 720 }
+  large              | "Large"    | Outline { width: 1420, height: 1020 }
+}
+
 // The numbers of copies that a factory can be asked to price.
 pub table PrintRun | copies: Int {
   of_250           | 250
@@ -35,6 +40,7 @@ pub data Project {
   players: Players = Players { fewest: 2, most: 4 },
   parts: List<Part> = [],
   card_sheet: CardSheet = :press,
+  board_sheet: BoardSheet = :standard,
   margin: Margin = 8,
   bleed: Bleed = 3,
   box: GameBox = StockBox.big_square.inside(),

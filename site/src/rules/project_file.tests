@@ -52,3 +52,10 @@ test "any file that opens can be checked, and written up once its blockers are g
     expect document.as_text().contains("Quantity: ") and document.as_csv().contains("Quantity")
   }
 }
+
+test "a file from before there was a choice of sheet for boards has the standard one" {
+  field = `"board_sheet":"standard",`
+  project = read(saved.replace(field, "")) else panic("it was a game")
+  expect saved.contains(field) and project.board_sheet == :standard
+  expect project == example.harbor_lights()
+}

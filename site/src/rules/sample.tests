@@ -3,7 +3,7 @@ import random { Rng }
 import ./game_box { GameBox }
 import ./need { Amount, Need, Players }
 import ./parts { Bits, Board, CardStock, Deck, Design, Length, Part, Shape, Thickness, Tokens }
-import ./project { CardSheet, PrintRun, Project }
+import ./project { BoardSheet, CardSheet, PrintRun, Project }
 
 // In the usual box, a punchboard holds four rows of four, and has 37 mm left at the end of each.
 pub const hex_tile = Design.tokens(Tokens { shape: :hexagon, width: 52 })
@@ -56,6 +56,7 @@ pub fn drawn_game(seed: u64) -> Project {
   }
 
   if project.ordered_parts().is_empty() { project.parts[0].listed = 1 }
+  project.board_sheet = BoardSheet.all[rng.below(BoardSheet.all.size)]
   project
 }
 

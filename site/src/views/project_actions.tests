@@ -104,3 +104,18 @@ test "a file can't finish a request whose board doesn't fit" {
   go_to(tab, "Request")
   expect tab.value("Game title") == "Forged" and tab.is_disabled("Finish the request")
 }
+
+test "the large sheet is saved in the file, and a new game has the standard one" {
+  tab = open_tab("/")
+  go_to(tab, "Sheets")
+  tab.type("Sheet for boards", "large")
+  tab.click("Save to a file")
+
+  other = open_tab("/", browser: "laptop")
+  open_file(other, tab.downloads()[0].text())
+  go_to(other, "Sheets")
+  expect other.value("Sheet for boards") == "large"
+  for button in ["Start your own game", "Replace it"] { other.click(button) }
+  go_to(other, "Sheets")
+  expect other.value("Sheet for boards") == "standard"
+}

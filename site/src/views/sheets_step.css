@@ -1,4 +1,4 @@
-.settings { display: grid; grid-template-columns: 2fr 1fr 1fr; gap: 0.75rem }
+.settings { display: grid; grid-template-columns: 1fr 1fr; gap: 0.75rem }
 
 h3 { margin: 0; font-size: 1.05rem }
 
@@ -35,8 +35,7 @@ figcaption { justify-self: center; margin: 0; padding: 0.05rem 0.6rem; border-ra
 .zoom :global(svg.sheet) { width: 100%; height: min(68dvh, 90vw); padding: 1rem }
 
 @media (width < 40rem) {
-  .settings { grid-template-columns: 1fr 1fr }
-  .settings > label:first-child { grid-column: span 2 }
+  .settings > label:has(select) { grid-column: span 2 }
   .job > header { flex-direction: column-reverse; gap: 0 }
   .job > header hgroup { flex: none }
   .mat { gap: 0.75rem; padding: 0.75rem }

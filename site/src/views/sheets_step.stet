@@ -4,7 +4,7 @@ import extra/zoomable { Zoomable }
 import widgets/dialog
 import ../rules/bounds
 import ../rules/printing { Job }
-import ../rules/project { CardSheet }
+import ../rules/project { BoardSheet, CardSheet }
 import ../rules/spill
 import ../rules/wording { counted }
 import ../state
@@ -45,6 +45,17 @@ view SheetSettings() {
         on.change={state.change(it => it.card_sheet = value)}
       >
         for sheet in CardSheet.all {
+          <option value={sheet.name}>"{sheet.label}, {wording.size(sheet.outline)}"</option>
+        }
+      </select>
+    </label>
+    <label>
+      "Sheet for boards"
+      <select
+        value={state.project.board_sheet}
+        on.change={state.change(it => it.board_sheet = value)}
+      >
+        for sheet in BoardSheet.all {
           <option value={sheet.name}>"{sheet.label}, {wording.size(sheet.outline)}"</option>
         }
       </select>

@@ -215,3 +215,16 @@ test "a board that folds into the box can be priced on the large sheet" {
   tab.click("Download CSV")
   expect tab.downloads()[0].text().contains(`"Boards, 2 mm",1420 × 1020 mm,5,1`)
 }
+
+test "the sheet for boards goes for every job of boards, and no other" {
+  tab = open_sheets()
+  expect tab.value("Sheet for boards") == "standard"
+  before = tab.texts(css(".job hgroup p"))
+  expect before[3..] == ["1 board on 1020 × 720 mm.", "5 boards on 1020 × 720 mm."]
+  tab.type("Sheet for boards", "large")
+  tab.reload()
+  go_to(tab, "Sheets")
+  after = tab.texts(css(".job hgroup p"))
+  expect after[..3] == before[..3]
+  expect after[3..] == ["1 board on 1420 × 1020 mm.", "5 boards on 1420 × 1020 mm."]
+}
