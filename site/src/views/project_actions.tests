@@ -1,13 +1,8 @@
-import test_tabs { BrowserTab, css, open_tab }
+import test_tabs { css, open_tab }
 import time
-import ./steps { enter, go_to }
+import ./steps { enter, go_to, open_file }
 
 with test_tabs
-
-fn open_file(tab: BrowserTab, text: Str) {
-  tab.add_file("game.json", "application/json", text.bytes)
-  tab.type(css("input[type=file]"), "game.json")
-}
 
 test "a game goes from a blank page to a finished request" {
   tab = open_tab("/")

@@ -11,6 +11,11 @@ pub fn open_game(project: Project) -> BrowserTab {
   tab
 }
 
+pub fn open_file(tab: BrowserTab, text: Str) {
+  tab.add_file("game.json", "application/json", text.bytes)
+  tab.type(css("input[type=file]"), "game.json")
+}
+
 // Types into a field, and then finishes the entry.
 pub fn enter(tab: BrowserTab, field: Str, text: Str) {
   tab.type(field, text)
