@@ -2,6 +2,7 @@
 import json
 import test_tabs { BrowserTab, css, open_tab }
 import ./rules/parts { Deck, Design }
+import ./rules/example
 import ./rules/need { Amount }
 import ./rules/project { Project }
 import ./rules/project_file
@@ -49,4 +50,101 @@ test "so does one that this tab only learns of as it saves" {
   expect_30_coins(tab)
   tab.reload()
   expect_30_coins(tab)
+}
+
+// Each of these is aimed at one part of the example.
+type Entry = name | shape | size | thickness | need | exception | listed | remove | fold
+
+fn make(entry: Entry, tab: BrowserTab) {
+  match entry {
+    :name => tab.type("Name", "Doubloons")
+    :shape => tab.click("Hexagon")
+    :size => enter(tab, "Diameter (mm)", "33")
+    :thickness => tab.type("Thickness", "thin")
+    :need => enter(tab, "Plus, for each player", "33")
+    :exception => enter(tab, "3 players", "33")
+    :listed => enter(tab, "On your parts list", "33")
+    :remove => tab.click("Remove")
+    :fold => tab.type("Harbor board", "eighths")
+  }
+}
+
+fn retitled() -> Project { Project { ..example.harbor_lights(), title: "Moths" } }
+
+// Each of the example's ids now belongs to another of its parts.
+fn renumbered() -> Project {
+  var project = example.harbor_lights()
+  for edit part in project.parts { part.id = part.id % project.parts.size + 1 }
+  project
+}
+
+// Saves a game as another tab would, while this one is frozen.
+fn miss(project: Project, tab: BrowserTab) {
+  tab.store(:local, "project", json.encode(project), is_heard: false)
+}
+
+test "no entry for a part reaches a game that this tab hasn't shown" {
+  set_time_limit(120s)
+  (tab, entry, newer) = (open_tab("/"), each(Entry.all), [retitled(), renumbered()][each(0, 1)])
+  if entry == :fold { go_to(tab, "Box") } else { tab.click("Edit Coins") }
+  miss(newer, tab)
+  make(entry, tab)
+  expect tab.stored(:local, "project") == json.encode(newer)
+  expect tab.value("Game title") == newer.title and tab.is_disabled("Undo last change")
+  expect not tab.is_visible("Done") and tab.count(css(".toast")) == 0
+}
+
+test "a fix is only made in a game that this tab hasn't shown if that has the same finding" {
+  fix = each("Fold it in six", "List 70", "Order 90 Voyage cards")
+  tab = open_tab("/")
+  miss(renumbered(), tab)
+  tab.click(fix)
+  expect tab.stored(:local, "project") == json.encode(renumbered()) and tab.is_visible(fix)
+
+  miss(retitled(), tab)
+  tab.reload()
+  miss(example.harbor_lights(), tab)
+  tab.click(fix)
+  expect tab.value("Game title") == "Harbor Lights" and not tab.is_visible(fix)
+}
+
+test "any change that this tab hears of closes the editor, and drops what's being typed" {
+  (tab, newer) = (open_tab("/"), [retitled(), renumbered()][each(0, 1)])
+  tab.click("Edit Coins")
+  tab.type(each("Diameter (mm)", "In every game", "3 players", "On your parts list"), "33")
+  expect tab.is_visible("Done")
+  tab.store(:local, "project", json.encode(newer))
+  expect not tab.is_visible("Done") and tab.stored(:local, "project") == json.encode(newer)
+
+  tab.click("Edit Coins")
+  tab.click("Done")
+  expect tab.stored(:local, "project") == json.encode(newer)
+}
+
+test "Undo can't put another game under a number that's being typed" {
+  tab = open_game(game_of("Coins", coin_of(20), 30))
+  open_file(tab, project_file.write(game_of("Cards", :deck(Deck {}), 30)))
+  tab.click("Replace it")
+  tab.click("Edit Cards")
+  tab.type(each("In every game", "On your parts list"), "99")
+  tab.press("ctrl+z")
+  expect tab.value("Name") == "Cards"
+}
+
+test "a part that's added to a game that this tab hasn't shown can be edited" {
+  tab = open_tab("/")
+  miss(game_of("Coins", coin_of(20), 30), tab)
+  tab.click("Add a deck")
+  enter(tab, "In every game", "99")
+  tab.click("Done")
+  expect tab.texts(css(".ordered")) == ["30", "99"]
+}
+
+test "a save that a full storage refused isn't taken for another tab's" {
+  tab = open_tab("/")
+  tab.click("Edit Coins")
+  tab.set_storage_full(true)
+  enter(tab, "In every game", "11")
+  enter(tab, "Plus, for each player", "13")
+  expect tab.is_visible("76 ordered")
 }
