@@ -113,7 +113,9 @@ test "any change that this tab hears of closes the editor, and drops what's bein
   tab.click("Edit Coins")
   tab.type(each("Diameter (mm)", "In every game", "3 players", "On your parts list"), "33")
   expect tab.is_visible("Done")
+  tab.hide()
   tab.store(:local, "project", json.encode(newer))
+  tab.show()
   expect not tab.is_visible("Done") and tab.stored(:local, "project") == json.encode(newer)
 
   tab.click("Edit Coins")

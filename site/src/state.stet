@@ -4,7 +4,7 @@ import storage
 import extra/undo
 import widgets/toasts
 import ./rules/example
-import ./rules/findings { Remedy, Step }
+import ./rules/findings { Finding, Remedy, Step }
 import ./rules/finishing { Order }
 import ./rules/need { Need }
 import ./rules/packing
@@ -12,8 +12,7 @@ import ./rules/parts { Design, Part }
 import ./rules/printing
 import ./rules/project { Project }
 
-// Undoing past another tab's change would erase it, so that clears the history.
-live saved = storage.slot("project", example.harbor_lights(), on.outside_change: forget_history())
+live saved = storage.slot("project", example.harbor_lights(), on.outside_change: follow_other_tab())
 
 pub live project = @saved.value
 pub live is_unreadable = @saved.is_unreadable
@@ -104,16 +103,20 @@ fn restore(version: Project) {
   end_gesture()
 }
 
-// A tab that was frozen may not have heard of another's change.
-fn catch_up() {
+// A tab that was frozen may not have heard of another's change. Returns true if it had missed one.
+fn catch_up() -> ignorable Bool {
   known = copy @project
   @saved.read_again()
-  if @project != known { forget_history() }
+  if @project == known { return false }
+  follow_other_tab()
+  true
 }
 
-fn forget_history() {
+// Undoing past another tab's change would erase it, and the editor's id may now be another part's.
+fn follow_other_tab() {
   @history.clear()
   end_gesture()
+  close_editor()
 }
 
 // Announces the change that was just made. The toast's button undoes that change, and never a later
@@ -135,9 +138,15 @@ fn would_undo_to(version: Project) -> Bool {
   trial.undo(edit earlier) and earlier == version
 }
 
-pub fn apply(remedy: Remedy) { change(it => remedy.fix.apply(edit it)) }
+// A fix is only right for the finding that it was offered for, which the newest game may not have.
+pub fn apply(remedy: Remedy, finding: Finding) {
+  catch_up()
+  if @findings.has(finding) { change(it => remedy.fix.apply(edit it)) }
+}
 
+// An id only names a part in the game that this tab has shown, so this leaves a newer game alone.
 pub fn change_part(id: Int, make_change: pure fn(edit Part), gesture: Str? = none) {
+  if catch_up() { return }
   change(it => it.change_part(id, part => make_change(edit part)), gesture)
 }
 
@@ -145,7 +154,8 @@ pub var step = Step.parts
 
 pub fn go_to(step: Step) { @step = step }
 
-// The part whose editor is open. The editor closes if that part goes.
+// The part whose editor is open. The editor closes if that part goes, or if another tab changes
+// the game.
 var editing_id: Int? = none
 pub live editing: Part? = if @editing_id is some(id) { @project.part(id) } else { none }
 
@@ -167,6 +177,7 @@ pub fn add_part(design: Design, need: Need) {
 }
 
 pub fn remove_part(id: Int) {
+  if catch_up() { return }
   title = @project.part(id)?.title() else return
   before = copy @project
   change(it => it.parts.retain(part => part.id != id))

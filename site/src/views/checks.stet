@@ -36,7 +36,7 @@ pub view FindingList(findings: [Finding], has_links: Bool = false) {
         <p>{finding.detail}</p>
         <div class="remedies">
           for remedy in finding.remedies key remedy.label {
-            <button class="small" on.click={state.apply(remedy)}>{remedy.label}</button>
+            <button class="small" on.click={state.apply(remedy, finding)}>{remedy.label}</button>
           }
           if has_links {
             <button class="link" aria-label="Show: {finding.title}" on.click={show(finding)}>
