@@ -114,3 +114,11 @@ test "the large sheet is saved in the file, and a new game has the standard one"
   go_to(other, "Sheets")
   expect other.value("Sheet for boards") == "standard"
 }
+
+test "a title's marks stay with their letters, in the name of every download" {
+  tab = open_tab("/")
+  tab.type("Game title", "हिंदी खेल")
+  steps.finish_example(tab)
+  for button in ["Save to a file", "Download CSV"] { tab.click(button) }
+  expect tab.downloads().map(file => file.name) == ["हिंदी-खेल.punchlist.json", "हिंदी-खेल-request.csv"]
+}
