@@ -1,3 +1,4 @@
+import random
 import ./parts { Board, Tokens }
 
 expect [0, 2000, 2001, 51_980, 1_200_100].map(millimeters)
@@ -23,3 +24,38 @@ test "a part's size is given in the terms of its kind" {
 
 expect ["Harbor Lights", "Café: 2/3!", "???"].map(title => file_stem(title))
   == ["harbor-lights", "café-2-3", "game"]
+
+// Letters with their marks, from scripts that put them above, below, beside and around.
+const marked_letters: List<Text> = [
+  "a",
+  "e\u{301}",
+  "o\u{323}\u{302}",
+  "हिं",
+  "दी",
+  "কো",
+  "தி",
+  "น้",
+  "שָׁ",
+  "بَ",
+  "か\u{3099}",
+  "骰",
+]
+
+// What may stand between words. A mark here belongs to no letter.
+const gaps: List<Text> = [" ", ": ", "/", "..", "\u{a0}", " \u{301}", "\u{2764}\u{fe0f}"]
+
+test "a file's name has as many of the title's letters as fit, each with all its marks" (
+  seed: u64,
+) {
+  var rng = random.new(seed), title = "", name = "", is_full = false
+  for at in 0..=rng.below(40) {
+    letter = marked_letters[rng.below(marked_letters.size)]
+    is_new_word = at > 0 and rng.below(4) == 0
+    title.add(if is_new_word { gaps[rng.below(gaps.size)] + letter } else { letter })
+    longer = if is_new_word { "{name}-{letter}" } else { name + letter }
+    is_full = is_full or longer.size > 80
+    if not is_full { name = longer }
+  }
+
+  expect file_stem(title) == name
+}
