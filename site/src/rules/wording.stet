@@ -101,12 +101,23 @@ pub fn piece_count(job: Job) -> Text { counted(job.layout.spots.size, piece_noun
 
 pub fn sheet_count(job: Job) -> Text { counted(job.layout.sheet_count, sheet_noun(job.stock)) }
 
-// A title as part of a file's name, in which only letters and digits are safe everywhere.
+// A title as part of a file's name, in which only letters, their marks and digits are safe
+// everywhere. A long one is cut between letters.
 pub fn file_stem(title: Str) -> Text {
   var plain = ""
-  for letter in unicode.lower(title).chars {
-    plain.push_char(if unicode.is_letter(letter) or letter.is_digit() { letter } else { ' ' })
+  for grapheme in unicode.graphemes(unicode.lower(title)) { plain.add(plain_form(grapheme)) }
+  kept = plain.first_bytes(unicode.grapheme_start(plain, 80))
+  if kept.is_blank() { "game" } else { kept.words().list().join("-") }
+}
+
+// What's safe of one character as it's seen, with a space if it ends a word.
+fn plain_form(grapheme: Str) -> Text {
+  var safe = "", has_letter = false
+  for char in grapheme.chars {
+    has_letter = has_letter or unicode.is_letter(char)
+    if char.is_digit() or (has_letter and unicode.is_word_char(char)) { safe.push_char(char) }
   }
 
-  if plain.is_blank() { "game" } else { plain.first_bytes(80).words().list().join("-") }
+  // Persian writes a non-joiner as a narrow space.
+  if safe.is_empty() or grapheme.ends_with("\u{200c}") { "{safe} " } else { safe }
 }

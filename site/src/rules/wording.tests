@@ -47,15 +47,22 @@ const gaps: List<Text> = [" ", ": ", "/", "..", "\u{a0}", " \u{301}", "\u{2764}\
 test "a file's name has as many of the title's letters as fit, each with all its marks" (
   seed: u64,
 ) {
-  var rng = random.new(seed), title = "", name = "", is_full = false
+  var rng = random.new(seed), title = "", name = "", used = 0
   for at in 0..=rng.below(40) {
     letter = marked_letters[rng.below(marked_letters.size)]
-    is_new_word = at > 0 and rng.below(4) == 0
-    title.add(if is_new_word { gaps[rng.below(gaps.size)] + letter } else { letter })
-    longer = if is_new_word { "{name}-{letter}" } else { name + letter }
-    is_full = is_full or longer.size > 80
-    if not is_full { name = longer }
+    gap = if at > 0 and rng.below(4) == 0 { gaps[rng.below(gaps.size)] } else { "" }
+    title.add(gap + letter)
+    used += unicode.grapheme_count(gap) + letter.size
+    if used <= 80 {
+      name.add(if gap.is_empty() { letter } else { "-{letter}" })
+    }
   }
 
   expect file_stem(title) == name
+}
+
+test "a joiner costs a letter none of its marks, and a name is never empty" {
+  expect file_stem("র\u{200d}\u{09cd}যা") == "র্যা" and file_stem("ශ්\u{200d}රී") == "ශ්රී"
+  expect file_stem("می\u{200c}روم") == "می-روم"
+  expect file_stem("\u{2764}\u{fe0f}") == "game" and file_stem("a" + "\u{301}".repeat(40)) == "game"
 }
