@@ -31,6 +31,7 @@ proof fn line_is_laid_out(line: Line, jobs: [Job], project: Project) {
   claim is_laid_out(line, jobs)
 
   if printing.stock_of(line.part.design) is some(stock) {
+    prove printing.batches_wanted(stock, project).has(printing.batch_of(line.part, project))
     prove every job in jobs {
       if job.stock == stock {
         job.layout.batches.has(printing.batch_of(line.part, project))

@@ -121,6 +121,8 @@ proof fn takes_room_of_one(space: Space, piece: Outline, sheet: Sheet, under: Sp
   spec rows = (space.bottom - space.top) / height
   prove (sheet.outline.width - sheet.margin - end.left) / width == columns - 1
   prove (under.bottom - under.top) / height == rows - 1
+
+  // The rows below are whole, and the piece's own is one short.
   prove room_in(under, piece, sheet) == columns * (rows - 1)
   prove room_in(end, piece, sheet) == columns - 1
 }
