@@ -97,7 +97,7 @@ fn boards_and_bits() -> List<Part> {
     Part {
       id: 9,
       name: "Ships",
-      design: :bits(Bits { size: 18 }),
+      design: :bits(Bits { length: 18, width: 14, thickness: 10 }),
       need: Need { per_player: 4, exceptions: except_at(2, 22) },
       listed: 22,
     },

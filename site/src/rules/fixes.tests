@@ -1,6 +1,6 @@
 import ./example
 import ./parts { Deck, Tokens }
-import ./sample { with_parts }
+import ./sample { cube_of, with_parts }
 
 test "the smallest box follows the board's fold" {
   var project = example.harbor_lights()
@@ -28,7 +28,7 @@ test "a fix for a part that has gone changes nothing" {
 
 test "a deeper box allows for decks that are no longer split" {
   mini = parts.Design.deck(Deck { width: 44, height: 67 })
-  var project = with_parts([(mini, 34), (:bits(parts.Bits { size: 5 }), 1)])
+  var project = with_parts([(mini, 34), (cube_of(5), 1)])
   project.box = GameBox { length: 90, width: 80, depth: 10 }
 
   // The halves and the bag on top are 11 mm with the rulebook, but at that depth the deck is whole.

@@ -1,7 +1,7 @@
 // The game's box, and what can lie flat in it.
 import ./bounds
 import ./layout { Outline }
-import ./parts { Board, Design, Fold, microns_per_mm }
+import ./parts { Bits, Board, Design, Fold, microns_per_mm }
 
 pub type BoxSide = Int where bounds.box_side.least <= it <= bounds.box_side.most
 pub type BoxDepth = Int where bounds.box_depth.least <= it <= bounds.box_depth.most
@@ -43,19 +43,27 @@ pub fn GameBox.holds(self, design: Design) -> Bool {
 
   match design {
     :board(board) => @clearance(board.folded()) >= 0 and board.folded_microns() <= @depth_microns()
-    :bits(bits) => bits.size <= min(@depth, min(@length, @width))
+    :bits(bits) => @clearance(bits.outline()) >= 0 and bits.shortest_side() <= @depth
     :deck(_) | :tokens(_) => @clearance(design.outline()) >= 0
   }
 }
 
-// A card or a token lies on the floor and is under the lid. A bit goes in whichever way up it is.
+// A piece lies on the floor and is under the lid.
 pub spec fn goes_into(design: Design, box: GameBox) -> Bool {
   match design {
     :board(board) => folds_into(board, box)
     :deck(deck) => lies_in(deck.width, deck.height, deck.stock.microns, box)
     :tokens(tokens) => lies_in(tokens.width, tokens.outline().height, tokens.thickness.microns, box)
-    :bits(bits) => lies_in(bits.size, bits.size, bits.size * 1000, box)
+    :bits(bits) => lies_flat_in(bits, box)
   }
+}
+
+// It goes in with some side upright that's no longer than either of the others.
+spec fn lies_flat_in(bits: Bits, box: GameBox) -> Bool {
+  (a, b, c) = (bits.length, bits.width, bits.thickness)
+  (a <= b and a <= c and lies_in(b, c, a * 1000, box))
+    or (b <= a and b <= c and lies_in(a, c, b * 1000, box))
+    or (c <= a and c <= b and lies_in(a, b, c * 1000, box))
 }
 
 spec fn lies_in(width: Int, height: Int, microns: Int, box: GameBox) -> Bool {

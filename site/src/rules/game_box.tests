@@ -1,4 +1,5 @@
-import ./parts { Bits, Deck, Tokens }
+import ./parts { Deck, Tokens }
+import ./sample { bits_of, cube_of }
 
 const classic = GameBox { length: 310, width: 220, depth: 65 }
 
@@ -33,8 +34,23 @@ test "the simplest fold that fits is found, if there is one" {
 test "cards, tokens and bits have to fit too" {
   tiny = GameBox { length: 90, width: 65, depth: 15 }
   expect tiny.holds(:deck(Deck {})) and not tiny.holds(:deck(Deck { width: 66 }))
-  expect tiny.holds(:bits(Bits { size: 15 })) and not tiny.holds(:bits(Bits { size: 16 }))
+  expect tiny.holds(cube_of(15)) and not tiny.holds(cube_of(16))
   expect not tiny.holds(:tokens(Tokens { width: 66 }))
+}
+
+test "a bit has to lie flat, in whatever order its sides were entered" {
+  (a, b, c) = each((5, 20, 60), (5, 60, 20), (20, 5, 60), (20, 60, 5), (60, 5, 20), (60, 20, 5))
+  rod = bits_of(a, b, c)
+  expect StockBox.pocket.inside().holds(rod)
+  expect GameBox { length: 60, width: 40, depth: 10 }.holds(rod)
+  expect GameBox { length: 40, width: 60, depth: 10 }.holds(rod)
+  expect not GameBox { length: 59, width: 59, depth: 100 }.holds(rod)
+}
+
+test "a bit's middle side has to fit the floor, and its shortest the depth" {
+  box = GameBox { length: 60, width: 40, depth: 10 }
+  expect box.holds(bits_of(40, 10, 60))
+  expect not box.holds(bits_of(41, 10, 60)) and not box.holds(bits_of(40, 11, 60))
 }
 
 expect Tokens { shape: :hexagon, width: 52 }.outline() == Outline { width: 52, height: 61 }

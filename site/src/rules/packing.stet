@@ -96,14 +96,15 @@ fn bundles_of(part: Part, project: Project) -> Bundles? {
   }
 }
 
-// Loose bits are taken to need a cube of their longest side each, and a quarter more for the gaps.
+// Loose bits are taken to need their three sides multiplied, and a quarter more for the gaps.
 fn bags_of(part_id: Int, bits: Bits, count: Int, box: GameBox) -> Bundles {
   outline = Outline { width: min(bag_side, box.length), height: min(bag_side, box.width) }
-  heaped = (count * bits.size.pow(3) * microns_per_mm * 5).ceil_div(4 * outline.area())
+  volume = bits.length * bits.width * bits.thickness
+  heaped = (count * volume * microns_per_mm * 5).ceil_div(4 * outline.area())
   bags = min(count, heaped.ceil_div(min(highest_bag, box.depth_microns())))
   Bundles {
     batch: Batch { part_id, outline, count: bags },
-    height: max(heaped.ceil_div(bags), bits.size * microns_per_mm),
+    height: max(heaped.ceil_div(bags), bits.shortest_side() * microns_per_mm),
   }
 }
 

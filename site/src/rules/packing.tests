@@ -1,7 +1,7 @@
 import ./example
 import ./need { Amount }
 import ./parts { Deck, Design, Tokens }
-import ./sample { with_parts }
+import ./sample { bits_of, cube_of, with_parts }
 
 fn stack_of(project: Project) -> List<Layer> { layers(project, printing.jobs(project)) }
 
@@ -41,10 +41,19 @@ test "a small deck doesn't go back to a gap beside the large ones" {
 }
 
 test "a bag is never lower than one of its bits" {
-  expect heights([(:bits(Bits { size: 16 }), 1)], roomy) == [16_000]
+  expect heights([(cube_of(16), 1)], roomy) == [16_000]
 
   // 100 cubes of 10 mm and a quarter more are 125,000 mm³, on a floor of 6,400 mm².
-  expect heights([(:bits(Bits { size: 10 }), 100)], roomy) == [19_532]
+  expect heights([(cube_of(10), 100)], roomy) == [19_532]
+}
+
+test "bits take their three sides multiplied, in a bag as high as the shortest" {
+  rods = bits_of(5, 60, 20)
+  expect heights([(rods, 2)], roomy) == [5000]
+  expect heights([(bits_of(1, 1, 1), 1)], roomy) == [1000]
+
+  // Two rods and a quarter more are 15,000 mm³, on a floor of 2,400 mm².
+  expect heights([(rods, 2)], GameBox { length: 60, width: 40, depth: 10 }) == [6250]
 }
 
 test "each thickness of token has its own punchboards" {

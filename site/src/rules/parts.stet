@@ -1,5 +1,6 @@
 // The decks, tokens, boards and bits that a game is made of. Lengths are in millimeters, and
 // thicknesses in microns.
+import json { Json }
 import ./bounds
 import ./layout { Outline }
 import ./need { Need, Players, Quantity }
@@ -75,8 +76,24 @@ pub data Board {
   thickness: Thickness = :standard,
 }
 
-// Pieces that aren't printed, such as meeples and dice. `size` is their longest side.
-pub data Bits { material: Material = :wood, size: BitSize = 16 }
+// Pieces that aren't printed, such as meeples and dice. Any of the sides may be the shortest.
+pub data Bits {
+  material: Material = :wood,
+  length: BitSize = 16,
+  width: BitSize = 16,
+  thickness: BitSize = 16,
+}
+
+pub Bits is Json {
+  version = 2
+  fn upgrade(take old: BitsV1) -> Bits {
+    Bits { material: old.material, length: old.size, width: old.size, thickness: old.size }
+  }
+}
+
+// Older games have only a bit's longest side, and counted it as a cube.
+data BitsV1 { material: Material = :wood, size: BitSize = 16 }
+pub BitsV1 is Json
 
 pub type Design = deck(Deck) | tokens(Tokens) | board(Board) | bits(Bits)
 
@@ -109,14 +126,14 @@ pub fn Design.outline(self) -> Outline {
     :deck(deck) => result.width == deck.width and result.height == deck.height
     :tokens(tokens) => is_outline_of(tokens, result)
     :board(board) => result.width == board.width and result.height == board.height
-    :bits(bits) => result.width == bits.size and result.height == bits.size
+    :bits(bits) => result == bits.outline()
   }
 
   match self {
     :deck(deck) => Outline { width: deck.width, height: deck.height }
     :tokens(tokens) => tokens.outline()
     :board(board) => Outline { width: board.width, height: board.height }
-    :bits(bits) => Outline { width: bits.size, height: bits.size }
+    :bits(bits) => bits.outline()
   }
 }
 
@@ -155,4 +172,12 @@ pub fn Board.folded(self) -> Outline {
 
 pub fn Board.folded_microns(self) -> Int {
   @fold.long_panels * @fold.short_panels * @thickness.microns
+}
+
+pub fn Bits.shortest_side(self) -> BitSize { min(@length, min(@width, @thickness)) }
+
+// A bit lies flat, on its two longer sides.
+pub fn Bits.outline(self) -> Outline {
+  longest = max(@length, max(@width, @thickness))
+  Outline { width: longest, height: @length + @width + @thickness - longest - @shortest_side() }
 }

@@ -53,7 +53,7 @@ pub data Project {
   finished_on: time.Date? = none,
 }
 
-pub Project is Json
+pub Project is Json { is_saved = true }
 
 pub fn Project.part(self, id: Int) -> Part? { @parts.first_where(part => part.id == id) }
 

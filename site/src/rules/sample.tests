@@ -2,13 +2,21 @@
 import random { Rng }
 import ./game_box { GameBox }
 import ./need { Amount, Need, Players }
-import ./parts { Bits, Board, CardStock, Deck, Design, Length, Part, Shape, Thickness, Tokens }
+import ./parts {
+  BitSize, Bits, Board, CardStock, Deck, Design, Length, Part, Shape, Thickness, Tokens,
+}
 import ./project { BoardSheet, CardSheet, PrintRun, Project }
 
 // In the usual box, a punchboard holds four rows of four, and has 37 mm left at the end of each.
 pub const hex_tile = Design.tokens(Tokens { shape: :hexagon, width: 52 })
 
 pub fn coin_of(width: Length) -> Design { :tokens(Tokens { width }) }
+
+pub fn bits_of(length: BitSize, width: BitSize, thickness: BitSize) -> Design {
+  :bits(Bits { length, width, thickness })
+}
+
+pub fn cube_of(side: BitSize) -> Design { bits_of(side, side, side) }
 
 // Each line has a design, and how many of it every player count needs.
 pub fn with_parts(lines: [(Design, Amount)]) -> Project {
@@ -74,7 +82,7 @@ fn drawn_design(edit rng: Rng) -> Design {
       thickness,
     })
     4 => :board(Board { width: 100 + rng.below(400), height: 100 + rng.below(400), thickness })
-    else => :bits(Bits { size: 4 + rng.below(57) })
+    else => bits_of(1 + rng.below(60), 1 + rng.below(60), 1 + rng.below(60))
   }
 }
 

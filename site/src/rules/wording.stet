@@ -60,7 +60,8 @@ pub fn dimensions(design: Design) -> Text {
     :board(board) if board.fold == :flat => size(design.outline())
     :board(board) =>
       "{size(design.outline())}, {unicode.lower(board.fold.label)} to {size(board.folded())}"
-    :bits(bits) => "up to {bits.size} mm"
+    :bits(bits) if bits.length == bits.width == bits.thickness => "up to {bits.length} mm"
+    :bits(bits) => "up to {bits.length} × {bits.width} × {bits.thickness} mm"
   }
 }
 

@@ -1,5 +1,6 @@
 import random
 import ./parts { Board, Tokens }
+import ./sample { bits_of, cube_of }
 
 expect [0, 2000, 2001, 51_980, 1_200_100].map(millimeters)
   == ["0 mm", "2 mm", "2.1 mm", "52 mm", "1,200.1 mm"]
@@ -21,6 +22,9 @@ test "a part's size is given in the terms of its kind" {
   expect job_title(:cards(Deck { width: 44, height: 67 })) == "Mini cards, 300 gsm ivory core"
   expect job_title(:cards(Deck { width: 45, height: 67 })) == "45 × 67 mm cards, 300 gsm ivory core"
 }
+
+expect [cube_of(18), bits_of(18, 18, 10), bits_of(10, 18, 18), bits_of(5, 60, 20)].map(dimensions)
+  == ["up to 18 mm", "up to 18 × 18 × 10 mm", "up to 10 × 18 × 18 mm", "up to 5 × 60 × 20 mm"]
 
 expect ["Harbor Lights", "Café: 2/3!", "???"].map(title => file_stem(title))
   == ["harbor-lights", "café-2-3", "game"]

@@ -121,19 +121,31 @@ pub view FoldField(label: Str, board: Board, on.change: Board) {
 
 view BitFields(bits: Bits, on.change: Bits) {
   <div class="fields">
-    <label>
-      "Material"
-      <select value={bits.material} on.change={on.change(Bits { ..bits, material: value })}>
-        for material in Material.all { <option value={material.name}>{material.label}</option> }
-      </select>
-    </label>
     <NumberField
-      label="Longest side (mm)"
-      number={bits.size}
+      label="Length (mm)"
+      number={bits.length}
       bounds={bounds.bit_size}
-      on.change={on.change(Bits { ..bits, size: value })}
+      on.change={on.change(Bits { ..bits, length: value })}
+    />
+    <NumberField
+      label="Width (mm)"
+      number={bits.width}
+      bounds={bounds.bit_size}
+      on.change={on.change(Bits { ..bits, width: value })}
+    />
+    <NumberField
+      label="Thickness (mm)"
+      number={bits.thickness}
+      bounds={bounds.bit_size}
+      on.change={on.change(Bits { ..bits, thickness: value })}
     />
   </div>
+  <label>
+    "Material"
+    <select value={bits.material} on.change={on.change(Bits { ..bits, material: value })}>
+      for material in Material.all { <option value={material.name}>{material.label}</option> }
+    </select>
+  </label>
 }
 
 view ThicknessField(thickness: Thickness, on.change: Thickness) {

@@ -1,5 +1,8 @@
 import test_tabs { css, open_tab }
-import ./steps { enter, finish_example }
+import ../rules/game_box { GameBox, StockBox }
+import ../rules/project { Project }
+import ../rules/sample { bits_of, with_parts }
+import ./steps { enter, finish_example, go_to, open_game }
 
 with test_tabs
 
@@ -27,7 +30,9 @@ test "each field of each kind of part reaches the specification" {
 
   tab.click("Edit Ships")
   tab.type("Material", "metal")
-  enter(tab, "Longest side (mm)", "12")
+  enter(tab, "Length (mm)", "12")
+  enter(tab, "Width (mm)", "60")
+  enter(tab, "Thickness (mm)", "1")
   tab.click("Done")
 
   finish_example(tab)
@@ -39,6 +44,31 @@ test "each field of each kind of part reaches the specification" {
     "Voyage cards | deck | 60 × 95 mm | 330 gsm black core | 92",
     "Coins | tokens | 24 × 18 mm | 3 mm punchboard | 70",
     "Player mats | board | 400 × 150 mm, folded in half to 200 × 150 mm | 1 mm board | 5",
-    "Ships | bits | up to 12 mm | Metal | 22",
+    "Ships | bits | up to 12 × 60 × 1 mm | Metal | 22",
   ]
+}
+
+test "each side of a bit is from 1 to 60 mm" {
+  (tab, field) = (open_tab("/"), each("Length (mm)", "Width (mm)", "Thickness (mm)"))
+  tab.click("Edit Ships")
+  enter(tab, field, each("0", "61"))
+  expect tab.has_text(css(".toast"), "“{field}” takes a whole number from 1 to 60")
+  expect tab.is_visible("up to 18 × 14 × 10 mm")
+}
+
+test "rods can be ordered in any box that they lie flat in" {
+  rods = with_parts([(bits_of(5, 60, 20), 2)])
+  for (box, height) in [
+    (StockBox.pocket.inside(), "about 5.8 mm"),
+    (GameBox { length: 60, width: 40, depth: 10 }, "about 7 mm"),
+  ] {
+    tab = open_game(Project { ..rods, box })
+    go_to(tab, "Request")
+    tab.click("Finish the request")
+    expect tab.is_visible(height) and tab.texts(css("article td"))[2] == "up to 5 × 60 × 20 mm"
+  }
+
+  tab = open_game(Project { ..rods, box: GameBox { length: 59, width: 59, depth: 100 } })
+  go_to(tab, "Request")
+  expect tab.is_disabled("Finish the request") and tab.is_visible("Part 1 won't fit in the box")
 }

@@ -1,0 +1,84 @@
+// An older game keeps all its figures, and its specification.
+import test_tabs { BrowserTab, css, open_tab }
+import ./views/steps { enter, go_to, open_file }
+
+with test_tabs
+
+// The last build in which a bit had one size saved this game, and wrote this email for it.
+const rails = `{"title":"Rails","players":{"fewest":2,"most":5},"parts":[{"id":1,"name":"Map","design":{"board":{"width":790,"height":525,"fold":"sixths","thickness":"standard"}},"need":{"shared":1,"per_player":0,"exceptions":[]}},{"id":2,"name":"Tickets","design":{"deck":{"width":44,"height":67,"stock":"ivory_core"}},"need":{"shared":144,"per_player":0,"exceptions":[]}},{"id":3,"name":"Trains","design":{"bits":{"material":"plastic","size":26}},"need":{"shared":0,"per_player":48,"exceptions":[]}}],"card_sheet":"press","board_sheet":"standard","margin":8,"bleed":3,"box":{"length":290,"width":290,"depth":70},"rulebook_pages":12,"print_runs":["of_1000"],"designer":"Ada","email":"ada@example.com","notes":"","finished_on":"2027-01-08"}`
+
+const rails_email = """
+  Request for quotation: Rails
+
+  From: Ada, ada@example.com
+  Date: 2027-01-08
+  Plays with: 2–5 players
+  Box, inside: 290 × 290 × 70 mm
+  Packed height: about 116.8 mm
+  Rulebook: 12 pages, up to 280 × 280 mm
+
+  Components in each game
+  - Map | board | 790 × 525 mm, folded in six to 264 × 263 mm | 2 mm board | Quantity: 1
+  - Tickets | deck | 44 × 67 mm | 300 gsm ivory core | Quantity: 144
+  - Trains | bits | up to 26 mm | Plastic | Quantity: 240
+
+  Sample sheets for each game
+  - Boards, 2 mm | 1020 × 720 mm | Pieces: 1 | Sheets: 1
+  - Mini cards, 300 gsm ivory core | 650 × 590 mm | Pieces: 144 | Sheets: 2
+
+  Please quote for
+  - Copies: 1000 | Sheets in all: 3000 | Unit price: ____ | Tooling: ____ | Lead time: ____
+
+  Notes
+  - Sizes are after trimming. The sample sheets allow 3 mm of bleed round each piece, and a margin of 8 mm.
+  - The contents may stand 46.8 mm above the box. Please advise on its depth.
+
+  """
+
+type Source = browser | file
+
+fn open_rails(source: Source) -> BrowserTab {
+  tab = open_tab("/")
+  match source {
+    :browser => {
+      tab.store(:local, "project", rails)
+      tab.reload()
+    }
+    :file => open_file(tab, "\{\"punchlist_project\":{rails}}")
+  }
+
+  tab
+}
+
+test "an older game opens with its bits as cubes, and is still the same request" {
+  tab = open_rails(each(Source.all))
+  expect tab.is_visible("up to 26 mm") and tab.is_visible("The lid may not close")
+  go_to(tab, "Request")
+  tab.click("Copy for an email")
+  expect tab.copied() == rails_email
+
+  // By now it has been saved in today's form.
+  for button in ["Reopen", "Undo last change"] { tab.click(button) }
+  tab.reload()
+  go_to(tab, "Request")
+  tab.click("Copy for an email")
+  expect tab.copied() == rails_email
+}
+
+test "at their real size its trains fit the box, and keep that size in the browser and in a file" {
+  tab = open_rails(each(Source.all))
+  tab.click("Edit Trains")
+  enter(tab, "Width (mm)", "10")
+  enter(tab, "Thickness (mm)", "8")
+  tab.click("Done")
+  tab.click("Save to a file")
+  other = open_tab("/", browser: "laptop")
+  open_file(other, tab.downloads()[0].text())
+  tab.reload()
+  for each_tab in [tab, other] {
+    expect each_tab.is_visible("up to 26 × 10 × 8 mm")
+    expect each_tab.is_visible("37.1 mm of 70") and not each_tab.is_visible("The lid may not close")
+    go_to(each_tab, "Box")
+    expect each_tab.count(css(`.side-view rect[data-tone="3"]`)) == 4
+  }
+}
