@@ -5,6 +5,7 @@ import ./packing
 import ./parts { Fold, Part }
 import ./printing { Job }
 import ./project { Project }
+import ./sets
 import ./spill
 import ./wording { counted }
 
@@ -55,7 +56,8 @@ pub fn check(project: Project, jobs: [Job]) -> List<Finding> {
   // The button that finishes goes by these, so they have to agree with `finishing.finish`.
   claim result.any(finding => finding.severity == :blocker) == not finishing.is_ready(project)
 
-  // A list that runs out at any supported player count is warned of, with the fix for it.
+  // A list that runs out at any supported player count, or is short for the colors, is warned of,
+  // with the fix for it.
   claim every part in project.parts {
     if runs_out(part, project) {
       any finding in result { offers_enough(finding, part, project) }
@@ -184,23 +186,34 @@ fn check_list(part: Part, project: Project) -> Finding? {
     result is some(finding) and offers_enough(finding, part, project)
   }
 
-  (players, peak) = (project.players, part.need.peak(project.players))
-  if peak == 0 { return unused(part, project) }
+  (players, needed) = (project.players, part.needed(project.players))
+  if needed == 0 { return unused(part, project) }
   listed = try part.listed
-  if listed >= peak { return none }
+  if listed >= needed { return none }
 
-  short_at = wording.player_counts(part.need.counts_short_of(players, listed))
+  (problem, reason) = if part.is_in_colors {
+    (
+      "is short for {counted(players.most, "color")}",
+      "it takes {needed.with_commas()} to have {wording.split(sets.needed(part.need, players))}",
+    )
+  } else {
+    (
+      "runs out with {wording.player_counts(part.need.counts_short_of(players, listed))}",
+      "the rules need up to {needed.with_commas()}",
+    )
+  }
+
   Finding {
     id: "short {part.id}",
     severity: :warning,
     place: :parts,
     part_ids: [part.id],
-    title: "{part.title()}: your list runs out with {short_at}",
-    detail: "It has {listed.with_commas()}, but the rules need up to {peak.with_commas()}, so that's what is ordered.",
+    title: "{part.title()}: your list {problem}",
+    detail: "It has {listed.with_commas()}, but {reason}, so that's what is ordered.",
     remedies: [
       Remedy {
-        label: "List {peak.with_commas()}",
-        fix: :relist([spill.Cut { part_id: part.id, listed: peak }]),
+        label: "List {needed.with_commas()}",
+        fix: :relist([spill.Cut { part_id: part.id, listed: needed }]),
       },
     ],
   }
@@ -208,18 +221,22 @@ fn check_list(part: Part, project: Project) -> Finding? {
 
 spec fn runs_out(part: Part, project: Project) -> Bool {
   part.listed is some(listed)
-    and any count in project.players.fewest..=project.players.most { listed < part.need.at(count) }
+    and if part.is_in_colors {
+      listed < sets.needed(part.need, project.players).total(project.players)
+    } else {
+      any count in project.players.fewest..=project.players.most { listed < part.need.at(count) }
+    }
 }
 
 spec fn offers_enough(finding: Finding, part: Part, project: Project) -> Bool {
-  enough = spill.Cut { part_id: part.id, listed: part.need.peak(project.players) }
+  enough = spill.Cut { part_id: part.id, listed: part.needed(project.players) }
   finding.severity == :warning
     and finding.part_ids == [part.id]
     and any remedy in finding.remedies { remedy.fix is :relist(cuts) and cuts == [enough] }
 }
 
 fn unused(part: Part, project: Project) -> Finding {
-  ordered = part.ordered(project.players)
+  (listed, ordered) = (part.listed else 0, part.ordered(project.players))
   Finding {
     id: "unused {part.id}",
     severity: :warning,
@@ -228,6 +245,8 @@ fn unused(part: Part, project: Project) -> Finding {
     title: "{part.title()}: not used with {wording.player_range(project.players)}",
     detail: if ordered == 0 {
       "None will be ordered."
+    } else if ordered > listed {
+      "Your list still has {listed.with_commas()}, so {ordered.with_commas()} are ordered, to have the same number in every color."
     } else {
       "Your list still has {ordered.with_commas()}, so that's what is ordered."
     },

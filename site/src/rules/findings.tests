@@ -5,7 +5,7 @@ import ./model
 import ./need { Need, Quantity }
 import ./parts { Board, Deck, Design, Tokens }
 import ./project { BoardSheet }
-import ./sample { coin_of, drawn_game, hex_tile, with_parts }
+import ./sample { coin_of, drawn_game, game_with, hex_tile, with_parts, workers }
 
 fn findings_of(project: Project) -> List<Finding> { check(project, printing.jobs(project)) }
 
@@ -37,6 +37,19 @@ test "a deck that only solo play used is pointed out once solo play goes" {
   expect told(project).has(
     "Solo rival deck: not used with 2–4 players | Your list still has 18, so that's what is ordered. | Remove it"
   )
+}
+
+test "a list is short for the colors until it has a set in each, and the neutral pieces" {
+  expect told(game_with(Part { ..workers(), listed: 30 })) == [
+    "Workers: your list is short for 4 colors | It has 30, but it takes 31 to have 7 of each color, and 3 neutral, so that's what is ordered. | List 31",
+  ]
+  expect told(game_with(Part { ..workers(), listed: each(31, 32) })).is_empty()
+}
+
+test "a part in colors that isn't used says what its list is rounded up to" {
+  expect told(game_with(Part { ..workers(), need: Need {}, listed: 10 })) == [
+    "Workers: not used with 2–4 players | Your list still has 10, so 12 are ordered, to have the same number in every color. | Remove it",
+  ]
 }
 
 test "a board that only just fits is a warning" {
@@ -99,7 +112,7 @@ fn without_last_sheet(job: Job, project: Project) -> Project {
   var trimmed = Project { ..project, parts: project.parts.filter(part => job.has_part(part.id)) }
   for edit part in trimmed.parts {
     part.listed = Quantity(part.ordered(project.players) - extra.count(id => id == part.id))
-    part.need = Need {}
+    (part.need, part.is_in_colors) = (Need {}, false)
   }
 
   trimmed
@@ -136,12 +149,19 @@ test "dropping spares saves a sheet, and leaves what the rules need and the othe
     remedy = check_spill(job, project)?.remedies.first() else continue
     var fixed = copy project
     remedy.fix.apply(edit fixed)
-    expect sheets_in(fixed) == sheets_in(project) - 1
+
+    // One piece of each color may be more than a sheet holds.
+    if project.parts.any(part => part.is_in_colors and not fixed.parts.has(part)) {
+      expect sheets_in(fixed) < sheets_in(project)
+    } else {
+      expect sheets_in(fixed) == sheets_in(project) - 1
+    }
+
     for i, part in project.parts {
       if fixed.parts[i] == part { continue }
       listed = fixed.parts[i].listed else panic("a cut lists a number")
       expect job.has_part(part.id) and fixed.parts[i] == Part { ..part, listed }
-      expect part.need.peak(project.players) <= listed < part.ordered(project.players)
+      expect part.needed(project.players) <= listed < part.ordered(project.players)
     }
   }
 }

@@ -3,7 +3,6 @@ import email { Email }
 import unicode
 import ./game_box
 import ./layout { Batch }
-import ./need { Quantity }
 import ./parts { Part }
 import ./printing { Job, Stock }
 import ./project { Project }
@@ -62,7 +61,7 @@ pub spec fn is_ready(project: Project) -> Bool {
     and project.print_runs.size > 0
 }
 
-pub data Line { part: Part, quantity: Quantity }
+pub data Line { part: Part, quantity: Size }
 
 // What goes to the factories. Only `finish` can make one.
 pub type Order {

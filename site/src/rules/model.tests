@@ -1,6 +1,7 @@
 // A slow, plain version of the README's rules, for tests to compare with. It works out nothing by
 // the real code, so that a slip there can't change it too.
 import ./layout { Batch, Outline, Sheet }
+import ./need { PlayerCount }
 import ./parts { Design, Part }
 import ./project { Project }
 
@@ -50,12 +51,33 @@ pub fn slow_spots(batches: [Batch], sheet: Sheet) -> List<(Int, Size, Int, Int, 
   spots
 }
 
+fn need_with(players: PlayerCount, part: Part) -> Int {
+  if part.need.exceptions.get(players) is some(amount) { return amount }
+  part.need.shared + part.need.per_player * players
+}
+
+// How many there are of each color, and how many are neutral. Pieces are dealt a round at a time.
+fn dealt(part: Part, project: Project) -> (Int, Int) {
+  var set = 0, most_neutral = 0
+  for players in project.players.fewest..=project.players.most {
+    neutral = min(need_with(players, part), Int(part.need.shared))
+    most_neutral = max(most_neutral, neutral)
+    while neutral + set * players < need_with(players, part) { set += 1 }
+  }
+
+  while most_neutral + set * project.players.most < (part.listed else 0) { set += 1 }
+  (set, most_neutral)
+}
+
 fn quantity(part: Part, project: Project) -> Int {
+  if part.is_in_colors {
+    (set, neutral) = dealt(part, project)
+    return set * project.players.most + neutral
+  }
+
   var most: Int = part.listed else 0
   for players in project.players.fewest..=project.players.most {
-    usual: Int = part.need.shared + part.need.per_player * players
-    most =
-      max(most, if part.need.exceptions.get(players) is some(amount) { Int(amount) } else { usual })
+    most = max(most, need_with(players, part))
   }
 
   most

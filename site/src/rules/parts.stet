@@ -4,6 +4,7 @@ import json { Json }
 import ./bounds
 import ./layout { Outline }
 import ./need { Need, Players, Quantity }
+import ./sets { Split }
 
 pub const microns_per_mm = 1000
 
@@ -98,16 +99,39 @@ pub BitsV1 is Json
 pub type Design = deck(Deck) | tokens(Tokens) | board(Board) | bits(Bits)
 
 // `listed` is what the designer's own parts list says, if it has this part.
-pub data Part { key id: Int, name: Text, design: Design, need: Need, listed: Quantity? = none }
+pub data Part {
+  key id: Int,
+  name: Text,
+  design: Design,
+  need: Need,
+  listed: Quantity? = none,
+  is_in_colors: Bool = false,
+}
 
-pub fn Part.ordered(self, players: Players) -> Quantity {
-  claim result == max(@need.peak(players), @listed else 0)
+// The fewest pieces that will do at every supported player count.
+pub fn Part.needed(self, players: Players) -> Quantity {
+  if @is_in_colors { sets.needed(@need, players).total(players) } else { @need.peak(players) }
+}
 
-  @need.to_order(players, @listed)
+// How the order is split, if the part is in player colors.
+pub fn Part.split(self, players: Players) -> Split? {
+  if @is_in_colors { sets.to_order(@need, players, @listed) } else { none }
+}
+
+// Rounding up for the colors can take this past the longest list.
+pub fn Part.ordered(self, players: Players) -> Size {
+  claim if not @is_in_colors { result == max(@need.peak(players), @listed else 0) }
+  claim if @split(players) is some(split) {
+    result == split.each_color * players.most + split.neutral
+  }
+
+  claim result >= @need.peak(players)
+
+  @split(players)?.total(players) else @need.to_order(players, @listed)
 }
 
 // The ordered pieces that no player count needs.
-pub fn Part.spares(self, players: Players) -> Int { @ordered(players) - @need.peak(players) }
+pub fn Part.spares(self, players: Players) -> Int { @ordered(players) - @needed(players) }
 
 pub fn Part.title(self) -> Text {
   if @name.is_blank() { "Unnamed {@design.kind()}" } else { @name.trim() }

@@ -29,6 +29,15 @@ pub fn with_parts(lines: [(Design, Amount)]) -> Project {
   project
 }
 
+// For 2–4 players, the shares are 5, 7 and 5.
+pub fn workers() -> Part {
+  var need = Need { shared: 3, per_player: 5 }
+  need.set_exception(3, 22)
+  Part { id: 1, name: "Workers", design: cube_of(16), need, is_in_colors: true }
+}
+
+pub fn game_with(part: Part) -> Project { Project { ..with_parts([]), parts: [part] } }
+
 // These would upset a careless CSV or email, and there are few enough that parts often share one.
 const odd_names: List<Text> = [
   "Coins",
@@ -65,6 +74,7 @@ pub fn drawn_game(seed: u64) -> Project {
 
   if project.ordered_parts().is_empty() { project.parts[0].listed = 1 }
   project.board_sheet = BoardSheet.all[rng.below(BoardSheet.all.size)]
+  for edit part in project.parts { part.is_in_colors = rng.below(3) == 0 }
   project
 }
 

@@ -96,8 +96,7 @@ fn deeper_cuts(job: Job, project: Project) -> List<Cut>? {
   with_spares = job.layout.batches
     .filter_map(batch => project.part(batch.part_id))
     .filter(part => part.spares(project.players) > 0)
-  var cuts =
-    with_spares.map(part => Cut { part_id: part.id, listed: part.need.peak(project.players) })
+  var cuts = with_spares.map(part => Cut { part_id: part.id, listed: part.needed(project.players) })
   if cuts.is_empty() or not saves_a_sheet(cuts, job, project) { return none }
 
   var needed = List<Cut>()

@@ -5,6 +5,7 @@ import ./layout { Outline }
 import ./need { Need, PlayerCount, Players }
 import ./parts { CardSize, Deck, Design }
 import ./printing { Job, Stock }
+import ./sets { Split }
 
 // A height, rounded up to a tenth so that one that's too high never reads as fitting.
 pub fn millimeters(microns: Int) -> Text {
@@ -40,6 +41,12 @@ pub fn player_range(players: Players) -> Text {
 pub fn busiest(need: Need, players: Players) -> Text {
   peak = need.peak(players)
   player_counts(players.counts().filter(count => need.at(count) == peak))
+}
+
+// As in "7 of each color, and 3 neutral".
+pub fn split(pieces: Split) -> Text {
+  in_colors = "{pieces.each_color.with_commas()} of each color"
+  if pieces.neutral == 0 { in_colors } else { "{in_colors}, and {pieces.neutral} neutral" }
 }
 
 pub fn standard_size(deck: Deck) -> CardSize? {
