@@ -87,22 +87,29 @@ pub fn cuts_that_save_a_sheet(job: Job, project: Project) -> List<Cut>? {
     }
   }
 
-  cuts
+  // Dropping a piece of every color may make more room than was asked of that part.
+  has_colors = project.parts.any(part => part.is_in_colors and job.has_part(part.id))
+  if has_colors { give_back(cuts, job, project) } else { cuts }
 }
 
 // A wide piece may need the room of several narrow spares. So this drops every spare in the job,
-// and then gives each part back those that still fit, in the order of the layout.
+// and then gives back those that still fit, in the order of the layout.
 fn deeper_cuts(job: Job, project: Project) -> List<Cut>? {
   with_spares = job.layout.batches
     .filter_map(batch => project.part(batch.part_id))
     .filter(part => part.spares(project.players) > 0)
-  var cuts = with_spares.map(part => Cut { part_id: part.id, listed: part.needed(project.players) })
+  cuts = with_spares.map(part => Cut { part_id: part.id, listed: part.needed(project.players) })
   if cuts.is_empty() or not saves_a_sheet(cuts, job, project) { return none }
+  give_back(cuts, job, project)
+}
 
+// Gives each part in turn the longest list that still saves the sheet. A list is rounded up for the
+// colors, so the longest has the same number of each.
+fn give_back(take cuts: List<Cut>, job: Job, project: Project) -> List<Cut> {
   var needed = List<Cut>()
-  for i, part in with_spares {
-    ordered = part.ordered(project.players)
-    var fits: Int = cuts[i].listed, too_many: Int = ordered + 1
+  for i in 0..cuts.size {
+    listed = project.part(cuts[i].part_id)?.listed else panic("only a list adds spares")
+    var fits: Int = cuts[i].listed, too_many: Int = listed + 1
     while too_many - fits > 1 {
       middle = (fits + too_many) / 2
       cuts[i].listed = middle
@@ -110,7 +117,7 @@ fn deeper_cuts(job: Job, project: Project) -> List<Cut>? {
     }
 
     cuts[i].listed = fits
-    if fits < ordered { needed.push(cuts[i]) }
+    if fits < listed { needed.push(cuts[i]) }
   }
 
   needed
@@ -134,7 +141,9 @@ fn propose_cuts(job: Job, project: Project, extra: [Int], most_stand_ins: Int) -
     left += extra[index] - own - stand_ins
     allowed -= stand_ins
     if own + stand_ins > 0 {
-      cuts.push(Cut { part_id: part.id, listed: batch.count - own - stand_ins })
+      colors = if part.is_in_colors { Int(project.players.most) } else { 1 }
+      dropped = (own + stand_ins).ceil_div(colors) * colors
+      cuts.push(Cut { part_id: part.id, listed: batch.count - dropped })
     }
   }
 

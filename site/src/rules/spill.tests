@@ -1,5 +1,5 @@
 import random
-import ./need { Amount, Need }
+import ./need { Amount, Need, Players }
 import ./parts { Board, Deck, Design, Part, Tokens }
 import ./sample { coin_of, hex_tile }
 
@@ -123,5 +123,111 @@ test "the rules are never blamed for a sheet that only the spares need" (seed: u
     apply_cuts(edit fixed, cuts_that_save_a_sheet(job, project) else [])
     expect printing.jobs(fixed)[0].layout.sheet_count < job.layout.sheet_count
     for i, part in fixed.parts { expect lines[i].1 <= (part.listed else 0) <= lines[i].2 }
+  }
+}
+
+fn in_colors(lines: [(Design, Amount, Quantity)], marks: [Bool]) -> Project {
+  var project = with_parts(lines)
+  for i, is_in_colors in marks {
+    project.parts[i].is_in_colors = is_in_colors
+    if is_in_colors { project.parts[i].need = Need { per_player: lines[i].1 } }
+  }
+
+  project
+}
+
+// There are four colors, and a marked line has the number for each player.
+fn cuts_in_colors(lines: [(Design, Amount, Quantity)], marks: [Bool]) -> List<Cut>? {
+  project = in_colors(lines, marks)
+  cuts_that_save_a_sheet(printing.jobs(project)[0], project)
+}
+
+test "the same number is dropped from each color" {
+  expect cuts_in_colors([(poker, 12, 55)], [true]) == [Cut { part_id: 1, listed: 52 }]
+  expect cuts_in_colors([(poker, 12, 57)], [true]) == [Cut { part_id: 1, listed: 52 }]
+  expect cuts_in_colors([(poker, 14, 55)], [true]) is none
+}
+
+test "if one part's colors make room enough, another keeps its spares" {
+  // Of the three extra cards, one is the second deck's.
+  expect cuts_in_colors([(poker, 12, 56), (poker, 0, 1)], [true, false])
+    == [Cut { part_id: 1, listed: 52 }]
+}
+
+test "beside a part in colors, a plain part also keeps the spares that fit" {
+  tiles = [(20, 82), (45, 70), (61, 26)].map(((width, height)) => Design.tokens(Tokens {
+    shape: :rectangle,
+    width,
+    height,
+  }))
+
+  var project = in_colors([(tiles[0], 3, 9), (tiles[1], 4, 6), (tiles[2], 7, 10)], [true])
+  project.players.most = 3
+
+  // Without the one tile that has a row to itself, there's room for twelve of the last part.
+  expect cuts_that_save_a_sheet(printing.jobs(project)[0], project)
+    == [Cut { part_id: 2, listed: 5 }]
+}
+
+test "an order that was rounded up past the longest list can be cut" {
+  // 15,003 are ordered, and 278 sheets hold these 13 and 14,999.
+  var project = in_colors([(poker, 13, 0), (poker, 5, 15_000)], [false, true])
+  project.parts[1].need.shared = 3
+  expect cuts_that_save_a_sheet(printing.jobs(project)[0], project)
+    == [Cut { part_id: 2, listed: 14_999 }]
+}
+
+fn sheets_after(cuts: [Cut], project: Project) -> Int {
+  var fixed = copy project
+  apply_cuts(edit fixed, cuts)
+  printing.jobs(fixed).sum(job => job.layout.sheet_count)
+}
+
+test "a fix for parts in colors is offered just when it can be, and drops no more than it takes" (
+  seed: u64,
+) {
+  var rng = random.new(seed)
+  for _ in 0..20 {
+    (colors, are_cards) = (1 + rng.below(12), rng.below(3) == 0)
+    var project = Project { players: Players { fewest: colors, most: colors } }
+    for id in 1..=3 {
+      (width, height) = (15 + rng.below(70), 15 + rng.below(70))
+      var part = Part {
+        id,
+        name: "",
+        design: if are_cards {
+          poker
+        } else {
+          :tokens(Tokens { shape: :rectangle, width, height })
+        },
+        need: Need { shared: rng.below(6), per_player: 1 + rng.below(3) },
+        is_in_colors: id == 1 or rng.below(2) == 0,
+      }
+
+      part.listed = part.needed(project.players) + rng.below(2) * rng.below(25)
+      project.parts.insert(rng.below(id), part)
+    }
+
+    job = printing.jobs(project)[0]
+    if spilled(job.layout).is_empty() { continue }
+    sheets = job.layout.sheet_count
+    cuts = cuts_that_save_a_sheet(job, project) else {
+      no_spares = project.parts.map(part => Cut { part_id: part.id, listed: 0 })
+      expect sheets_after(no_spares, project) >= sheets
+      continue
+    }
+
+    expect sheets_after(cuts, project) < sheets
+    for i, cut in cuts {
+      part = project.part(cut.part_id) else panic("a cut is for a part")
+      dropped = part.ordered(project.players) - cut.listed
+      expect 0 < dropped <= part.spares(project.players)
+      expect dropped % (if part.is_in_colors { colors } else { 1 }) == 0
+
+      // One more on the list is one more of every color.
+      var milder = copy cuts
+      milder[i].listed += 1
+      expect sheets_after(milder, project) >= sheets
+    }
   }
 }
