@@ -19,6 +19,7 @@ type Edit =
   | need
   | exception
   | listed
+  | in_colors
   | add_part
   | remove_part
   | card_sheet
@@ -34,7 +35,8 @@ type Edit =
 
 fn make(change: Edit, tab: BrowserTab) {
   match change {
-    :name | :design | :need | :exception | :listed | :remove_part => tab.click("Edit Coins")
+    :name | :design | :need | :exception | :listed | :in_colors | :remove_part =>
+      tab.click("Edit Coins")
     :card_sheet | :board_sheet | :margin | :bleed => go_to(tab, "Sheets")
     :stock_box | :length | :width | :depth | :rulebook | :fold => go_to(tab, "Box")
     else => {}
@@ -50,6 +52,7 @@ fn make(change: Edit, tab: BrowserTab) {
     :need => enter(tab, "In every game", "11")
     :exception => enter(tab, "3 players", "1")
     :listed => enter(tab, "On your parts list", "59")
+    :in_colors => tab.click("In player colors")
     :add_part => {
       tab.click("Add a board")
       tab.type("Name", "Score track")

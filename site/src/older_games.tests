@@ -70,6 +70,9 @@ test "at their real size its trains fit the box, and keep that size in the brows
   tab.click("Edit Trains")
   enter(tab, "Width (mm)", "10")
   enter(tab, "Thickness (mm)", "8")
+  expect not tab.is_checked("In player colors")
+  is_marked = each(false, true)
+  if is_marked { tab.click("In player colors") }
   tab.click("Done")
   tab.click("Save to a file")
   other = open_tab("/", browser: "laptop")
@@ -77,6 +80,7 @@ test "at their real size its trains fit the box, and keep that size in the brows
   tab.reload()
   for each_tab in [tab, other] {
     expect each_tab.is_visible("up to 26 × 10 × 8 mm")
+    expect each_tab.is_visible("48 of each color") == is_marked
     expect each_tab.is_visible("37.1 mm of 70") and not each_tab.is_visible("The lid may not close")
     go_to(each_tab, "Box")
     expect each_tab.count(css(`.side-view rect[data-tone="3"]`)) == 4

@@ -53,7 +53,7 @@ test "so does one that this tab only learns of as it saves" {
 }
 
 // Each of these is aimed at one part of the example.
-type Entry = name | shape | size | thickness | need | exception | listed | remove | fold
+type Entry = name | shape | size | thickness | need | exception | listed | in_colors | remove | fold
 
 fn make(entry: Entry, tab: BrowserTab) {
   match entry {
@@ -64,6 +64,7 @@ fn make(entry: Entry, tab: BrowserTab) {
     :need => enter(tab, "Plus, for each player", "33")
     :exception => enter(tab, "3 players", "33")
     :listed => enter(tab, "On your parts list", "33")
+    :in_colors => tab.click("In player colors")
     :remove => tab.click("Remove")
     :fold => tab.type("Harbor board", "eighths")
   }

@@ -107,6 +107,14 @@ view NeedFields(part: Part, players: Players) {
 }
 
 view OrderFields(part: Part, players: Players) {
+  <label>
+    <input
+      type="checkbox"
+      checked={part.is_in_colors}
+      on.change={state.change_part(part.id, it => it.is_in_colors = checked)}
+    />
+    "In player colors"
+  </label>
   <div class="order">
     <OptionalNumberField
       label="On your parts list"
@@ -117,14 +125,20 @@ view OrderFields(part: Part, players: Players) {
     />
     <output>
       <strong>"{part.ordered(players).with_commas()} ordered"</strong>
+      if part.split(players) is some(split) { <span>{wording.split(split)}</span> }
       <small>{explain_order(part, players)}</small>
     </output>
   </div>
 }
 
 fn explain_order(part: Part, players: Players) -> Text {
-  (peak, spares) = (part.need.peak(players), part.spares(players))
-  if peak == 0 { return "No player count needs any." }
-  reason = "{peak.with_commas()} needed with {wording.busiest(part.need, players)}"
+  (needed, spares) = (part.needed(players), part.spares(players))
+  if needed == 0 { return "No player count needs any." }
+  reason = if part.is_in_colors {
+    "{needed.with_commas()} needed for {wording.counted(players.most, "color")}"
+  } else {
+    "{needed.with_commas()} needed with {wording.busiest(part.need, players)}"
+  }
+
   if spares > 0 { "{reason}, and {spares.with_commas()} spare" } else { reason }
 }

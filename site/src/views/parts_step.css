@@ -1,8 +1,9 @@
 .part-name { display: flex; gap: 0.75rem; align-items: center; padding-block: 0.15rem }
-.part-name div, .listed { display: grid; line-height: 1.3 }
+.part-name div, .listed, .order { display: grid; line-height: 1.3 }
 .part-name div { justify-items: start; overflow-wrap: anywhere }
 .listed .danger { color: var(--destructive); font-weight: 600 }
 .ordered { font-size: 1.1rem }
+.colors { min-width: 6.5rem; white-space: normal }
 
 .parts-table :global(td.need-cell) { width: 36% }
 

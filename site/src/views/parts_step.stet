@@ -52,7 +52,7 @@ pub view PartsStep() {
           "name" => <PartName part={part}/>
           "need" => <NeedBars part={part} players={@players}/>
           "listed" => <Listed part={part} players={@players}/>
-          else => <strong class="ordered">{row.ordered.with_commas()}</strong>
+          else => <Ordered part={part} players={@players}/>
         }
       }
     </data_table.Table>
@@ -102,14 +102,21 @@ view PartName(part: Part) {
 view Listed(part: Part, players: Players) {
   <div class="listed">
     if part.listed is some(listed) {
-      surplus = listed - part.need.peak(players)
+      (short, spares) = (part.needed(players) - listed, part.spares(players))
       <span>{listed.with_commas()}</span>
-      if surplus < 0 {
-        <small class="danger">"{(-surplus).with_commas()} short"</small>
+      if short > 0 {
+        <small class="danger">"{short.with_commas()} short"</small>
       }
-      if surplus > 0 { <small>"{surplus.with_commas()} spare"</small> }
+      if spares > 0 { <small>"{spares.with_commas()} spare"</small> }
     } else {
       <small>"Not listed"</small>
     }
+  </div>
+}
+
+view Ordered(part: Part, players: Players) {
+  <div class="order">
+    <strong class="ordered">{part.ordered(players).with_commas()}</strong>
+    if part.split(players) is some(split) { <small class="colors">{wording.split(split)}</small> }
   </div>
 }

@@ -1,0 +1,73 @@
+import test_tabs { BrowserTab, css }
+import ../rules/need { Need }
+import ../rules/parts { Deck, Part }
+import ../rules/sample { game_with, workers }
+import ./steps { enter, go_to, open_game }
+
+with test_tabs
+
+fn in_editor(tab: BrowserTab) -> List<Text> { tab.texts(css("dialog output > *")) }
+
+fn in_list(tab: BrowserTab) -> List<Text> { tab.texts(css(".listed > *, .ordered, .colors")) }
+
+fn checks(tab: BrowserTab) -> List<Text> { tab.texts(css(".checks .findings strong")) }
+
+test "the list and the editor show the split, and unmarking a part loses none of its numbers" {
+  tab = open_game(game_with(workers()))
+  marked: List<Text> = ["31 ordered", "7 of each color, and 3 neutral", "31 needed for 4 colors"]
+  expect in_list(tab) == ["Not listed", "31", "7 of each color, and 3 neutral"]
+  tab.click("Edit Workers")
+  expect tab.is_checked("In player colors") and in_editor(tab) == marked
+
+  tab.click("In player colors")
+  expect in_editor(tab) == ["23 ordered", "23 needed with 4 players"]
+  expect in_list(tab) == ["Not listed", "23"]
+  tab.click("In player colors")
+  expect in_editor(tab) == marked
+  tab.press("ctrl+z")
+  expect not tab.is_checked("In player colors") and tab.is_visible("23 ordered")
+}
+
+test "short and spare are measured from a set in every color" {
+  tab = open_game(game_with(workers()))
+  tab.click("Edit Workers")
+  enter(tab, "On your parts list", "30")
+  expect in_list(tab) == ["30", "1 short", "31", "7 of each color, and 3 neutral"]
+  expect checks(tab) == ["Workers: your list is short for 4 colors"]
+
+  tab.click(css("dialog button", text: "List 31"))
+  expect in_list(tab) == ["31", "31", "7 of each color, and 3 neutral"] and checks(tab).is_empty()
+
+  enter(tab, "On your parts list", "32")
+  expect in_list(tab) == ["32", "4 spare", "35", "8 of each color, and 3 neutral"]
+  expect in_editor(tab)
+    == ["35 ordered", "8 of each color, and 3 neutral", "31 needed for 4 colors, and 4 spare"]
+}
+
+fn actions(need: Need) -> Part {
+  Part { id: 1, name: "Actions", design: :deck(Deck {}), need, is_in_colors: true }
+}
+
+test "the fix for extra cards drops one of each color" {
+  tab = open_game(game_with(Part { ..actions(Need { per_player: 12 }), listed: 55 }))
+  expect tab.texts(css(".ordered")) == ["56"]
+  expect checks(tab) == ["2 extra cards cost a whole sheet"]
+  go_to(tab, "Sheets")
+  expect tab.texts(css("figcaption")) == ["54 cards", "Only 2 cards"]
+
+  tab.click("Order 52 Actions")
+  expect tab.texts(css(".sheet-count")) == ["1 sheet"]
+  go_to(tab, "Parts")
+  expect in_list(tab) == ["52", "4 spare", "52", "13 of each color"]
+}
+
+test "extra cards that the colors need have no fix" {
+  var part = Part { ..actions(Need { per_player: 10 }), is_in_colors: false }
+  part.need.set_exception(2, 28)
+  tab = open_game(game_with(part))
+  expect tab.texts(css("[role=tab] small"))[..2] == ["40 pieces", "1 sheet"]
+  for button in ["Edit Actions", "In player colors", "Done"] { tab.click(button) }
+  expect tab.texts(css("[role=tab] small"))[..2] == ["56 pieces", "2 sheets"]
+  expect checks(tab) == ["2 extra cards cost a whole sheet"]
+  expect tab.texts(css(".remedies button")) == ["Show"]
+}
