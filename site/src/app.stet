@@ -11,6 +11,7 @@ import ./views/game_heading { GameHeading }
 import ./views/packed_height { PackedHeight }
 import ./views/part_editor { PartEditor }
 import ./views/parts_step { PartsStep }
+import ./views/player_colors { PlayerColors }
 import ./views/project_actions { ExampleNote }
 import ./views/request_step { RequestStep }
 import ./views/sheets_step { SheetsStep }
@@ -45,7 +46,10 @@ view Page() {
           <StepTabs/>
           <tabs.Panel id="steps" class="step">
             match state.step {
-              :parts => <PartsStep/>
+              :parts => {
+                <PartsStep/>
+                <PlayerColors/>
+              }
               :sheets => <SheetsStep/>
               :box => {
                 <BoxPicker/>

@@ -12,6 +12,7 @@ fn is_finished(tab: BrowserTab) -> Bool { tab.texts(css("[role=tab] small"))[3] 
 type Edit =
   | title
   | players
+  | color
   | short_list
   | spares
   | name
@@ -45,6 +46,7 @@ fn make(change: Edit, tab: BrowserTab) {
   match change {
     :title => tab.type("Game title", "Tide")
     :players => tab.type("Fewest players", "2")
+    :color => tab.type("Color 2", "Navy")
     :short_list => tab.click("List 70")
     :spares => tab.click("Order 90 Voyage cards")
     :name => tab.type("Name", "Doubloons")

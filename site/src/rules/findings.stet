@@ -1,4 +1,6 @@
 // Checks a project, and tells the designer what's wrong with it and what would put that right.
+import unicode
+import ./colors { Misnamed }
 import ./finishing { Blocker, Detail }
 import ./fixes { Fix }
 import ./packing
@@ -29,6 +31,7 @@ pub table Step | label: Str {
 pub table Place | step: Step {
   title         | :parts
   parts         | :parts
+  colors        | :parts
   sheets        | :sheets
   box           | :box
   boards        | :box
@@ -99,6 +102,7 @@ fn explain(blocker: Blocker, project: Project) -> Finding {
       title: "A part has no name",
       detail: "A factory needs something to call the {part.design.kind()}.",
     }
+    :misnamed(color) => misnamed(color, project)
     :nothing_ordered => Finding {
       id: "nothing ordered",
       severity: :blocker,
@@ -118,6 +122,24 @@ table ask_for(detail: Detail) -> (Place, Str, Str) {
   :designer   => (:designer, "Your name is missing", "Factories need to know who's asking.")
   :email      => (:email, "There's no valid email address", "It's where the quotes will be sent.")
   :print_runs => (:print_runs, "No print run is chosen", "Choose at least one quantity to be priced.")
+}
+
+fn misnamed(color: Misnamed, project: Project) -> Finding {
+  (number, name) = (color.position + 1, unicode.trim(project.color_names[color.position]))
+  (title, detail) = match color.fault {
+    :blank =>
+      ("Color {number} has no name", "A factory needs to know what color to make those pieces.")
+    :called_neutral => (
+      "Color {number} is called {colors.neutral}",
+      "That's the specification's word for the pieces that belong to no player.",
+    )
+    :same_as(earlier) => (
+      "Colors {earlier + 1} and {number} have the same name",
+      "A factory would make both sets “{name}”.",
+    )
+  }
+
+  Finding { id: "color {number}", severity: :blocker, place: :colors, title, detail }
 }
 
 fn outside_box(part: Part, project: Project) -> Finding {

@@ -1,6 +1,7 @@
 // What stops a request from being finished, and what's ordered once nothing does.
 import email { Email }
 import unicode
+import ./colors { Misnamed }
 import ./game_box
 import ./layout { Batch }
 import ./parts { Part }
@@ -15,6 +16,7 @@ pub type Blocker =
   | outside_box(Part)
   | oversized(Part)
   | unnamed(Part)
+  | misnamed(Misnamed)
   | nothing_ordered
   | missing(Detail)
 
@@ -39,6 +41,10 @@ pub fn blockers(project: Project) -> List<Blocker> {
   claim result.is_empty() == is_ready(project)
 
   var found = project.parts.filter_map(part => blocker_of(part, project))
+  if project.parts.any(part => part.is_in_colors) {
+    for color in colors.misnamed(project.colors_in_use()) { found.push(:misnamed(color)) }
+  }
+
   if project.ordered_parts().is_empty() { found.push(:nothing_ordered) }
   for detail in Detail.all {
     if not is_given(detail, project) { found.push(:missing(detail)) }
@@ -54,6 +60,9 @@ pub spec fn is_ready(project: Project) -> Bool {
       and printing.goes_on_its_sheet(part.design, project)
       and not part.name.is_blank()
   })
+    and (if any part in project.parts { part.is_in_colors } {
+      colors.are_clear(project.colors_in_use())
+    })
     and (any part in project.parts { part.ordered(project.players) > 0 })
     and not project.title.is_blank()
     and not project.designer.is_blank()

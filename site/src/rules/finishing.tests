@@ -57,3 +57,11 @@ test "an address that was pasted with a no-break space is one" {
   project = with_parts([(:deck(Deck {}), 1)])
   expect blockers(Project { ..project, email: "ada@example.com\u{a0}" }).is_empty()
 }
+
+test "a color's name blocks it while any part is in colors, even one that isn't ordered" {
+  var project = with_parts([(:deck(Deck {}), 1), (:deck(Deck {}), 0)])
+  project.color_names[3] = " "
+  expect blockers(project).is_empty()
+  project.parts[1].is_in_colors = true
+  expect blockers(project) == [Blocker.misnamed(Misnamed { position: 3, fault: :blank })]
+}

@@ -2,6 +2,7 @@
 import json { Json }
 import time
 import ./bounds
+import ./colors { ColorNames }
 import ./game_box { GameBox, StockBox }
 import ./layout { Outline }
 import ./need { Players }
@@ -38,6 +39,7 @@ pub table PrintRun | copies: Int {
 pub data Project {
   title: Text = "",
   players: Players = Players { fewest: 2, most: 4 },
+  color_names: ColorNames = colors.first_names,
   parts: List<Part> = [],
   card_sheet: CardSheet = :press,
   board_sheet: BoardSheet = :standard,
@@ -71,6 +73,13 @@ pub fn Project.unused_id(self) -> Int {
 
 pub fn Project.ordered_parts(self) -> List<Part> {
   @parts.filter(part => part.ordered(@players) > 0)
+}
+
+// A game has as many colors as its most players.
+pub fn Project.colors_in_use(self) -> [Text] {
+  claim result.size == @players.most and (every i, name in result { name == @color_names[i] })
+
+  @color_names[..@players.most]
 }
 
 // The chosen print runs, from the smallest up.

@@ -1,4 +1,5 @@
 import time
+import ./colors
 import ./example
 import ./sample { drawn_game }
 import ./findings
@@ -17,6 +18,11 @@ test "a project with an impossible number is refused" {
   (from, to) =
     each((`"width":840`, `"width":0`), (`"fewest":1`, `"fewest":6`), (`"bleed":3`, `"bleed":0`))
   expect saved.contains(from) and read(saved.replace(from, to)) is none
+}
+
+test "a project needs a name for every color" {
+  expect saved.contains(`,"Teal"]`)
+    and read(saved.replace(`,"Teal"]`, each("]", `,"Teal","Tan"]`))) is none
 }
 
 test "a game reads back as it was saved, whether or not it's finished" (
@@ -44,6 +50,7 @@ test "any file that opens can be checked, and written up once its blockers are g
   blocked = found.filter(it => it.severity == :blocker).flat_map(it => it.part_ids)
   project.parts.retain(part => not blocked.has(part.id))
   (project.title, project.designer, project.email) = ("Moths", "Ada", "ada@example.com")
+  project.color_names = colors.first_names
   project.choose_run(:of_500, true)
   order = finishing.finish(project)
   expect (order is none) == project.ordered_parts().is_empty()

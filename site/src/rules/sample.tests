@@ -75,6 +75,7 @@ pub fn drawn_game(seed: u64) -> Project {
   if project.ordered_parts().is_empty() { project.parts[0].listed = 1 }
   project.board_sheet = BoardSheet.all[rng.below(BoardSheet.all.size)]
   for edit part in project.parts { part.is_in_colors = rng.below(3) == 0 }
+  project.color_names[rng.below(12)] = odd_names[rng.below(odd_names.size)]
   project
 }
 
