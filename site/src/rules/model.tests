@@ -1,5 +1,6 @@
 // A slow, plain version of the README's rules, for tests to compare with. It works out nothing by
 // the real code, so that a slip there can't change it too.
+import unicode
 import ./layout { Batch, Outline, Sheet }
 import ./need { PlayerCount }
 import ./parts { Design, Part }
@@ -122,12 +123,24 @@ fn printed_as(design: Design, project: Project) -> (Text, Outline, Outline)? {
   }
 }
 
-// What a factory prices by: each part's name and quantity, each job's sheet size, pieces and
+// What a factory prices by: each part's name and quantity, its number in each color, each job's sheet size, pieces and
 // sheets, and each print run's copies and sheets in all.
 pub data Figures {
   parts: List<List<Text>> = [],
+  colors: List<List<Text>> = [],
   jobs: List<List<Text>> = [],
   runs: List<List<Text>> = [],
+}
+
+fn by_color(part: Part, project: Project) -> List<List<Text>> {
+  (set, neutral) = dealt(part, project)
+  var rows = List<List<Text>>()
+  for seat in 0..project.players.most {
+    rows.push([part.name.trim(), unicode.trim(project.color_names[seat]), "{set}"])
+  }
+
+  rows.push([part.name.trim(), "Neutral", "{neutral}"])
+  rows.filter(row => row[2] != "0")
 }
 
 pub fn figures(project: Project) -> Figures {
@@ -136,6 +149,7 @@ pub fn figures(project: Project) -> Figures {
     count = quantity(part, project)
     if count == 0 { continue }
     found.parts.push([part.name.trim(), "{count}"])
+    if part.is_in_colors { found.colors.append(by_color(part, project)) }
     (stock, sheet, outline) = printed_as(part.design, project) else continue
     jobs.get_or_insert(stock, (sheet, [])).1.push(Batch { part_id: part.id, outline, count })
   }

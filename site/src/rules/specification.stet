@@ -2,9 +2,11 @@
 // value.
 import csv
 import unicode
+import ./colors
 import ./finishing { Line, Order }
 import ./packing
 import ./printing { Job }
+import ./project { Project }
 import ./wording
 
 pub data Fact { label: Text, value: Text }
@@ -17,16 +19,19 @@ pub data Table { title: Text, headings: List<Text>, first_number: Int, rows: Lis
 pub data Specification { title: Text, facts: List<Fact>, tables: List<Table>, notes: List<Text> }
 
 pub fn write(order: Order) -> Specification {
-  // A game that has only bits has no sheets to list.
-  claim result.tables.size == if order.jobs.is_empty() { 2 } else { 3 }
+  // A game may have no colors to list, and one that has only bits has no sheets.
+  spec has_colors = any line in order.lines { line.part.is_in_colors }
+  claim result.tables.size
+    == 2 + (if has_colors { 1 } else { 0 }) + (if order.jobs.is_empty() { 0 } else { 1 })
   claim lists_components(result.tables[0], order)
-  claim if not order.jobs.is_empty() { lists_sheets(result.tables[1], order) }
+  claim if has_colors { lists_colors(result.tables[1], order) }
+  claim if not order.jobs.is_empty() { lists_sheets(result.tables[result.tables.size - 2], order) }
   claim lists_print_runs(result.tables[result.tables.size - 1], order)
 
   Specification {
     title: order.project.title.trim(),
     facts: facts(order),
-    tables: [components(order.lines), sheets(order.jobs), prices(order)].filter(
+    tables: [components(order.lines), by_color(order), sheets(order.jobs), prices(order)].filter(
       table => not table.rows.is_empty()
     ),
     notes: notes(order),
@@ -52,6 +57,12 @@ spec fn lists_components(table: Table, order: Order) -> Bool {
       and table.says(i, "Material", wording.material(line.part.design))
       and table.counts(i, "Quantity", line.quantity)
   }
+}
+
+spec fn lists_colors(table: Table, order: Order) -> Bool {
+  table.headings == ["Part", "Color", "Quantity"]
+    and table.first_number == 2
+    and table.rows == order.lines.flat_map(line => color_rows(line, order.project))
 }
 
 spec fn lists_sheets(table: Table, order: Order) -> Bool {
@@ -115,6 +126,31 @@ fn component_row(line: Line) -> List<Text> {
     wording.material(design),
     "{line.quantity}",
   ]
+}
+
+fn by_color(order: Order) -> Table {
+  Table {
+    title: "Pieces by color",
+    headings: ["Part", "Color", "Quantity"],
+    first_number: 2,
+    rows: order.lines.flat_map(line => color_rows(line, order.project)),
+  }
+}
+
+fn color_rows(line: Line, project: Project) -> List<List<Text>> {
+  split = line.part.split(project.players) else return []
+  var rows = List<List<Text>>()
+  if split.each_color > 0 {
+    for name in project.colors_in_use() {
+      rows.push([line.part.title(), unicode.trim(name), "{split.each_color}"])
+    }
+  }
+
+  if split.neutral > 0 {
+    rows.push([line.part.title(), colors.neutral, "{split.neutral}"])
+  }
+
+  rows
 }
 
 fn sheets(jobs: [Job]) -> Table {

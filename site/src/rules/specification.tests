@@ -1,8 +1,9 @@
 import csv
 import ./model { Figures }
-import ./parts { Bits, Board, Deck, Shape, Tokens }
+import ./need { Need }
+import ./parts { Bits, Board, Deck, Part, Shape, Tokens }
 import ./project { Project }
-import ./sample { drawn_game, with_parts }
+import ./sample { drawn_game, game_with, with_parts, workers }
 
 fn written(project: Project) -> Specification {
   write(finishing.finish(project) else panic("it's ready"))
@@ -90,11 +91,17 @@ test "a factory that has only the specification cuts the tokens that were entere
 
 // Reads the email as a factory would, by the label in front of each number.
 fn figures_in_email(text: Str) -> Figures {
-  var found = Figures {}
+  var found = Figures {}, title = ""
   for line in text.lines() {
-    row = line.strip_prefix("- ") else continue
+    row = line.strip_prefix("- ") else {
+      title = line
+      continue
+    }
+
     cells = row.split_text(" | ").list()
-    if labeled(cells, "Quantity") is some(quantity) {
+    if title == "Pieces by color" {
+      found.colors.push(color_row_in(row))
+    } else if labeled(cells, "Quantity") is some(quantity) {
       found.parts.push([cells[..cells.size - 4].join(" | "), quantity])
     } else if labeled(cells, "Sheets") is some(sheets) {
       found.jobs.push([cells[1], labeled(cells, "Pieces") else "", sheets])
@@ -104,6 +111,13 @@ fn figures_in_email(text: Str) -> Figures {
   }
 
   found
+}
+
+// One of the drawn names has a bar in it.
+fn color_row_in(row: Str) -> List<Text> {
+  cells =
+    row.replace("Dés | ", "Dés / ").split_text(" | ").list().map(cell => cell.replace(" / ", " | "))
+  [cells[0], cells[1], cells[2].strip_prefix("Quantity: ") else ""]
 }
 
 fn labeled(cells: [Str], label: Str) -> Text? {
@@ -128,6 +142,7 @@ fn csv_columns(text: Str, headings: [Text]) -> List<List<Text>> {
 fn figures_in_csv(text: Str) -> Figures {
   Figures {
     parts: csv_columns(text, ["Part", "Quantity"]),
+    colors: csv_columns(text, ["Part", "Color", "Quantity"]),
     jobs: csv_columns(text, ["Sheet size", "Pieces", "Sheets"]),
     runs: csv_columns(text, ["Copies", "Sheets in all"]),
   }
@@ -153,4 +168,52 @@ test "the largest figures are written in full, with no commas" {
 
   expect figures_in_email(document.as_text()) == expected
   expect figures_in_csv(document.as_csv()) == expected
+}
+
+test "the colors come after the components, which keep one line for each part" {
+  var project = game_with(workers())
+  project.color_names[1] = " Navy\u{a0}"
+  project.parts.push(Part {
+    id: 2,
+    name: "Cards",
+    design: :deck(Deck {}),
+    need: Need { shared: 9 },
+  })
+
+  document = written(project)
+  expect document.as_text().contains("""
+    Components in each game
+    - Workers | bits | up to 16 mm | Painted wood | Quantity: 31
+    - Cards | deck | 63 × 88 mm | 300 gsm ivory core | Quantity: 9
+
+    Pieces by color
+    - Workers | Red | Quantity: 7
+    - Workers | Navy | Quantity: 7
+    - Workers | Green | Quantity: 7
+    - Workers | Yellow | Quantity: 7
+    - Workers | Neutral | Quantity: 3
+
+    Sample sheets for each game
+    """)
+  expect document.as_csv().contains("Pieces by color\r\nPart,Color,Quantity\r\nWorkers,Red,7\r\n")
+}
+
+test "rows of zero are left out, and so is a table with no rows" {
+  var project = game_with(Part { ..workers(), need: Need { shared: 3 } })
+  expect written(project).tables[1].rows == [["Workers", "Neutral", "3"]]
+
+  project.parts[0].is_in_colors = false
+  project.parts.push(Part { ..workers(), id: 2, need: Need {} })
+  expect written(project).tables.map(table => table.title)
+    == ["Components in each game", "Please quote for"]
+}
+
+test "a part's rows by color add up to its line" (seed: u64) {
+  var project = drawn_game(seed)
+  for edit part in project.parts { (part.name, part.is_in_colors) = ("Part {part.id}", true) }
+  tables = written(project).tables
+  for line in tables[0].rows {
+    rows = tables[1].rows.filter(row => row[0] == line[0])
+    expect rows.sum(row => row[2].to_int() else panic("it's a number")) == line[4].to_int()
+  }
 }

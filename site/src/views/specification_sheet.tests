@@ -1,17 +1,17 @@
 import json
-import test_tabs { BrowserTab, css, wait }
+import test_tabs { BrowserTab, css, open_tab, wait }
 import time
 import ../rules/model { Figures }
 import ../rules/need
 import ../rules/project { Project }
-import ../rules/sample { coin_of, drawn_game, with_parts }
-import ./steps { go_to, open_game }
+import ../rules/sample { coin_of, drawn_game, game_with, with_parts, workers }
+import ./steps { enter, go_to, open_file, open_game }
 
 with test_tabs
 
 // The cells under some headings, in the table that has those.
 fn columns(tab: BrowserTab, headings: [Text]) -> List<List<Text>> {
-  for position in 1..=3 {
+  for position in 1..=4 {
     section = "article > section:nth-of-type({position})"
     shown = tab.texts(css("{section} th"))
     picked = headings.filter_map(heading => shown.find(heading))
@@ -27,6 +27,7 @@ fn columns(tab: BrowserTab, headings: [Text]) -> List<List<Text>> {
 fn figures_on_page(tab: BrowserTab) -> Figures {
   Figures {
     parts: columns(tab, ["Part", "Quantity"]),
+    colors: columns(tab, ["Part", "Color", "Quantity"]),
     jobs: columns(tab, ["Sheet size", "Pieces", "Sheets"]),
     runs: columns(tab, ["Copies", "Sheets in all"]),
   }
@@ -66,6 +67,48 @@ test "a long parts list is shown in full, though the Parts step has it in pages"
   tab = open_game(project)
   finish(tab)
   expect_request_for(project, tab)
+}
+
+test "so is a long table of colors" {
+  var project = with_parts(List.filled(90, (coin_of(10), need.Amount(1))))
+  project.players.most = 12
+  for edit part in project.parts { (part.need.per_player, part.is_in_colors) = (1, true) }
+  tab = open_game(project)
+  finish(tab)
+  expect figures_on_page(tab).colors.size == 90 * 13
+  expect_request_for(project, tab)
+}
+
+test "the table of colors is only there while a part is marked" {
+  tab = open_game(game_with(workers()))
+  finish(tab)
+  expect figures_on_page(tab).colors.map(row => row[1..].join(" "))
+    == ["Red 7", "Blue 7", "Green 7", "Yellow 7", "Neutral 3"]
+  expect tab.is_visible("Pieces by color")
+  expect_request_for(game_with(workers()), tab)
+
+  go_to(tab, "Parts")
+  for button in ["Edit Workers", "In player colors", "Done"] { tab.click(button) }
+  finish(tab)
+  expect figures_on_page(tab).parts == [["Workers", "23"]] and not tab.is_visible("Pieces by color")
+}
+
+test "a list that's rounded up past 15,000 can be finished, saved and opened again" {
+  tab = open_game(game_with(workers()))
+  tab.click("Edit Workers")
+  enter(tab, "On your parts list", "15000")
+  tab.click("Done")
+  finish(tab)
+  tab.click("Save to a file")
+  other = open_tab("/", browser: "laptop")
+  open_file(other, tab.downloads()[0].text())
+  tab.reload()
+  for each_tab in [tab, other] {
+    go_to(each_tab, "Request")
+    expect figures_on_page(each_tab).parts == [["Workers", "15003"]]
+    expect figures_on_page(each_tab).colors.map(row => row[2])
+      == ["3750", "3750", "3750", "3750", "3"]
+  }
 }
 
 test "the request that's on show follows another tab from one finished game to the next" {
