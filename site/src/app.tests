@@ -6,10 +6,20 @@ with test_tabs
 
 test "the order follows the player counts" {
   tab = open_tab("/")
-  expect tab.texts(css(".ordered")) == ["92", "18", "70", "70", "45", "24", "1", "5", "22"]
+  expect tab.texts(css(".ordered")) == ["92", "18", "70", "70", "45", "24", "1", "5", "55"]
   tab.type("Most players", "6")
   expect tab.is_visible("1–6 players")
-  expect tab.texts(css(".ordered")) == ["96", "18", "78", "82", "48", "27", "1", "6", "24"]
+  expect tab.texts(css(".ordered")) == ["96", "18", "78", "82", "48", "27", "1", "6", "66"]
+}
+
+test "the example's ships come in a set for each color, whoever needs the most" {
+  tab = open_tab("/")
+  expect tab.texts(css(".colors")) == ["11 of each color"]
+  tab.type("Fewest players", "3")
+  expect tab.texts(css(".ordered")).last() == "25" and not tab.has_text(css(".checks"), "Ships")
+  tab.click("Edit Ships")
+  expect tab.texts(css("dialog output > *"))
+    == ["25 ordered", "5 of each color", "20 needed for 5 colors, and 5 spare"]
 }
 
 test "each player count's need is shown, and marked if the list falls short of it" {
@@ -19,7 +29,7 @@ test "each player count's need is shown, and marked if the list falls short of i
   expect (tab.attribute(css("tbody tr:nth-of-type(4) li:first-child .bar"), "style")
     else "").contains("height: 31%")
   expect tab.texts(css(".need-bars .short b")) == ["70"]
-  expect tab.texts(css(".listed small")) == ["2 spare", "12 short", "3 spare"]
+  expect tab.texts(css(".listed small")) == ["2 spare", "12 short", "3 spare", "33 short"]
 }
 
 test "the game is still there after a reload, and the same in another tab" {
@@ -34,7 +44,7 @@ test "the game is still there after a reload, and the same in another tab" {
 
 test "Next leads through the steps, and the tabs sum each one up" {
   tab = open_tab("/")
-  expect tab.texts(css("[role=tab] small")) == ["347 pieces", "9 sheets", "Too small", "1 to fix"]
+  expect tab.texts(css("[role=tab] small")) == ["380 pieces", "9 sheets", "Too small", "1 to fix"]
   marks = [1, 2, 3].map(
     step => tab.attribute(css("[role=tab]:nth-of-type({step}) .mark"), "data-severity") else ""
   )

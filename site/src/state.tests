@@ -45,7 +45,8 @@ test "two tabs' changes are both kept, and Undo can't erase the other's" {
   other.click("Fold it in six")
   expect tab.is_disabled("Undo last change")
   for each_tab in [tab, other] {
-    expect each_tab.texts(css(".checks .findings strong")) == ["2 extra cards cost a whole sheet"]
+    expect each_tab.texts(css(".checks .findings strong"))
+      == ["Ships: your list is short for 5 colors", "2 extra cards cost a whole sheet"]
   }
 }
 
@@ -138,7 +139,8 @@ test "changes that a full storage refused are kept, and saved once there's room"
   tab.set_storage_full(false)
   tab.type("Game title", "Ebb")
   tab.reload()
-  expect tab.texts(css(".checks .findings strong")) == ["2 extra cards cost a whole sheet"]
+  expect tab.texts(css(".checks .findings strong"))
+    == ["Ships: your list is short for 5 colors", "2 extra cards cost a whole sheet"]
 }
 
 test "a removal's toast doesn't bring back another part" {

@@ -100,6 +100,7 @@ fn boards_and_bits() -> List<Part> {
       design: :bits(Bits { length: 18, width: 14, thickness: 10 }),
       need: Need { per_player: 4, exceptions: except_at(2, 22) },
       listed: 22,
+      is_in_colors: true,
     },
   ]
 }

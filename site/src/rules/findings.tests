@@ -17,10 +17,11 @@ fn told(project: Project) -> List<Text> {
   )
 }
 
-test "the example has a blocker, a short list and a spill" {
+test "the example has a blocker, two short lists and a spill" {
   expect told(example.harbor_lights()) == [
     "Harbor board won't fit in the box | It folds to 420 × 280 mm and 8 mm thick, but the box is 290 × 290 × 70 mm inside. | Fold it in six | Use the Long box",
     "Coins: your list runs out with 5 players | It has 58, but the rules need up to 70, so that's what is ordered. | List 70",
+    "Ships: your list is short for 5 colors | It has 22, but it takes 55 to have 11 of each color, so that's what is ordered. | List 55",
     "2 extra cards cost a whole sheet | Poker cards, 300 gsm ivory core: the other 108 would take 2 sheets. Your list has spares that no player count needs. | Order 90 Voyage cards",
   ]
 }

@@ -9,7 +9,7 @@ test "the example's board blocks it, until that's folded smaller" {
 
   project.parts[6].design = :board(Board { width: 840, height: 560, fold: :sixths })
   order = finish(project) else panic("nothing blocks it now")
-  expect order.lines.map(line => line.quantity) == [92, 18, 70, 70, 45, 24, 1, 5, 22]
+  expect order.lines.map(line => line.quantity) == [92, 18, 70, 70, 45, 24, 1, 5, 55]
 }
 
 test "a blank project lacks its parts and its details" {

@@ -123,8 +123,8 @@ fn printed_as(design: Design, project: Project) -> (Text, Outline, Outline)? {
   }
 }
 
-// What a factory prices by: each part's name and quantity, its number in each color, each job's sheet size, pieces and
-// sheets, and each print run's copies and sheets in all.
+// What a factory prices by: each part's name and quantity, its number in each color, each job's
+// sheet size, pieces and sheets, and each print run's copies and sheets in all.
 pub data Figures {
   parts: List<List<Text>> = [],
   colors: List<List<Text>> = [],

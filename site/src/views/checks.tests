@@ -5,18 +5,22 @@ with test_tabs
 
 const titles = ".checks .findings strong"
 
-test "the example's three findings are each put right by a click" {
+test "the example's four findings are each put right by a click" {
   tab = open_tab("/")
   expect tab.texts(css(titles)) == [
     "Harbor board won't fit in the box",
     "Coins: your list runs out with 5 players",
+    "Ships: your list is short for 5 colors",
     "2 extra cards cost a whole sheet",
   ]
   expect not tab.is_visible("Everything adds up")
-  for remedy in ["Fold it in six", "List 70", "Order 90 Voyage cards"] { tab.click(remedy) }
+  for remedy in ["Fold it in six", "List 70", "List 55", "Order 90 Voyage cards"] {
+    tab.click(remedy)
+  }
+
   expect tab.is_visible("Everything adds up")
   expect tab.is_visible("840 × 560 mm, folded in six to 280 × 280 mm")
-  expect tab.texts(css(".ordered")) == ["90", "18", "70", "70", "45", "24", "1", "5", "22"]
+  expect tab.texts(css(".ordered")) == ["90", "18", "70", "70", "45", "24", "1", "5", "55"]
 }
 
 test "the editor shows a part's own findings as they arise" {

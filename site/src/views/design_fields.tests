@@ -44,7 +44,7 @@ test "each field of each kind of part reaches the specification" {
     "Voyage cards | deck | 60 × 95 mm | 330 gsm black core | 92",
     "Coins | tokens | 24 × 18 mm | 3 mm punchboard | 70",
     "Player mats | board | 400 × 150 mm, folded in half to 200 × 150 mm | 1 mm board | 5",
-    "Ships | bits | up to 12 × 60 × 1 mm | Metal | 22",
+    "Ships | bits | up to 12 × 60 × 1 mm | Metal | 55",
   ]
 }
 

@@ -23,7 +23,7 @@ test "a request needs a name, an email address and a print run" {
   tab = open_tab("/")
   tab.click("Fold it in six")
   go_to(tab, "Request")
-  expect tab.texts(css(status)) == ["Nothing blocks this, though 2 checks are worth a look."]
+  expect tab.texts(css(status)) == ["Nothing blocks this, though 3 checks are worth a look."]
   tab.type("Your name or studio", " ")
   tab.type("Email for quotes", "mara@")
   for run in ["1,000", "2,000", "5,000"] { tab.click(run) }
@@ -41,10 +41,13 @@ test "the specification orders what the rules need, even where the list was shor
   tab = open_tab("/")
   finish_example(tab)
   expect column(tab, 1, 1)[3] == "Coins"
-  expect column(tab, 1, 5) == ["92", "18", "70", "70", "45", "24", "1", "5", "22"]
-  expect column(tab, 2, 4) == ["3", "1", "3", "1", "1"]
-  expect column(tab, 3, 1) == ["1000", "2000", "5000"]
-  expect column(tab, 3, 2) == ["9000", "18000", "45000"]
+  expect column(tab, 1, 5) == ["92", "18", "70", "70", "45", "24", "1", "5", "55"]
+  expect column(tab, 1, 3)[8] == "up to 18 × 14 × 10 mm"
+  expect column(tab, 2, 2) == ["Red", "Blue", "Green", "Yellow", "Black"]
+  expect column(tab, 2, 3) == ["11", "11", "11", "11", "11"]
+  expect column(tab, 3, 4) == ["3", "1", "3", "1", "1"]
+  expect column(tab, 4, 1) == ["1000", "2000", "5000"]
+  expect column(tab, 4, 2) == ["9000", "18000", "45000"]
   expect tab.is_visible("about 52 mm") and tab.is_visible("Mara Lindqvist, mara@example.com")
 }
 
@@ -108,7 +111,7 @@ test "the rulebook, the print runs and the notes reach the specification" {
   tab.type("Notes for the factory", "Linen finish, please.")
   finish_example(tab)
   expect tab.is_visible("40 pages, up to 280 × 280 mm") and tab.is_visible("about 53.5 mm")
-  expect column(tab, 3, 1) == ["250", "1000", "2000"]
+  expect column(tab, 4, 1) == ["250", "1000", "2000"]
   expect tab.texts(css("article li")).last() == "Linen finish, please."
 }
 
