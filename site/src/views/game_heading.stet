@@ -35,7 +35,7 @@ view PlayerSlider(players: Players) {
     state.change(it => it.players = chosen, gesture: "players")
   }
 
-  <div class="players">
+  <div class="players" class.apart={@range.low < @range.high}>
     <p>"Plays with " <output>{wording.player_range(players)}</output></p>
     <range_slider.Slider
       aria-label="Player counts"
