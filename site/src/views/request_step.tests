@@ -119,7 +119,7 @@ test "no long word pushes the quantities off the paper" {
   set_time_limit(120s)
   long = "harbor_coins_final_".repeat(8)
   tab = open_tab("/")
-  tab.type("Game title", long)
+  for field in ["Game title", "Color 2"] { tab.type(field, long) }
   tab.click("Edit Coins")
   tab.type("Name", long)
   tab.click("Done")

@@ -17,6 +17,9 @@ h3 { margin: 0 0 0.4rem; font: 600 1.15rem var(--font-heading); break-after: avo
 ul { margin: 0 }
 article :global(td.wrap:first-child) { overflow-wrap: anywhere }
 
+/* A color's name, in the middle of three columns, is also the designer's own. */
+article :global(td.wrap:nth-child(2):nth-last-child(2)) { min-width: 6rem; overflow-wrap: anywhere }
+
 @media print, (width >= 40rem) {
   article :global(td.wrap) { min-width: 0; height: auto; padding-block: 0.35rem }
   article :global(tr) { height: auto }
