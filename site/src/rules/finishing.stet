@@ -4,6 +4,7 @@ import unicode
 import ./colors { Misnamed }
 import ./game_box
 import ./layout { Batch }
+import ./need { Players }
 import ./parts { Part }
 import ./printing { Job, Stock }
 import ./project { Project }
@@ -85,9 +86,13 @@ pub type Order {
         or (any line in @lines { line.part == part and line.quantity >= part.need.at(count) })
     }
   }
+  // Nor does any player, whichever colors are picked.
+  claim every line in @lines {
+    if line.part.is_in_colors { serves_every_player(line, @project.players) }
+  }
   // Nothing else is ordered.
   claim every line in @lines {
-    @project.parts.has(line.part) and line.quantity == line.part.ordered(@project.players)
+    @project.parts.has(line.part) and line.quantity == line.part.ordered(@project.players) > 0
   }
   // Each part that's ordered has one line, in the order of the parts list, so none is made twice.
   claim @lines.map(line => line.part)
@@ -106,6 +111,18 @@ pub type Order {
   claim printing.are_jobs_of(@jobs, @project)
   // A job prints something, and just as many pieces as the lines on its stock ask for.
   claim every job in @jobs { job.layout.spots.size == pieces_on(job.stock, @lines) > 0 }
+
+// The line is the same number of each color and some neutral pieces. However many sit down, their
+// own colors make up all of the need but the neutral part, which is there too.
+spec fn serves_every_player(line: Line, players: Players) -> Bool {
+  need = line.part.need
+  line.part.split(players) is some(split)
+    and line.quantity == players.most * split.each_color + split.neutral
+    and every count in players.fewest..=players.most {
+      neutral = min(need.at(count), need.shared)
+      split.neutral >= neutral and count * split.each_color >= need.at(count) - neutral
+    }
+}
 
 pub spec fn pieces_on(stock: Stock, lines: [Line]) -> Int {
   lines.filter(line => printing.stock_of(line.part.design) == stock).sum(line => line.quantity)

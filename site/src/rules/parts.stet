@@ -110,11 +110,22 @@ pub data Part {
 
 // The fewest pieces that will do at every supported player count.
 pub fn Part.needed(self, players: Players) -> Quantity {
+  spec least = sets.needed(@need, players)
+  claim result
+    == if @is_in_colors {
+      least.each_color * players.most + least.neutral
+    } else {
+      @need.peak(players)
+    }
+
   if @is_in_colors { sets.needed(@need, players).total(players) } else { @need.peak(players) }
 }
 
 // How the order is split, if the part is in player colors.
 pub fn Part.split(self, players: Players) -> Split? {
+  claim (result is not none) == @is_in_colors
+  claim if result is some(split) { split == sets.to_order(@need, players, @listed) }
+
   if @is_in_colors { sets.to_order(@need, players, @listed) } else { none }
 }
 
@@ -125,7 +136,7 @@ pub fn Part.ordered(self, players: Players) -> Size {
     result == split.each_color * players.most + split.neutral
   }
 
-  claim result >= @need.peak(players)
+  claim result >= @need.peak(players) and result >= (@listed else 0)
 
   @split(players)?.total(players) else @need.to_order(players, @listed)
 }

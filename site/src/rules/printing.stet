@@ -107,6 +107,7 @@ pub fn job_for(stock: Stock, project: Project) -> Job {
   batches = batches_on(stock, project)
   job = Job { stock, layout: layout.lay_out(batches, sheet_for(stock, project)) }
   prove batches == batches_wanted(stock, project)
+  prove if any part in project.parts { belongs_on(stock, part, project) } { batches.size > 0 }
   prove if batches.size > 0 { batches[0].count > 0 and job.layout.spots.size > 0 }
   prove if stock is :cards(card) {
     every batch in batches {

@@ -3,7 +3,11 @@ import ./need { Need, PlayerCount, Players, Quantity }
 
 pub data Split { each_color: Quantity, neutral: Quantity }
 
-pub fn Split.total(self, players: Players) -> Size { @each_color * players.most + @neutral }
+pub fn Split.total(self, players: Players) -> Size {
+  claim result == @neutral + players.most * @each_color
+
+  @each_color * players.most + @neutral
+}
 
 // The need is neutral up to the number that's in every game.
 pub spec fn neutral_at(need: Need, count: PlayerCount) -> Int { min(need.at(count), need.shared) }

@@ -5,6 +5,7 @@ import unicode
 import ./colors
 import ./finishing { Line, Order }
 import ./packing
+import ./parts { Part }
 import ./printing { Job }
 import ./project { Project }
 import ./wording
@@ -63,6 +64,21 @@ spec fn lists_colors(table: Table, order: Order) -> Bool {
   table.headings == ["Part", "Color", "Quantity"]
     and table.first_number == 2
     and table.rows == order.lines.flat_map(line => color_rows(line, order.project))
+}
+
+// The colors come in order and then Neutral, but for any of which there are none.
+spec fn are_rows_of(rows: [List<Text>], part: Part, project: Project) -> Bool {
+  split = part.split(project.players) else return rows.size == 0
+  colored = if split.each_color > 0 { Int(project.players.most) } else { 0 }
+  rows.size == colored + (if split.neutral > 0 { 1 } else { 0 }) and every i, row in rows {
+    row.size == 3
+      and row[0] == part.title()
+      and if i < colored {
+        row[1] == unicode.trim(project.color_names[i]) and row[2] == "{split.each_color}"
+      } else {
+        row[1] == "Neutral" and row[2] == "{split.neutral}"
+      }
+  }
 }
 
 spec fn lists_sheets(table: Table, order: Order) -> Bool {
@@ -129,6 +145,9 @@ fn component_row(line: Line) -> List<Text> {
 }
 
 fn by_color(order: Order) -> Table {
+  claim lists_colors(result, order)
+  claim (result.rows.size > 0) == any line in order.lines { line.part.is_in_colors }
+
   Table {
     title: "Pieces by color",
     headings: ["Part", "Color", "Quantity"],
@@ -138,6 +157,9 @@ fn by_color(order: Order) -> Table {
 }
 
 fn color_rows(line: Line, project: Project) -> List<List<Text>> {
+  claim are_rows_of(result, line.part, project)
+  claim (result.size > 0) == (line.part.is_in_colors and line.part.ordered(project.players) > 0)
+
   split = line.part.split(project.players) else return []
   var rows = List<List<Text>>()
   if split.each_color > 0 {
