@@ -1,5 +1,5 @@
 import test_tabs { css, open_tab, role }
-import ./rules/sample { coin_of, hex_tile, with_parts }
+import ./rules/sample { coin_of, cube_of, hex_tile, with_parts }
 import ./views/steps { enter, go_to, open_game }
 
 with test_tabs
@@ -111,4 +111,21 @@ test "the largest order of tiles and coins fills the end of every row" {
 test "clicking and typing at random never breaks the page" {
   set_time_limit(120s)
   open_tab("/").run_random_steps(120)
+}
+
+test "the largest orders in twelve colors are rounded up, laid out and packed" {
+  var project = with_parts([(hex_tile, 1), (coin_of(20), 11), (cube_of(60), 1)])
+  project.players.most = 12
+  for edit part in project.parts { (part.listed, part.is_in_colors) = (15_000, true) }
+  tab = open_game(project)
+  expect tab.texts(css(".ordered")) == ["15,001", "15,011", "15,001"]
+  go_to(tab, "Sheets")
+  expect tab.texts(css(".job hgroup p")) == ["30,012 tokens on 285 × 285 mm."]
+
+  // Each cube has a bag of its own, and they stand nine to a level, in 1,667 levels.
+  go_to(tab, "Box")
+  expect tab.is_visible("100,020 mm")
+  go_to(tab, "Request")
+  tab.click("Finish the request")
+  expect tab.count(css("article > section:nth-of-type(2) tbody tr")) == 3 * 13
 }
