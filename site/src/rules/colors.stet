@@ -1,8 +1,11 @@
 // The names of the player colors, which a factory has to be able to tell apart.
 import unicode
+import ./bounds
 import ./need { most_players }
 
-// There's one for every seat, so a name is kept while the game has too few players to use it.
+pub type ColorCount = Int where bounds.color_count.least <= it <= bounds.color_count.most
+
+// There's one for every color that a game could have, so a name is kept while it's out of use.
 pub type ColorNames = [Text; most_players]
 
 pub const first_names: ColorNames = [

@@ -208,14 +208,14 @@ fn check_list(part: Part, project: Project) -> Finding? {
     result is some(finding) and offers_enough(finding, part, project)
   }
 
-  (players, needed) = (project.players, part.needed(project.players))
+  (players, needed) = (project.players, part.needed(project.lineup()))
   if needed == 0 { return unused(part, project) }
   listed = try part.listed
   if listed >= needed { return none }
 
   (problem, reason) = if part.is_in_colors {
     (
-      "is short for {counted(players.most, "color")}",
+      "is short for {counted(project.lineup().colors, "color")}",
       "it takes {needed.with_commas()} to have {wording.split(sets.needed(part.need, players))}",
     )
   } else {
@@ -244,21 +244,21 @@ fn check_list(part: Part, project: Project) -> Finding? {
 spec fn runs_out(part: Part, project: Project) -> Bool {
   part.listed is some(listed)
     and if part.is_in_colors {
-      listed < sets.needed(part.need, project.players).total(project.players)
+      listed < sets.needed(part.need, project.players).total(project.lineup().colors)
     } else {
       any count in project.players.fewest..=project.players.most { listed < part.need.at(count) }
     }
 }
 
 spec fn offers_enough(finding: Finding, part: Part, project: Project) -> Bool {
-  enough = spill.Cut { part_id: part.id, listed: part.needed(project.players) }
+  enough = spill.Cut { part_id: part.id, listed: part.needed(project.lineup()) }
   finding.severity == :warning
     and finding.part_ids == [part.id]
     and any remedy in finding.remedies { remedy.fix is :relist(cuts) and cuts == [enough] }
 }
 
 fn unused(part: Part, project: Project) -> Finding {
-  (listed, ordered) = (part.listed else 0, part.ordered(project.players))
+  (listed, ordered) = (part.listed else 0, part.ordered(project.lineup()))
   Finding {
     id: "unused {part.id}",
     severity: :warning,

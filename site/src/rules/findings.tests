@@ -112,7 +112,7 @@ fn without_last_sheet(job: Job, project: Project) -> Project {
   extra = job.layout.spots_on(job.layout.sheet_count - 1).map(spot => job.layout.part_at(spot))
   var trimmed = Project { ..project, parts: project.parts.filter(part => job.has_part(part.id)) }
   for edit part in trimmed.parts {
-    part.listed = Quantity(part.ordered(project.players) - extra.count(id => id == part.id))
+    part.listed = Quantity(part.ordered(project.lineup()) - extra.count(id => id == part.id))
     (part.need, part.is_in_colors) = (Need {}, false)
   }
 
@@ -162,7 +162,7 @@ test "dropping spares saves a sheet, and leaves what the rules need and the othe
       if fixed.parts[i] == part { continue }
       listed = fixed.parts[i].listed else panic("a cut lists a number")
       expect job.has_part(part.id) and fixed.parts[i] == Part { ..part, listed }
-      expect part.needed(project.players) <= listed < part.ordered(project.players)
+      expect part.needed(project.lineup()) <= listed < part.ordered(project.lineup())
     }
   }
 }

@@ -4,10 +4,10 @@ import unicode
 import ./colors { Misnamed }
 import ./game_box
 import ./layout { Batch }
-import ./need { Players }
 import ./parts { Part }
 import ./printing { Job, Stock }
 import ./project { Project }
+import ./sets { Lineup }
 
 part proofs/finishing
 
@@ -64,7 +64,7 @@ pub spec fn is_ready(project: Project) -> Bool {
     and (if any part in project.parts { part.is_in_colors } {
       colors.are_clear(project.colors_in_use())
     })
-    and (any part in project.parts { part.ordered(project.players) > 0 })
+    and (any part in project.parts { part.ordered(project.lineup()) > 0 })
     and not project.title.is_blank()
     and not project.designer.is_blank()
     and Email.read(unicode.trim(project.email)) is not none
@@ -88,15 +88,15 @@ pub type Order {
   }
   // Nor does any player, whichever colors are picked.
   claim every line in @lines {
-    if line.part.is_in_colors { serves_every_player(line, @project.players) }
+    if line.part.is_in_colors { serves_every_player(line, @project.lineup()) }
   }
   // Nothing else is ordered.
   claim every line in @lines {
-    @project.parts.has(line.part) and line.quantity == line.part.ordered(@project.players) > 0
+    @project.parts.has(line.part) and line.quantity == line.part.ordered(@project.lineup()) > 0
   }
   // Each part that's ordered has one line, in the order of the parts list, so none is made twice.
   claim @lines.map(line => line.part)
-    == @project.parts.filter(part => part.ordered(@project.players) > 0)
+    == @project.parts.filter(part => part.ordered(@project.lineup()) > 0)
   claim if @project.parts.all_distinct(part => part.id) {
     @lines.all_distinct(line => line.part.id)
   }
@@ -114,11 +114,11 @@ pub type Order {
 
 // The line is the same number of each color and some neutral pieces. However many sit down, their
 // own colors make up all of the need but the neutral part, which is there too.
-spec fn serves_every_player(line: Line, players: Players) -> Bool {
+spec fn serves_every_player(line: Line, lineup: Lineup) -> Bool {
   need = line.part.need
-  line.part.split(players) is some(split)
-    and line.quantity == players.most * split.each_color + split.neutral
-    and every count in players.fewest..=players.most {
+  line.part.split(lineup) is some(split)
+    and line.quantity == lineup.colors * split.each_color + split.neutral
+    and every count in lineup.players.fewest..=lineup.players.most {
       neutral = min(need.at(count), need.shared)
       split.neutral >= neutral and count * split.each_color >= need.at(count) - neutral
     }
@@ -145,7 +145,7 @@ pub fn finish(project: Project) -> Order? {
 
   if not blockers(project).is_empty() { return none }
   lines =
-    project.ordered_parts().map(part => Line { part, quantity: part.ordered(project.players) })
+    project.ordered_parts().map(part => Line { part, quantity: part.ordered(project.lineup()) })
   jobs = printing.jobs(project)
   prove every line in lines { is_laid_out(line, jobs) } by { line_is_laid_out(line, jobs, project) }
   prove every job in jobs { job.layout.spots.size == pieces_on(job.stock, lines) } by {

@@ -63,7 +63,7 @@ fn punchboard_layer(job: Job) -> Layer? {
 
 // Boards that are small enough lie in several piles, which are as even as they can be.
 fn board_layer(part: Part, board: Board, project: Project) -> Layer {
-  (count, floor) = (part.ordered(project.players), floor_of(project.box))
+  (count, floor) = (part.ordered(project.lineup()), floor_of(project.box))
   piles = min(count, floor.capacity(board.folded()))
   spots = layout.lay_out_plainly(
     [Batch { part_id: part.id, outline: board.folded(), count: piles }],
@@ -82,7 +82,7 @@ fn board_layer(part: Part, board: Board, project: Project) -> Layer {
 data Bundles { batch: Batch, height: Int }
 
 fn bundles_of(part: Part, project: Project) -> Bundles? {
-  count = part.ordered(project.players)
+  count = part.ordered(project.lineup())
   match part.design {
     :deck(deck) => {
       decks = count.ceil_div(min(highest_deck, project.box.depth_microns()) / deck.stock.microns)

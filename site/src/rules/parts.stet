@@ -3,8 +3,8 @@
 import json { Json }
 import ./bounds
 import ./layout { Outline }
-import ./need { Need, Players, Quantity }
-import ./sets { Split }
+import ./need { Need, Quantity }
+import ./sets { Lineup, Split }
 
 pub const microns_per_mm = 1000
 
@@ -109,40 +109,44 @@ pub data Part {
 }
 
 // The fewest pieces that will do at every supported player count.
-pub fn Part.needed(self, players: Players) -> Quantity {
-  spec least = sets.needed(@need, players)
+pub fn Part.needed(self, lineup: Lineup) -> Quantity {
+  spec least = sets.needed(@need, lineup.players)
   claim result
     == if @is_in_colors {
-      least.each_color * players.most + least.neutral
+      least.each_color * lineup.colors + least.neutral
     } else {
-      @need.peak(players)
+      @need.peak(lineup.players)
     }
 
-  if @is_in_colors { sets.needed(@need, players).total(players) } else { @need.peak(players) }
+  if @is_in_colors {
+    sets.needed(@need, lineup.players).total(lineup.colors)
+  } else {
+    @need.peak(lineup.players)
+  }
 }
 
 // How the order is split, if the part is in player colors.
-pub fn Part.split(self, players: Players) -> Split? {
+pub fn Part.split(self, lineup: Lineup) -> Split? {
   claim (result is not none) == @is_in_colors
-  claim if result is some(split) { split == sets.to_order(@need, players, @listed) }
+  claim if result is some(split) { split == sets.to_order(@need, lineup, @listed) }
 
-  if @is_in_colors { sets.to_order(@need, players, @listed) } else { none }
+  if @is_in_colors { sets.to_order(@need, lineup, @listed) } else { none }
 }
 
 // Rounding up for the colors can take this past the longest list.
-pub fn Part.ordered(self, players: Players) -> Size {
-  claim if not @is_in_colors { result == max(@need.peak(players), @listed else 0) }
-  claim if @split(players) is some(split) {
-    result == split.each_color * players.most + split.neutral
+pub fn Part.ordered(self, lineup: Lineup) -> Size {
+  claim if not @is_in_colors { result == max(@need.peak(lineup.players), @listed else 0) }
+  claim if @split(lineup) is some(split) {
+    result == split.each_color * lineup.colors + split.neutral
   }
 
-  claim result >= @need.peak(players) and result >= (@listed else 0)
+  claim result >= @need.peak(lineup.players) and result >= (@listed else 0)
 
-  @split(players)?.total(players) else @need.to_order(players, @listed)
+  @split(lineup)?.total(lineup.colors) else @need.to_order(lineup.players, @listed)
 }
 
 // The ordered pieces that no player count needs.
-pub fn Part.spares(self, players: Players) -> Int { @ordered(players) - @needed(players) }
+pub fn Part.spares(self, lineup: Lineup) -> Int { @ordered(lineup) - @needed(lineup) }
 
 pub fn Part.title(self) -> Text {
   if @name.is_blank() { "Unnamed {@design.kind()}" } else { @name.trim() }

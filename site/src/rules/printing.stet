@@ -74,7 +74,7 @@ pub spec fn goes_on_its_sheet(design: Design, project: Project) -> Bool {
 
 pub fn is_printed_on(stock: Stock, part: Part, project: Project) -> Bool {
   stock_of(part.design) == stock
-    and part.ordered(project.players) > 0
+    and part.ordered(project.lineup()) > 0
     and not is_oversized(part, project)
 }
 
@@ -90,7 +90,7 @@ pub fn batch_of(part: Part, project: Project) -> Batch {
   Batch {
     part_id: part.id,
     outline: printed_outline(part.design),
-    count: part.ordered(project.players),
+    count: part.ordered(project.lineup()),
   }
 }
 
@@ -143,7 +143,7 @@ pub spec fn batches_wanted(stock: Stock, project: Project) -> [Batch] {
   project.parts.filter(part => belongs_on(stock, part, project)).map(part => Batch {
     part_id: part.id,
     outline: printed_outline(part.design),
-    count: part.ordered(project.players),
+    count: part.ordered(project.lineup()),
   })
 }
 
@@ -151,7 +151,7 @@ spec fn has_pieces(job: Job) -> Bool { job.layout.spots.size > 0 and job.layout.
 
 spec fn belongs_on(stock: Stock, part: Part, project: Project) -> Bool {
   stock_of(part.design) == stock
-    and part.ordered(project.players) > 0
+    and part.ordered(project.lineup()) > 0
     and goes_on_its_sheet(part.design, project)
 }
 

@@ -7,6 +7,7 @@ import ./game_box { GameBox, StockBox }
 import ./layout { Outline }
 import ./need { Players }
 import ./parts { Part }
+import ./sets { Lineup }
 
 pub type Margin = Int where bounds.margin.least <= it <= bounds.margin.most
 pub type Bleed = Int where bounds.bleed.least <= it <= bounds.bleed.most
@@ -72,14 +73,16 @@ pub fn Project.unused_id(self) -> Int {
 }
 
 pub fn Project.ordered_parts(self) -> List<Part> {
-  @parts.filter(part => part.ordered(@players) > 0)
+  @parts.filter(part => part.ordered(@lineup()) > 0)
 }
 
 // A game has as many colors as its most players.
-pub fn Project.colors_in_use(self) -> [Text] {
-  claim result.size == @players.most and (every i, name in result { name == @color_names[i] })
+pub fn Project.lineup(self) -> Lineup { Lineup { players: @players, colors: @players.most } }
 
-  @color_names[..@players.most]
+pub fn Project.colors_in_use(self) -> [Text] {
+  claim result.size == @lineup().colors and (every i, name in result { name == @color_names[i] })
+
+  @color_names[..@lineup().colors]
 }
 
 // The chosen print runs, from the smallest up.

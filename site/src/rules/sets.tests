@@ -1,13 +1,14 @@
 import ./sample { workers }
 
 const two_to_four = Players { fewest: 2, most: 4 }
+const in_four = Lineup { players: two_to_four, colors: 4 }
 
 test "the largest share is a set, even if fewer players have it" {
   var ships = Need { per_player: 4 }
   ships.set_exception(2, 22)
   totals = [(1, 5), (1, 6), (3, 5)].map(((fewest, most)) => {
     players = Players { fewest, most }
-    needed(ships, players).total(players)
+    needed(ships, players).total(players.most)
   })
 
   expect totals == [55, 66, 20]
@@ -27,8 +28,8 @@ test "no more are neutral than some supported count needs" {
 
 test "a longer list is rounded up, and its spares are never neutral" {
   splits = [0, 30, 31, 32, 35, 36, 15_000].map(
-    listed => to_order(workers().need, two_to_four, Quantity(listed))
+    listed => to_order(workers().need, in_four, Quantity(listed))
   )
-  expect splits.map(split => split.total(two_to_four)) == [31, 31, 31, 35, 35, 39, 15_003]
+  expect splits.map(split => split.total(4)) == [31, 31, 31, 35, 35, 39, 15_003]
   expect splits.all(split => split.neutral == 3)
 }

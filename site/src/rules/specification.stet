@@ -68,8 +68,8 @@ spec fn lists_colors(table: Table, order: Order) -> Bool {
 
 // The colors come in order and then Neutral, but for any of which there are none.
 spec fn are_rows_of(rows: [List<Text>], part: Part, project: Project) -> Bool {
-  split = part.split(project.players) else return rows.size == 0
-  colored = if split.each_color > 0 { Int(project.players.most) } else { 0 }
+  split = part.split(project.lineup()) else return rows.size == 0
+  colored = if split.each_color > 0 { Int(project.lineup().colors) } else { 0 }
   rows.size == colored + (if split.neutral > 0 { 1 } else { 0 }) and every i, row in rows {
     row.size == 3
       and row[0] == part.title()
@@ -158,9 +158,9 @@ fn by_color(order: Order) -> Table {
 
 fn color_rows(line: Line, project: Project) -> List<List<Text>> {
   claim are_rows_of(result, line.part, project)
-  claim (result.size > 0) == (line.part.is_in_colors and line.part.ordered(project.players) > 0)
+  claim (result.size > 0) == (line.part.is_in_colors and line.part.ordered(project.lineup()) > 0)
 
-  split = line.part.split(project.players) else return []
+  split = line.part.split(project.lineup()) else return []
   var rows = List<List<Text>>()
   if split.each_color > 0 {
     for name in project.colors_in_use() {

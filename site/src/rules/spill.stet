@@ -97,8 +97,8 @@ pub fn cuts_that_save_a_sheet(job: Job, project: Project) -> List<Cut>? {
 fn deeper_cuts(job: Job, project: Project) -> List<Cut>? {
   with_spares = job.layout.batches
     .filter_map(batch => project.part(batch.part_id))
-    .filter(part => part.spares(project.players) > 0)
-  cuts = with_spares.map(part => Cut { part_id: part.id, listed: part.needed(project.players) })
+    .filter(part => part.spares(project.lineup()) > 0)
+  cuts = with_spares.map(part => Cut { part_id: part.id, listed: part.needed(project.lineup()) })
   if cuts.is_empty() or not saves_a_sheet(cuts, job, project) { return none }
   give_back(cuts, job, project)
 }
@@ -135,13 +135,13 @@ fn propose_cuts(job: Job, project: Project, extra: [Int], most_stand_ins: Int) -
   var cuts = List<Cut>(), left = 0, allowed = most_stand_ins
   for index, batch in reverse job.layout.batches {
     part = project.part(batch.part_id) else continue
-    spares = part.spares(project.players)
+    spares = part.spares(project.lineup())
     own = min(extra[index], spares)
     stand_ins = min(min(left, allowed), spares - own)
     left += extra[index] - own - stand_ins
     allowed -= stand_ins
     if own + stand_ins > 0 {
-      colors = if part.is_in_colors { Int(project.players.most) } else { 1 }
+      colors = if part.is_in_colors { Int(project.lineup().colors) } else { 1 }
       dropped = (own + stand_ins).ceil_div(colors) * colors
       cuts.push(Cut { part_id: part.id, listed: batch.count - dropped })
     }

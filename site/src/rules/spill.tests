@@ -204,7 +204,7 @@ test "a fix for parts in colors is offered just when it can be, and drops no mor
         is_in_colors: id == 1 or rng.below(2) == 0,
       }
 
-      part.listed = part.needed(project.players) + rng.below(2) * rng.below(25)
+      part.listed = part.needed(project.lineup()) + rng.below(2) * rng.below(25)
       project.parts.insert(rng.below(id), part)
     }
 
@@ -220,8 +220,8 @@ test "a fix for parts in colors is offered just when it can be, and drops no mor
     expect sheets_after(cuts, project) < sheets
     for i, cut in cuts {
       part = project.part(cut.part_id) else panic("a cut is for a part")
-      dropped = part.ordered(project.players) - cut.listed
-      expect 0 < dropped <= part.spares(project.players)
+      dropped = part.ordered(project.lineup()) - cut.listed
+      expect 0 < dropped <= part.spares(project.lineup())
       expect dropped % (if part.is_in_colors { colors } else { 1 }) == 0
 
       // One more on the list is one more of every color.

@@ -4,6 +4,7 @@ import widgets/dialog
 import ../rules/bounds
 import ../rules/need { Players }
 import ../rules/parts { Part }
+import ../rules/sets { Lineup }
 import ../rules/wording
 import ../state
 import ./checks { FindingList }
@@ -13,7 +14,7 @@ import ./piece { Swatch }
 import ./undo_keys
 
 pub view PartEditor(part: Part) {
-  live players = state.project.players
+  live lineup = state.project.lineup()
   live findings = state.findings.filter(finding => finding.part_ids.has(part.id))
 
   // A number that's still being typed is only sent if its field loses the focus before it goes.
@@ -56,11 +57,11 @@ pub view PartEditor(part: Part) {
       </section>
       <section>
         <h3>"What the rules need"</h3>
-        <NeedFields part={part} players={@players}/>
+        <NeedFields part={part} players={@lineup.players}/>
       </section>
       <section>
         <h3>"What to order"</h3>
-        <OrderFields part={part} players={@players}/>
+        <OrderFields part={part} lineup={@lineup}/>
       </section>
       if not @findings.is_empty() {
         <section><h3>"Checks"</h3><FindingList findings={@findings}/></section>
@@ -106,7 +107,7 @@ view NeedFields(part: Part, players: Players) {
   </small>
 }
 
-view OrderFields(part: Part, players: Players) {
+view OrderFields(part: Part, lineup: Lineup) {
   <label>
     <input
       type="checkbox"
@@ -124,20 +125,20 @@ view OrderFields(part: Part, players: Players) {
       on.change={state.change_part(part.id, it => it.listed = value)}
     />
     <output>
-      <strong>"{part.ordered(players).with_commas()} ordered"</strong>
-      if part.split(players) is some(split) { <span>{wording.split(split)}</span> }
-      <small>{explain_order(part, players)}</small>
+      <strong>"{part.ordered(lineup).with_commas()} ordered"</strong>
+      if part.split(lineup) is some(split) { <span>{wording.split(split)}</span> }
+      <small>{explain_order(part, lineup)}</small>
     </output>
   </div>
 }
 
-fn explain_order(part: Part, players: Players) -> Text {
-  (needed, spares) = (part.needed(players), part.spares(players))
+fn explain_order(part: Part, lineup: Lineup) -> Text {
+  (needed, spares) = (part.needed(lineup), part.spares(lineup))
   if needed == 0 { return "No player count needs any." }
   reason = if part.is_in_colors {
-    "{needed.with_commas()} needed for {wording.counted(players.most, "color")}"
+    "{needed.with_commas()} needed for {wording.counted(lineup.colors, "color")}"
   } else {
-    "{needed.with_commas()} needed with {wording.busiest(part.need, players)}"
+    "{needed.with_commas()} needed with {wording.busiest(part.need, lineup.players)}"
   }
 
   if spares > 0 { "{reason}, and {spares.with_commas()} spare" } else { reason }

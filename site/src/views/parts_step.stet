@@ -2,8 +2,9 @@
 import fields
 import icons { Icon }
 import extra/data_table
-import ../rules/need { Need, Players }
+import ../rules/need { Need }
 import ../rules/parts { Bits, Board, Deck, Part, Tokens }
+import ../rules/sets { Lineup }
 import ../rules/wording
 import ../state
 import ./need_bars { NeedBars }
@@ -15,12 +16,12 @@ Row is fields.Fields
 
 pub view PartsStep() {
   var query = data_table.Query { page_size: 50 }
-  live players = state.project.players
+  live lineup = state.project.lineup()
   live rows = state.project.parts.map(part => Row {
     id: part.id,
     name: part.title(),
     listed: part.listed,
-    ordered: part.ordered(@players),
+    ordered: part.ordered(@lineup),
   })
 
   live columns = [
@@ -50,9 +51,9 @@ pub view PartsStep() {
         part = state.project.part(row.id) else return
         match field {
           "name" => <PartName part={part}/>
-          "need" => <NeedBars part={part} players={@players}/>
-          "listed" => <Listed part={part} players={@players}/>
-          else => <Ordered part={part} players={@players}/>
+          "need" => <NeedBars part={part} players={@lineup.players}/>
+          "listed" => <Listed part={part} lineup={@lineup}/>
+          else => <Ordered part={part} lineup={@lineup}/>
         }
       }
     </data_table.Table>
@@ -99,10 +100,10 @@ view PartName(part: Part) {
   </div>
 }
 
-view Listed(part: Part, players: Players) {
+view Listed(part: Part, lineup: Lineup) {
   <div class="listed">
     if part.listed is some(listed) {
-      (short, spares) = (part.needed(players) - listed, part.spares(players))
+      (short, spares) = (part.needed(lineup) - listed, part.spares(lineup))
       <span>{listed.with_commas()}</span>
       if short > 0 {
         <small class="danger">"{short.with_commas()} short"</small>
@@ -114,9 +115,9 @@ view Listed(part: Part, players: Players) {
   </div>
 }
 
-view Ordered(part: Part, players: Players) {
+view Ordered(part: Part, lineup: Lineup) {
   <div class="order">
-    <strong class="ordered">{part.ordered(players).with_commas()}</strong>
-    if part.split(players) is some(split) { <small class="colors">{wording.split(split)}</small> }
+    <strong class="ordered">{part.ordered(lineup).with_commas()}</strong>
+    if part.split(lineup) is some(split) { <small class="colors">{wording.split(split)}</small> }
   </div>
 }

@@ -157,7 +157,7 @@ view Legend(job: Job) {
           on.click={state.open_editor(part.id)}
         >
           <Swatch part={part}/>
-          "{part.title()} × {part.ordered(state.project.players).with_commas()}"
+          "{part.title()} × {part.ordered(state.project.lineup()).with_commas()}"
         </button>
       </li>
     }

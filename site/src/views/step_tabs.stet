@@ -33,7 +33,7 @@ pub view StepTabs() {
 fn summary(step: Step) -> Text {
   match step {
     :parts =>
-      counted(state.project.parts.sum(part => Int(part.ordered(state.project.players))), "piece")
+      counted(state.project.parts.sum(part => Int(part.ordered(state.project.lineup()))), "piece")
     :sheets => counted(state.jobs.sum(job => job.layout.sheet_count), "sheet")
     :box if not state.left_unpacked.is_empty() => "Too small"
     :box => "{wording.millimeters(packing.total_height(state.layers))} of {state.project.box.depth}"

@@ -6,15 +6,15 @@ proof fn job_adds_up(job: Job, lines: [Line], project: Project) {
   require every part in project.parts { printing.goes_on_its_sheet(part.design, project) }
   require lines
     == project.parts
-      .filter(part => part.ordered(project.players) > 0)
-      .map(part => Line { part, quantity: part.ordered(project.players) })
+      .filter(part => part.ordered(project.lineup()) > 0)
+      .map(part => Line { part, quantity: part.ordered(project.lineup()) })
   claim job.layout.spots.size == pieces_on(job.stock, lines)
 
   prove job.layout.spots.size
     == printing.batches_wanted(job.stock, project).sum(batch => batch.count)
 
   spec total = project.parts.sum(part => if printing.stock_of(part.design) == job.stock {
-    Int(part.ordered(project.players))
+    Int(part.ordered(project.lineup()))
   } else {
     0
   })
@@ -26,7 +26,7 @@ proof fn job_adds_up(job: Job, lines: [Line], project: Project) {
 proof fn line_is_laid_out(line: Line, jobs: [Job], project: Project) {
   require any part in project.parts { identical(part, line.part) }
   require not printing.is_oversized(line.part, project)
-  require line.quantity == line.part.ordered(project.players) > 0
+  require line.quantity == line.part.ordered(project.lineup()) > 0
   require printing.are_jobs_of(jobs, project)
   claim is_laid_out(line, jobs)
 
