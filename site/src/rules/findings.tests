@@ -5,7 +5,7 @@ import ./model
 import ./need { Need, Quantity }
 import ./parts { Board, Deck, Design, Tokens }
 import ./project { BoardSheet }
-import ./sample { coin_of, drawn_game, game_with, hex_tile, with_parts, workers }
+import ./sample { coin_of, drawn_game, game_with, hex_tile, in_six_colors, with_parts, workers }
 
 fn findings_of(project: Project) -> List<Finding> { check(project, printing.jobs(project)) }
 
@@ -45,6 +45,24 @@ test "a list is short for the colors until it has a set in each, and the neutral
     "Workers: your list is short for 4 colors | It has 30, but it takes 31 to have 7 of each color, and 3 neutral, so that's what is ordered. | List 31",
   ]
   expect told(game_with(Part { ..workers(), listed: each(31, 32) })).is_empty()
+}
+
+test "with more colors than players, a list needs a set in each of those too" {
+  expect told(in_six_colors(Part { ..workers(), listed: 44 })) == [
+    "Workers: your list is short for 6 colors | It has 44, but it takes 45 to have 7 of each color, and 3 neutral, so that's what is ordered. | List 45",
+  ]
+  expect told(in_six_colors(Part { ..workers(), listed: each(45, 46) })).is_empty()
+}
+
+test "the most that a solo game can need, in twelve colors, still fits on the list" {
+  part = Part { ..workers(), need: Need { shared: 999, per_player: 999 }, listed: 0 }
+  solo = Project {
+    ..game_with(part),
+    players: need.Players { fewest: 1, most: 1 },
+    color_count: 12,
+  }
+
+  expect told(solo)[0].ends_with(" | List 12,987")
 }
 
 test "a part in colors that isn't used says what its list is rounded up to" {

@@ -57,6 +57,13 @@ fn need_with(players: PlayerCount, part: Part) -> Int {
   part.need.shared + part.need.per_player * players
 }
 
+// There are as many colors as were asked for, and then another for each player who has none.
+fn colors_of(project: Project) -> Int {
+  var count: Int = project.color_count else 0
+  while count < project.players.most { count += 1 }
+  count
+}
+
 // How many there are of each color, and how many are neutral. Pieces are dealt a round at a time.
 fn dealt(part: Part, project: Project) -> (Int, Int) {
   var set = 0, most_neutral = 0
@@ -66,14 +73,14 @@ fn dealt(part: Part, project: Project) -> (Int, Int) {
     while neutral + set * players < need_with(players, part) { set += 1 }
   }
 
-  while most_neutral + set * project.players.most < (part.listed else 0) { set += 1 }
+  while most_neutral + set * colors_of(project) < (part.listed else 0) { set += 1 }
   (set, most_neutral)
 }
 
 fn quantity(part: Part, project: Project) -> Int {
   if part.is_in_colors {
     (set, neutral) = dealt(part, project)
-    return set * project.players.most + neutral
+    return set * colors_of(project) + neutral
   }
 
   var most: Int = part.listed else 0
@@ -135,8 +142,8 @@ pub data Figures {
 fn by_color(part: Part, project: Project) -> List<List<Text>> {
   (set, neutral) = dealt(part, project)
   var rows = List<List<Text>>()
-  for seat in 0..project.players.most {
-    rows.push([part.name.trim(), unicode.trim(project.color_names[seat]), "{set}"])
+  for color in 0..colors_of(project) {
+    rows.push([part.name.trim(), unicode.trim(project.color_names[color]), "{set}"])
   }
 
   rows.push([part.name.trim(), "Neutral", "{neutral}"])

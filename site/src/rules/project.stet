@@ -2,7 +2,7 @@
 import json { Json }
 import time
 import ./bounds
-import ./colors { ColorNames }
+import ./colors { ColorCount, ColorNames }
 import ./game_box { GameBox, StockBox }
 import ./layout { Outline }
 import ./need { Players }
@@ -40,6 +40,8 @@ pub table PrintRun | copies: Int {
 pub data Project {
   title: Text = "",
   players: Players = Players { fewest: 2, most: 4 },
+  // The number of colors as it was entered. `lineup` has the number that the game comes in.
+  color_count: ColorCount? = none,
   color_names: ColorNames = colors.first_names,
   parts: List<Part> = [],
   card_sheet: CardSheet = :press,
@@ -76,8 +78,14 @@ pub fn Project.ordered_parts(self) -> List<Part> {
   @parts.filter(part => part.ordered(@lineup()) > 0)
 }
 
-// A game has as many colors as its most players.
-pub fn Project.lineup(self) -> Lineup { Lineup { players: @players, colors: @players.most } }
+// A game goes by its most players if the number of colors is blank, or would leave one without any.
+pub fn Project.lineup(self) -> Lineup {
+  claim result.players == @players
+  claim result.colors
+    == if @color_count is some(count) and count >= @players.most { count } else { @players.most }
+
+  Lineup { players: @players, colors: max(@color_count else @players.most, @players.most) }
+}
 
 pub fn Project.colors_in_use(self) -> [Text] {
   claim result.size == @lineup().colors and (every i, name in result { name == @color_names[i] })

@@ -1,3 +1,4 @@
+import ./sample { game_with, workers }
 import ./wording
 
 test "each print run has the copies that it's saved under" {
@@ -11,4 +12,11 @@ test "the card sheets have their trade sizes" {
     "B2 offset: 707 × 500 mm",
     "B1 offset: 1000 × 707 mm",
   ]
+}
+
+test "a game comes in its number of colors, but never in fewer than its most players" {
+  counts: List<ColorCount?> = [none, 1, 3, 4, 5, 6, 12]
+  games = counts.map(color_count => Project { ..game_with(workers()), color_count })
+  expect games.map(game => game.colors_in_use().size) == [4, 4, 4, 4, 5, 6, 12]
+  expect games.map(game => workers().ordered(game.lineup())) == [31, 31, 31, 31, 38, 45, 87]
 }

@@ -20,6 +20,12 @@ test "a project with an impossible number is refused" {
   expect saved.contains(from) and read(saved.replace(from, to)) is none
 }
 
+test "a project's number of colors has to be from 1 to 12" {
+  twelve = write(Project { color_count: 12 })
+  expect read(twelve)?.color_count == 12
+  expect read(twelve.replace(`"color_count":12`, `"color_count":` + each("0", "13", "6.5"))) is none
+}
+
 test "a project needs a name for every color" {
   expect saved.contains(`,"Teal"]`)
     and read(saved.replace(`,"Teal"]`, each("]", `,"Teal","Tan"]`))) is none

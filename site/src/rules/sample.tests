@@ -38,6 +38,8 @@ pub fn workers() -> Part {
 
 pub fn game_with(part: Part) -> Project { Project { ..with_parts([]), parts: [part] } }
 
+pub fn in_six_colors(part: Part) -> Project { Project { ..game_with(part), color_count: 6 } }
+
 // These would upset a careless CSV or email, and there are few enough that parts often share one.
 const odd_names: List<Text> = [
   "Coins",
@@ -76,6 +78,7 @@ pub fn drawn_game(seed: u64) -> Project {
   project.board_sheet = BoardSheet.all[rng.below(BoardSheet.all.size)]
   for edit part in project.parts { part.is_in_colors = rng.below(3) == 0 }
   project.color_names[rng.below(12)] = odd_names[rng.below(odd_names.size)]
+  if rng.below(2) == 0 { project.color_count = 1 + rng.below(12) }
   project
 }
 

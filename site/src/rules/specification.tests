@@ -217,3 +217,16 @@ test "a part's rows by color add up to its line" (seed: u64) {
     expect rows.sum(row => row[2].to_int() else panic("it's a number")) == line[4].to_int()
   }
 }
+
+test "the number of colors changes neither the player counts nor a part that isn't in colors" (
+  seed: u64,
+) {
+  var project = Project { ..drawn_game(seed), color_count: none }
+  for edit part in project.parts { part.name = "Part {part.id}" }
+  plain = project.parts.filter(part => not part.is_in_colors).map(part => part.name)
+  (blank, chosen) =
+    (written(project), written(Project { ..project, color_count: 1 + Int(seed % 12) }))
+  expect chosen.facts[1].label == "Plays with" and chosen.facts[1] == blank.facts[1]
+  expect chosen.tables[0].rows.filter(row => plain.has(row[0]))
+    == blank.tables[0].rows.filter(row => plain.has(row[0]))
+}

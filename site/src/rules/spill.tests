@@ -187,9 +187,14 @@ test "a fix for parts in colors is offered just when it can be, and drops no mor
   seed: u64,
 ) {
   var rng = random.new(seed)
-  for _ in 0..20 {
+  for _ in 0..40 {
     (colors, are_cards) = (1 + rng.below(12), rng.below(3) == 0)
     var project = Project { players: Players { fewest: colors, most: colors } }
+    if rng.below(2) == 0 {
+      most = 1 + rng.below(colors)
+      (project.players, project.color_count) = (Players { fewest: most, most }, colors)
+    }
+
     for id in 1..=3 {
       (width, height) = (15 + rng.below(70), 15 + rng.below(70))
       var part = Part {
