@@ -12,6 +12,7 @@ fn is_finished(tab: BrowserTab) -> Bool { tab.texts(css("[role=tab] small"))[3] 
 type Edit =
   | title
   | players
+  | color_count
   | color
   | short_list
   | spares
@@ -46,6 +47,7 @@ fn make(change: Edit, tab: BrowserTab) {
   match change {
     :title => tab.type("Game title", "Tide")
     :players => tab.type("Fewest players", "2")
+    :color_count => enter(tab, "Number of colors", "7")
     :color => tab.type("Color 2", "Navy")
     :short_list => tab.click("List 70")
     :spares => tab.click("Order 90 Voyage cards")
