@@ -22,6 +22,20 @@ test "the example's ships come in a set for each color, whoever needs the most" 
     == ["25 ordered", "5 of each color", "20 needed for 5 colors, and 5 spare"]
 }
 
+test "in seven colors the example has more ships, and no more of anything else" {
+  tab = open_tab("/")
+  expect tab.value("Number of colors") == ""
+    and tab.attribute("Number of colors", "placeholder") == "5"
+  enter(tab, "Number of colors", "7")
+  expect tab.count(css(".names input")) == 7
+  expect (tab.value("Color 1"), tab.value("Color 7")) == ("Red", "Orange")
+  expect tab.texts(css(".ordered")) == ["92", "18", "70", "70", "45", "24", "1", "5", "77"]
+  expect tab.texts(css(".colors")) == ["11 of each color"] and tab.is_visible("55 short")
+  expect tab.is_visible("Ships: your list is short for 7 colors") and tab.is_visible("9 sheets")
+  tab.click("List 77")
+  expect not tab.has_text(css(".checks"), "Ships")
+}
+
 test "each player count's need is shown, and marked if the list falls short of it" {
   tab = open_tab("/")
   expect tab.texts(css("tbody tr:nth-of-type(4) .need-bars b")) == ["22", "34", "46", "58", "70"]
@@ -115,7 +129,7 @@ test "clicking and typing at random never breaks the page" {
 
 test "the largest orders in twelve colors are rounded up, laid out and packed" {
   var project = with_parts([(hex_tile, 1), (coin_of(20), 11), (cube_of(60), 1)])
-  project.players.most = 12
+  if each(false, true) { project.color_count = 12 } else { project.players.most = 12 }
   for edit part in project.parts { (part.listed, part.is_in_colors) = (15_000, true) }
   tab = open_game(project)
   expect tab.texts(css(".ordered")) == ["15,001", "15,011", "15,001"]

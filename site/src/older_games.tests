@@ -37,21 +37,21 @@ const rails_email = """
 
 type Source = browser | file
 
-fn open_rails(source: Source) -> BrowserTab {
+fn open_older(game: Str, source: Source) -> BrowserTab {
   tab = open_tab("/")
   match source {
     :browser => {
-      tab.store(:local, "project", rails)
+      tab.store(:local, "project", game)
       tab.reload()
     }
-    :file => open_file(tab, "\{\"punchlist_project\":{rails}}")
+    :file => open_file(tab, "\{\"punchlist_project\":{game}}")
   }
 
   tab
 }
 
 test "an older game opens with its bits as cubes, and is still the same request" {
-  tab = open_rails(each(Source.all))
+  tab = open_older(rails, each(Source.all))
   expect tab.is_visible("up to 26 mm") and tab.is_visible("The lid may not close")
   go_to(tab, "Request")
   tab.click("Copy for an email")
@@ -66,7 +66,7 @@ test "an older game opens with its bits as cubes, and is still the same request"
 }
 
 test "at their real size its trains fit the box, and keep that size in the browser and in a file" {
-  tab = open_rails(each(Source.all))
+  tab = open_older(rails, each(Source.all))
   tab.click("Edit Trains")
   enter(tab, "Width (mm)", "10")
   enter(tab, "Thickness (mm)", "8")
@@ -85,4 +85,13 @@ test "at their real size its trains fit the box, and keep that size in the brows
     go_to(each_tab, "Box")
     expect each_tab.count(css(`.side-view rect[data-tone="3"]`)) == 4
   }
+}
+
+// The last build that had no number of colors saved this game.
+const workshop = `{"title":"Sample","players":{"fewest":2,"most":4},"color_names":["Red","Blue","Green","Yellow","Black","White","Orange","Purple","Pink","Brown","Gray","Teal"],"parts":[{"id":1,"name":"Workers","design":{"bits":{"stet_version":2,"material":"wood","length":16,"width":16,"thickness":16}},"need":{"shared":3,"per_player":5,"exceptions":[[3,22]]},"is_in_colors":true}],"card_sheet":"press","board_sheet":"standard","margin":8,"bleed":3,"box":{"length":290,"width":290,"depth":70},"rulebook_pages":12,"print_runs":["of_1000"],"designer":"Ada","email":"ada@example.com","notes":""}`
+
+test "an older game in colors opens with their number blank, and goes by its most players" {
+  tab = open_older(workshop, each(Source.all))
+  expect tab.value("Number of colors") == "" and tab.count(css(".names input")) == 4
+  expect tab.texts(css(".ordered, .colors")) == ["31", "7 of each color, and 3 neutral"]
 }

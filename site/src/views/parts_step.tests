@@ -1,7 +1,7 @@
 import test_tabs { BrowserTab, css }
 import ../rules/need { Need }
 import ../rules/parts { Deck, Part }
-import ../rules/sample { game_with, workers }
+import ../rules/sample { game_with, in_six_colors, workers }
 import ./steps { enter, go_to, open_game }
 
 with test_tabs
@@ -44,6 +44,22 @@ test "short and spare are measured from a set in every color" {
     == ["35 ordered", "8 of each color, and 3 neutral", "31 needed for 4 colors, and 4 spare"]
 }
 
+test "in six colors, a list is measured and rounded up by six" {
+  tab = open_game(in_six_colors(workers()))
+  tab.click("Edit Workers")
+  enter(tab, "On your parts list", "44")
+  expect in_list(tab) == ["44", "1 short", "45", "7 of each color, and 3 neutral"]
+  expect checks(tab) == ["Workers: your list is short for 6 colors"]
+
+  enter(tab, "On your parts list", "45")
+  expect in_list(tab) == ["45", "45", "7 of each color, and 3 neutral"] and checks(tab).is_empty()
+
+  enter(tab, "On your parts list", "46")
+  expect in_list(tab) == ["46", "6 spare", "51", "8 of each color, and 3 neutral"]
+  expect in_editor(tab)
+    == ["51 ordered", "8 of each color, and 3 neutral", "45 needed for 6 colors, and 6 spare"]
+}
+
 fn actions(need: Need) -> Part {
   Part { id: 1, name: "Actions", design: :deck(Deck {}), need, is_in_colors: true }
 }
@@ -59,6 +75,20 @@ test "the fix for extra cards drops one of each color" {
   expect tab.texts(css(".sheet-count")) == ["1 sheet"]
   go_to(tab, "Parts")
   expect in_list(tab) == ["52", "4 spare", "52", "13 of each color"]
+}
+
+test "in six colors, it drops one of all six" {
+  tab = open_game(in_six_colors(Part { ..actions(Need { per_player: 9 }), listed: 55 }))
+  expect in_list(tab) == ["55", "6 spare", "60", "10 of each color"]
+  expect checks(tab) == ["6 extra cards cost a whole sheet"]
+  go_to(tab, "Sheets")
+  expect tab.texts(css("figcaption")) == ["54 cards", "Only 6 cards"]
+  expect tab.texts(css(".legend button")) == ["Actions × 60"]
+
+  tab.click("Order 54 Actions")
+  expect tab.texts(css(".sheet-count")) == ["1 sheet"]
+  go_to(tab, "Parts")
+  expect in_list(tab) == ["54", "54", "9 of each color"]
 }
 
 test "extra cards that the colors need have no fix" {

@@ -5,7 +5,7 @@ import ../rules/model { Figures }
 import ../rules/need
 import ../rules/project { Project }
 import ../rules/sample { coin_of, drawn_game, game_with, with_parts, workers }
-import ./steps { enter, go_to, open_file, open_game }
+import ./steps { enter, finish_example, go_to, open_file, open_game }
 
 with test_tabs
 
@@ -91,6 +91,25 @@ test "the table of colors is only there while a part is marked" {
   for button in ["Edit Workers", "In player colors", "Done"] { tab.click(button) }
   finish(tab)
   expect figures_on_page(tab).parts == [["Workers", "23"]] and not tab.is_visible("Pieces by color")
+}
+
+test "the example in seven colors has a row for each, and still plays with 1–5" {
+  tab = open_tab("/")
+  enter(tab, "Number of colors", "7")
+  finish_example(tab)
+  tab.click("Copy for an email")
+  tab.click("Download CSV")
+  (email, csv) = (tab.copied() else "", tab.downloads()[0].text())
+  expect tab.has_text(css("article"), "1–5 players")
+  expect email.contains("Plays with: 1–5 players") and csv.contains("Plays with,1–5 players")
+
+  names = ["Red", "Blue", "Green", "Yellow", "Black", "White", "Orange"]
+  expect figures_on_page(tab).colors.map(row => row.join(" "))
+    == names.map(name => "Ships {name} 11")
+  expect email.lines().filter(line => line.starts_with("- Ships"))[1..].join("\n")
+    == names.map(name => "- Ships | {name} | Quantity: 11").join("\n")
+  expect csv.lines().filter(line => line.starts_with("Ships"))[1..].join("\n")
+    == names.map(name => "Ships,{name},11").join("\n")
 }
 
 test "a list that's rounded up past 15,000 can be finished, saved and opened again" {
