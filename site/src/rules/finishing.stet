@@ -112,15 +112,17 @@ pub type Order {
   // A job prints something, and just as many pieces as the lines on its stock ask for.
   claim every job in @jobs { job.layout.spots.size == pieces_on(job.stock, @lines) > 0 }
 
-// The line is the same number of each color and some neutral pieces. However many sit down, their
-// own colors make up all of the need but the neutral part, which is there too.
+// The line is the same number of each color and some neutral pieces. However many sit down, each
+// has a color, and those make up all of the need but the neutral part, which is there too.
 spec fn serves_every_player(line: Line, lineup: Lineup) -> Bool {
   need = line.part.need
   line.part.split(lineup) is some(split)
     and line.quantity == lineup.colors * split.each_color + split.neutral
     and every count in lineup.players.fewest..=lineup.players.most {
       neutral = min(need.at(count), need.shared)
-      split.neutral >= neutral and count * split.each_color >= need.at(count) - neutral
+      count <= lineup.colors
+        and split.neutral >= neutral
+        and count * split.each_color >= need.at(count) - neutral
     }
 }
 

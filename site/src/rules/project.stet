@@ -87,6 +87,16 @@ pub fn Project.lineup(self) -> Lineup {
   Lineup { players: @players, colors: max(@color_count else @players.most, @players.most) }
 }
 
+// Whatever number of colors is entered, a part that isn't in them is ordered as it was.
+pub proof fn colors_leave_other_parts_alone(
+  project: Project,
+  color_count: ColorCount?,
+  part: Part,
+) {
+  require not part.is_in_colors
+  claim part.ordered(Project { ..project, color_count }.lineup()) == part.ordered(project.lineup())
+}
+
 pub fn Project.colors_in_use(self) -> [Text] {
   claim result.size == @lineup().colors and (every i, name in result { name == @color_names[i] })
 

@@ -4,6 +4,7 @@ import csv
 import unicode
 import ./colors
 import ./finishing { Line, Order }
+import ./need { Players }
 import ./packing
 import ./parts { Part }
 import ./printing { Job }
@@ -28,6 +29,7 @@ pub fn write(order: Order) -> Specification {
   claim if has_colors { lists_colors(result.tables[1], order) }
   claim if not order.jobs.is_empty() { lists_sheets(result.tables[result.tables.size - 2], order) }
   claim lists_print_runs(result.tables[result.tables.size - 1], order)
+  claim gives_players(result.facts, order.project.players)
 
   Specification {
     title: order.project.title.trim(),
@@ -36,6 +38,13 @@ pub fn write(order: Order) -> Specification {
       table => not table.rows.is_empty()
     ),
     notes: notes(order),
+  }
+}
+
+// The player counts are the game's own, however many colors it comes in.
+spec fn gives_players(given: [Fact], players: Players) -> Bool {
+  any fact in given {
+    fact.label == "Plays with" and fact.value == wording.player_range(players)
   }
 }
 
@@ -111,6 +120,8 @@ fn packed_height(order: Order) -> Int {
 }
 
 fn facts(order: Order) -> List<Fact> {
+  claim gives_players(result, order.project.players)
+
   project = order.project
   rulebook = "{wording.counted(project.rulebook_pages, "page")}, up to {wording.size(packing.rulebook_outline(project.box))}"
   var found: List<Fact> = [
