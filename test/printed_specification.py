@@ -80,12 +80,28 @@ def check_known_games(tab, example):
     assert len(shown(tab, "article > section:nth-of-type(1) tbody tr")) == 60
 
 
+def check_every_break(tab, example):
+    """Each part pushes the rest down by a row, so the breaks pass through all that follows."""
+    notes = "\n".join(f"Note {i}: " + "linen finish on every face, " * i**2 for i in range(1, 7))
+    for count in range(40):
+        # Some names take several lines, and some parts also lengthen the table of colors.
+        extra = [
+            part(10 + i, f"Part {i}" + " with a long name" * (4 if i % 9 == 4 else 0), BITS, 1, int(i % 13 == 6))
+            for i in range(count)
+        ]
+        check(tab, f"{count} more parts", {**example, "parts": example["parts"] + extra, "notes": notes})
+
+    many = [part(number, f"Part {number}", BITS, 1, 1) for number in range(1, 41)]
+    check(tab, "Many pages", {**example, "color_count": 12, "parts": many, "notes": "Matte. " * 2000})
+
+
 def main():
     with chromium.open_tab(os.environ["SITE"]) as tab:
         tab.call("Emulation.setDeviceMetricsOverride", width=1280, height=800, deviceScaleFactor=1, mobile=False)
         click(tab, "Fold it in six")
         example = json.loads(tab.run("localStorage.getItem('project')"))
         check_known_games(tab, example)
+        check_every_break(tab, example)
     sys.exit("\n".join(faults) or None)
 
 

@@ -41,8 +41,8 @@ def references(pattern, source):
 
 
 def stream(source):
-    packed = source.partition("stream\n")[2].encode("latin1")
-    return zlib.decompressobj().decompress(packed).decode("latin1")
+    head, _, body = source.removesuffix("\nendstream").partition("stream\n")
+    return zlib.decompress(body.encode("latin1")).decode("latin1") if "/FlateDecode" in head else body
 
 
 def read_font(source, objects):
@@ -72,11 +72,14 @@ def read_page(number, source, objects):
     }
     clip = Box(*map(float, re.search(r"/MediaBox \[(.*?)\]", source)[1].split()))
     matrix, saved, path, operands, letters = (1, 0, 0, 1, 0, 0), [], [], [], []
+    by_line = collections.defaultdict(list)
 
     def paint(box):
-        for letter in letters:
-            if box.bottom < letter.box.top and letter.box.bottom < box.top:
-                letter.is_covered |= area(shared(letter.box, box)) > area(letter.box) / 4
+        for (bottom, top), row in by_line.items():
+            if box.bottom < top and bottom < box.top:
+                for letter in row:
+                    if box.left < letter.box.right and letter.box.left < box.right:
+                        letter.is_covered |= area(shared(letter.box, box)) > area(letter.box) / 4
 
     for word in stream(objects[references(r"/Contents (\d+ 0 R)", source)[0]]).split():
         if re.fullmatch(r"[-.\d]+|[/<].*", word):
@@ -115,6 +118,7 @@ def read_page(number, source, objects):
                         paint(shared(clip, box))
                         is_cut_off = area(shared(clip, box)) < area(box) * 0.9
                         letters.append(Letter(text, number, box, is_cut_off))
+                        by_line[box.bottom, box.top].append(letters[-1])
         operands = []
     return letters
 
