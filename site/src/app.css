@@ -15,3 +15,8 @@ main {
   .workbench { grid-template-columns: minmax(0, 1fr) 20rem }
   .workbench > :global(aside) { position: sticky; top: 1rem; max-height: calc(100dvh - 2rem); overflow-y: auto }
 }
+
+/* On paper, nothing round the specification may be a grid. See specification_sheet.css. */
+@media print {
+  main, .workbench, .step { display: block }
+}

@@ -29,6 +29,10 @@ article :global(td.wrap:nth-child(2):nth-last-child(2)) { min-width: 6rem; overf
   .summary { grid-template-columns: minmax(0, 1fr) }
 }
 
+/* Chromium sizes a grid's rows as if there were no pages. A table that's broken repeats its headings,
+   and so would outgrow its row and be printed over. */
 @media print {
-  article.panel { padding: 0; border: 0; box-shadow: none }
+  article.panel { display: block; padding: 0; border: 0; box-shadow: none }
+  section { margin-top: 1.5rem }
+  article :global(tr) { break-inside: avoid }
 }
