@@ -1,6 +1,7 @@
 // A number is saved as it was typed, or is refused.
+import random
 import test_tabs { BrowserTab, css, open_tab }
-import ./steps { enter, go_to }
+import ./steps { NumberEntry, enter, go_to, go_to_field }
 
 with test_tabs
 
@@ -10,6 +11,12 @@ fn open_in_chromium() -> BrowserTab {
   tab = open_tab("/")
   _ = tab.bounding_box(css("main"))
   tab
+}
+
+fn put(tab: BrowserTab, field: Str, text: Str, is_pasted: Bool = false) {
+  tab.type(field, if is_pasted { "" } else { text })
+  if is_pasted { tab.paste(field, text) }
+  tab.press("enter")
 }
 
 test "a decimal comma, a fraction or a unit is refused" {
@@ -30,14 +37,7 @@ test "a decimal comma, a fraction or a unit is refused" {
 test "a box length of 42,5 doesn't lift the board's blocker, typed or pasted" {
   tab = open_in_chromium()
   go_to(tab, "Box")
-  if each(false, true) {
-    tab.type("Length (mm)", "42,5")
-  } else {
-    tab.type("Length (mm)", "")
-    tab.paste("Length (mm)", "42,5")
-  }
-
-  tab.press("enter")
+  put(tab, "Length (mm)", "42,5", is_pasted: each(false, true))
   expect tab.value("Length (mm)") == "290" and tab.is_visible("1 to fix")
   expect tab.has_text(css(".toast"), "takes a whole number from 40 to 700")
 }
@@ -50,5 +50,28 @@ test "outer spaces don't count, and the arrow keys step from what's saved" {
     tab.press(key)
     expect tab.value("Length (mm)") == "{length}"
     expect (tab.stored(:local, "project") else "").contains("\"length\":{length},")
+  }
+}
+
+const marks: List<Text> = [",", ".", "/", "'", "_", "e", "x", "mm", "%", "½", "²"]
+const spaces: List<Text> = ["", " ", "  ", "\u{a0}"]
+
+test "every field saves a whole number as it's typed or pasted, and refuses all else" {
+  set_time_limit(120s)
+  (tab, field) = (open_in_chromium(), each(NumberEntry.all))
+  var rng = random.new(u64(Int(field)))
+  go_to_field(tab, field)
+  (before, after) = (spaces[rng.below(spaces.size)], spaces[rng.below(spaces.size)])
+  put(tab, field.label, "{before}{field.number}{after}", is_pasted: rng.below(2) == 0)
+  expect tab.value(field.label) == "{field.number}" and tab.count(css(".toast")) == 0
+
+  // Without its mark, each of these would be another number that the field takes.
+  (saved, digits) = (tab.stored(:local, "project"), "0{field.number - 1}")
+  expect saved is not none
+  for _ in 0..4 {
+    (mark, at) = (marks[rng.below(marks.size)], rng.below(digits.size + 1))
+    put(tab, field.label, "{digits[..at]}{mark}{digits[at..]}", is_pasted: rng.below(2) == 0)
+    expect tab.value(field.label) == "{field.number}" and tab.stored(:local, "project") == saved
+    expect tab.has_text(css(".toast"), "“{field.label}” takes a whole number from")
   }
 }
