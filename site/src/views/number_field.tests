@@ -75,3 +75,31 @@ test "every field saves a whole number as it's typed or pasted, and refuses all 
     expect tab.has_text(css(".toast"), "“{field.label}” takes a whole number from")
   }
 }
+
+test "an arrow key steps from a number that's being typed, and stops at the limits" {
+  tab = open_in_chromium()
+  go_to(tab, "Box")
+  (typed, key, length) = each(
+    ("310", "up", "311"),
+    ("310", "shift+down", "309"),
+    ("700", "up", "700"),
+    ("40", "down", "40"),
+    ("42,5", "up", "290"),
+  )
+  tab.type("Length (mm)", typed)
+  tab.press(key)
+  expect tab.value("Length (mm)") == length
+  expect tab.count(css(".toast")) == if typed == "42,5" { 1 } else { 0 }
+
+  // The number that the field began with can still be entered.
+  tab.type("Length (mm)", "290")
+  tab.press(each("enter", "tab"))
+  expect tab.texts(css(".choice[aria-pressed=true] b")) == ["Big square"]
+}
+
+test "the arrow keys don't step a field that may be left blank" {
+  tab = open_tab("/")
+  enter(tab, "Number of colors", "7")
+  tab.press("up")
+  expect tab.value("Number of colors") == "7"
+}
