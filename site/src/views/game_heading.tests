@@ -1,7 +1,7 @@
-import test_tabs { BrowserTab, css }
+import test_tabs { BrowserTab, css, open_blank_tab }
 import ../rules/need { PlayerCount, Players }
 import ../rules/project { Project }
-import ./steps { open_game }
+import ./steps { finish_example, open_game }
 
 with test_tabs
 
@@ -70,4 +70,51 @@ test "either handle can be dragged to a number, however close the other is" {
 
     expect tab.is_visible(if is_low { "2–{most} players" } else { "6–11 players" })
   }
+}
+
+// The finished example on a phone, with one step to undo behind it and one to redo ahead.
+fn open_on_phone() -> BrowserTab {
+  tab = open_blank_tab()
+  tab.add_touch_screen()
+  tab.resize(390, 800)
+  tab.visit("/")
+  finish_example(tab)
+  for button in ["Reopen", "Undo last change"] { tab.click(button) }
+  scroll_to_top(tab)
+  tab
+}
+
+fn scroll_to_top(tab: BrowserTab) {
+  tab.scroll_by(css(slider), 0.0, -5000.0)
+  expect scrolled(tab) == 0.0
+}
+
+fn scrolled(tab: BrowserTab) -> F64 { -tab.bounding_box(css(".top-bar")).y }
+
+fn swipe(tab: BrowserTab, from: F64, right: F64, down: F64) {
+  tab.finger_down(css(slider), from, 12.0)
+  tab.finger_move(css(slider), from + right, 12.0 + down)
+  tab.finger_up()
+}
+
+fn expect_players(tab: BrowserTab, fewest: Int, most: Int, request: Str) {
+  expect tab.texts(css(".players output")) == ["{fewest}–{most} players"]
+  expect (tab.value("Fewest players"), tab.value("Most players")) == ("{fewest}", "{most}")
+  expect tab.texts(css("[role=tab] small"))[3] == request
+}
+
+test "a swipe up from the slider only scrolls, and one along it drags the handle" {
+  set_time_limit(120s)
+  tab = open_on_phone()
+  for count in [3, 10, 5] {
+    swipe(tab, place_of(count, tab), 0.0, -100.0)
+    expect scrolled(tab) > 50.0
+    expect_players(tab, 1, 5, "Finished")
+    scroll_to_top(tab)
+  }
+
+  swipe(tab, place_of(5, tab), place_of(7, tab) - place_of(5, tab), 0.0)
+  expect_players(tab, 1, 7, "Ready")
+  tab.click("Undo last change")
+  expect_players(tab, 1, 5, "Finished")
 }
