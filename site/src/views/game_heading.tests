@@ -1,3 +1,4 @@
+import random
 import test_tabs { BrowserTab, css, open_blank_tab }
 import ../rules/need { PlayerCount, Players }
 import ../rules/project { Project }
@@ -117,4 +118,31 @@ test "a swipe up from the slider only scrolls, and one along it drags the handle
   expect_players(tab, 1, 7, "Ready")
   tab.click("Undo last change")
   expect_players(tab, 1, 5, "Finished")
+}
+
+test "a swipe that scrolls leaves the game and its history alone, however it wanders" {
+  set_time_limit(120s)
+  var rng = random.new(each(0..3))
+  tab = open_on_phone()
+  saved = tab.stored(:local, "project")
+  for _ in 0..6 {
+    // The finger trembles, sets off more or less upward, and then veers to one side.
+    var x = place_of(1 + rng.below(12), tab)
+    tab.finger_down(css(slider), x, 12.0)
+    for (reach, y) in [(4, 12.0), (60, -60.0), (150, -110.0)] {
+      x = (x + F64(rng.below(2 * reach + 1) - reach)).clamp(0.0, 350.0)
+      tab.finger_move(css(slider), x, y)
+      expect tab.stored(:local, "project") == saved
+    }
+
+    tab.finger_up()
+    expect scrolled(tab) > 0.0 and tab.stored(:local, "project") == saved
+    expect_players(tab, 1, 5, "Finished")
+    scroll_to_top(tab)
+  }
+
+  tab.click("Redo")
+  expect_players(tab, 1, 5, "Ready")
+  for _ in 0..3 { tab.click("Undo last change") }
+  expect tab.is_visible("Fold it in six") and tab.is_disabled("Undo last change")
 }
