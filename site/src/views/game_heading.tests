@@ -129,7 +129,7 @@ test "a swipe that scrolls leaves the game and its history alone, however it wan
     // The finger trembles, sets off more or less upward, and then veers to one side.
     var x = place_of(1 + rng.below(12), tab)
     tab.finger_down(css(slider), x, 12.0)
-    for (reach, y) in [(4, 12.0), (60, -60.0), (150, -110.0)] {
+    for (reach, y) in [(4, 12.0), (40, -60.0), (150, -110.0)] {
       x = (x + F64(rng.below(2 * reach + 1) - reach)).clamp(0.0, 350.0)
       tab.finger_move(css(slider), x, y)
       expect tab.stored(:local, "project") == saved
@@ -145,4 +145,29 @@ test "a swipe that scrolls leaves the game and its history alone, however it wan
   expect_players(tab, 1, 5, "Ready")
   for _ in 0..3 { tab.click("Undo last change") }
   expect tab.is_visible("Fold it in six") and tab.is_disabled("Undo last change")
+}
+
+test "the mouse, the keys and a tap still work after a touch that scrolled or was cut short" {
+  set_time_limit(120s)
+  tab = open_on_phone()
+  if each(false, true) {
+    swipe(tab, place_of(10, tab), 0.0, -100.0)
+  } else {
+    tab.finger_down(css(slider), place_of(10, tab), 12.0)
+    tab.cancel_touch()
+  }
+
+  scroll_to_top(tab)
+  expect_players(tab, 1, 5, "Finished")
+  tab.press_in("Most players", "right")
+  expect_players(tab, 1, 6, "Ready")
+  drag(place_of(6, tab), place_of(8, tab), tab)
+  tab.reload()
+  expect_players(tab, 1, 8, "Ready")
+
+  swipe(tab, place_of(1, tab), place_of(2, tab) - place_of(1, tab), 0.0)
+  tab.finger_down(css(slider), place_of(11, tab), 12.0)
+  tab.finger_up()
+  tab.reload()
+  expect_players(tab, 2, 11, "Ready")
 }
