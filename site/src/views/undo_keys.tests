@@ -1,6 +1,6 @@
 // Ctrl+Z and Ctrl+Shift+Z do what the Undo and Redo buttons do, wherever the focus is.
 import test_tabs { BrowserTab, css, open_tab }
-import ./steps { enter, finish_example, go_to }
+import ./steps { NumberEntry, enter, finish_example, go_to, go_to_field }
 
 with test_tabs
 
@@ -65,4 +65,86 @@ test "a change is undone while a sheet is enlarged" {
   tab.click("Enlarge sheet 1 of Tokens, 2 mm punchboard")
   tab.press("ctrl+z")
   expect request(tab) == "1 to fix"
+}
+
+type Place = parts | sheets | box | request | editor | sheet | last_sheet | menu | question
+
+// Goes somewhere without changing the game, and gives some of the controls that are there.
+fn visit(place: Place, tab: BrowserTab) -> List<Text> {
+  match place {
+    :parts => ["Game title", "Most players", "Number of colors", "Color 2", "Add bits"]
+    :sheets => {
+      go_to(tab, "Sheets")
+      ["Sheet for cards", "Margin (mm)"]
+    }
+    :box => {
+      go_to(tab, "Box")
+      ["Depth (mm)", "Harbor board"]
+    }
+    :request => {
+      go_to(tab, "Request")
+      ["Your name or studio", "Email for quotes", "Notes for the factory", "250"]
+    }
+    :editor => {
+      tab.click("Edit Coins")
+      ["Name", "Diameter (mm)", "Thickness", "3 players", "In player colors", "Done"]
+    }
+    :sheet | :last_sheet => {
+      go_to(tab, "Sheets")
+      tab.click("Enlarge sheet 2 of Tokens, 2 mm punchboard")
+      if place == :sheet { return ["Close", "Next sheet"] }
+
+      // That disables the button that has the focus.
+      tab.click("Next sheet")
+      []
+    }
+    :menu => {
+      tab.click("New")
+      []
+    }
+    :question => {
+      tab.click("Start your own game")
+      []
+    }
+  }
+}
+
+test "wherever the focus is, the keys give the games that the buttons do" {
+  set_time_limit(120s)
+  tab = open_tab("/")
+  _ = tab.bounding_box(css("main"))  // This takes it to Chromium, which has an undo of its own.
+  tab.type("Color 1", "Rust")
+  for button in ["Fold it in six", "List 70", "Undo last change"] { tab.click(button) }
+  earlier = tab.stored(:local, "project")
+  tab.click("Redo")
+  later = tab.stored(:local, "project")
+
+  controls = visit(each(Place.all), tab)
+  for i in 0..=controls.size {
+    tab.press("ctrl+z")
+    expect tab.stored(:local, "project") == earlier
+    tab.press("ctrl+shift+z")
+    expect tab.stored(:local, "project") == later
+    if controls.get(i) is some(control) { tab.focus(control) }
+  }
+}
+
+test "in any number field, Ctrl+Z puts back what isn't entered, and then undoes what is" {
+  set_time_limit(120s)
+  (tab, field) = (open_finished(), each(NumberEntry.all))
+  go_to_field(tab, field)
+  (shown, finished) = (tab.value(field.label), tab.stored(:local, "project"))
+  enter(tab, field.label, "{field.number}")
+  changed = tab.stored(:local, "project")
+
+  tab.type(field.label, "{field.number + 1}")
+  for (key, number, game) in [
+    ("ctrl+z", "{field.number}", changed),
+    ("ctrl+z", shown, finished),
+    ("ctrl+shift+z", "{field.number}", changed),
+    ("tab", "{field.number}", changed),
+  ] {
+    tab.press(key)
+    expect tab.value(field.label) == number and tab.stored(:local, "project") == game
+  }
 }
