@@ -31,7 +31,7 @@ claim never uses Storage.set except [
 ]
 
 view Page() {
-  <div on.keydown={undo_keys.press(event)} on.focusin={state.end_gesture()}>
+  <div on.mount={undo_keys.listen()} on.focusin={state.end_gesture()}>
     <TopBar/>
     <ExampleNote/>
     <main>

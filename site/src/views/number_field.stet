@@ -3,8 +3,10 @@
 //
 // They're text fields, since one of type "number" drops what it doesn't like, and so makes 2,5 25.
 import unicode
+import widgets/shortcuts
 import widgets/toasts
 import ../rules/bounds { Bounds }
+import ../state
 
 pub view NumberField(label: Str, number: Int, bounds: Bounds, on.change: Int) {
   var typed: Text? = none
@@ -57,8 +59,9 @@ pub view OptionalNumberField(
 
 // `typed` has what the field holds, for as long as that hasn't been entered.
 view Entry(saved: Str, edit typed: Text?, on.enter: Text, ...input) {
+  // What's typed for one game mustn't reach another, such as one that Redo brings.
   task follow {
-    restart on saved
+    restart on state.project
 
     @typed = none
   }
@@ -71,12 +74,20 @@ view Entry(saved: Str, edit typed: Text?, on.enter: Text, ...input) {
     inputmode="numeric"
     autocomplete="off"
     value={@typed else saved}
+    data-typed={@typed}
     on.input={@typed = value}
+    on.keydown={if shortcuts.keys_of(event) == "mod+z" { @typed = none }}
     on.change={enter()}
     on.keydown.enter.prevent={enter()}
     on.blur={enter()}
     ...
   />
+}
+
+// Whether the focus is in a number that hasn't been entered, where Ctrl+Z only puts the saved one
+// back.
+pub fn is_being_typed() -> Bool {
+  Window.find("[data-typed]", "").any(((_, has_focus)) => has_focus)
 }
 
 fn accept(typed: Str, label: Str, bounds: Bounds) -> Int? {

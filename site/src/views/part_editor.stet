@@ -11,7 +11,6 @@ import ./checks { FindingList }
 import ./design_fields { DesignFields }
 import ./number_field { NumberField, OptionalNumberField }
 import ./piece { Swatch }
-import ./undo_keys
 
 pub view PartEditor(part: Part) {
   live lineup = state.project.lineup()
@@ -31,7 +30,6 @@ pub view PartEditor(part: Part) {
     class="part-editor"
     aria-label="Edit part"
     on.close={close()}
-    on.keydown={undo_keys.press(event)}
   >
     <div class="editor">
       <header>

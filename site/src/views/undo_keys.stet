@@ -1,20 +1,30 @@
-// The keys for Undo and Redo. A key never leaves a dialog, so the part editor listens for itself.
-import widgets/shortcuts { Command }
+// The keys for Undo and Redo. They're heard at the window, since a key's handlers don't hear it
+// from inside a dialog. They're also taken from the fields, where the browser has an undo of its
+// own.
+import browser
+import widgets/shortcuts
 import ../state
+import ./number_field
 
-type Shortcut = undo | redo
+pub fn listen() { window.on_keydown(key => press(key), capture: true) }
 
-var listener = shortcuts.Listener()
-
-live commands = [
-  Command { id: Shortcut.undo, label: "Undo", keys: "mod+z" },
-  Command { id: Shortcut.redo, label: "Redo", keys: "mod+shift+z" },
-]
-
-pub fn press(key: KeyEvent) {
-  shortcut = @listener.press(key, @commands) else return
-  match shortcut {
-    :undo => state.undo()
-    :redo => state.redo()
+fn press(key: KeyboardEvent) {
+  // A key comes twice if the button that had the focus has been disabled.
+  if key.default_prevented or key.is_composing { return }
+  pressed = KeyEvent {
+    key: key.key,
+    code: key.code,
+    shift: key.shift_key,
+    ctrl: key.ctrl_key,
+    alt: key.alt_key,
+    meta: key.meta_key,
   }
+
+  match shortcuts.keys_of(pressed) else "" {
+    "mod+z" => if not number_field.is_being_typed() { state.undo() }
+    "mod+shift+z" => state.redo()
+    else => return
+  }
+
+  key.prevent_default()
 }

@@ -148,3 +148,33 @@ test "in any number field, Ctrl+Z puts back what isn't entered, and then undoes 
     expect tab.value(field.label) == number and tab.stored(:local, "project") == game
   }
 }
+
+test "an emptied field is put back too, and an entry that changed nothing isn't in Undo's way" {
+  tab = open_finished()
+  enter(tab, "Number of colors", "7")
+  tab.type("Number of colors", "")
+  tab.press("ctrl+z")
+  expect colors_and_ships(tab) == ["7", "77", "Ready"]
+  enter(tab, "Number of colors", each("7", "7,5"))
+  tab.press("ctrl+z")
+  expect colors_and_ships(tab) == ["", "55", "Finished"]
+}
+
+test "Redo drops a number that isn't entered, unless there's nothing to redo" {
+  tab = open_tab("/")
+  for button in ["Fold it in six", "Undo last change"] { tab.click(button) }
+  for left in ["", "9"] {
+    tab.type("Number of colors", "9")
+    tab.press("ctrl+shift+z")
+    expect colors_and_ships(tab) == [left, "55", "Ready"]
+  }
+}
+
+test "with nothing to undo, the key doesn't fall back on the browser's own undo" {
+  (tab, other) = (open_tab("/"), open_tab("/"))
+  _ = tab.bounding_box(css("main"))
+  tab.type("Game title", "Tide")
+  other.click("List 70")
+  tab.press("ctrl+z")
+  expect tab.value("Game title") == "Tide" and other.value("Game title") == "Tide"
+}
