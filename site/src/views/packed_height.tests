@@ -1,5 +1,10 @@
 import test_tabs { css, open_tab }
-import ./steps { enter, go_to }
+import ../rules/example
+import ../rules/game_box { GameBox }
+import ../rules/parts { Board, Deck }
+import ../rules/project { Project }
+import ../rules/sample { with_parts }
+import ./steps { enter, go_to, open_game }
 
 with test_tabs
 
@@ -36,4 +41,36 @@ test "a shallow box is warned of, and can be deepened" {
   expect tab.texts(css(".total > *")) == ["52 mm", "is too high for a box 51 mm deep"]
   tab.click("Make it 52 mm deep")
   expect tab.texts(css(".total > *")) == ["52 mm", "fits in a box 52 mm deep"]
+}
+
+// The height that the Box step gives, whether the lid is warned of, and what the factory is told.
+fn lid_of(project: Project) -> (Text, Bool, Bool) {
+  tab = open_game(project)
+  go_to(tab, "Box")
+  (height, is_warned) =
+    (tab.texts(css(".total strong"))[0], tab.is_visible("The lid may not close"))
+  go_to(tab, "Request")
+  tab.click("Finish the request")
+  expect tab.is_visible("about {height}")
+  (height, is_warned, tab.has_text(css("article"), "above the box"))
+}
+
+test "a deck is split as far as it takes to close the lid" {
+  (length, width, depth, height, is_over) = each(
+    (190, 130, 20, "18.1 mm", false),
+    (190, 130, 35, "18.1 mm", false),
+    (190, 130, 36, "35.5 mm", false),
+    (125, 95, 35, "35.5 mm", true),
+  )
+  project = Project { ..with_parts([(:deck(Deck {}), 112)]), box: GameBox { length, width, depth } }
+  expect lid_of(project) == (height, is_over, is_over)
+}
+
+test "so are the example's decks and bags, unless no split closes it" {
+  (depth, height, is_over) =
+    each((70, "52 mm", false), (50, "45.2 mm", false), (45, "37.8 mm", false), (30, "52 mm", true))
+  var project = example.harbor_lights()
+  project.parts[6].design = :board(Board { width: 840, height: 560, fold: :sixths })
+  project.box.depth = depth
+  expect lid_of(project) == (height, is_over, is_over)
 }
