@@ -1,7 +1,9 @@
+import random
 import ./example
-import ./need { Amount }
+import ./fixes
+import ./need { Amount, Need }
 import ./parts { Deck, Design, Tokens }
-import ./sample { bits_of, cube_of, with_parts }
+import ./sample { bits_of, cube_of, drawn_game, with_parts }
 
 fn stack_of(project: Project) -> List<Layer> { layers(project, printing.jobs(project)) }
 
@@ -114,4 +116,36 @@ test "the decks and boards take no less room than their card and board" (
   }
 
   expect total_height(stack_of(project)) * 700 * 700 >= solid
+}
+
+// A few decks and bags, with whatever else a drawn game has, on a floor that they may crowd.
+fn crowded_game(seed: u64) -> Project {
+  var rng = random.new(seed)
+  var project = if seed % 2 == 0 { drawn_game(seed) } else { with_parts([]) }
+  for _ in 0..=rng.below(3) {
+    design = if rng.below(3) == 0 {
+      bits_of(1 + rng.below(25), 1 + rng.below(25), 1 + rng.below(25))
+    } else {
+      Design.deck(Deck { width: 40 + rng.below(40), height: 60 + rng.below(30) })
+    }
+
+    need = Need { shared: 1 + rng.below(200) }
+    project.parts.push(Part { id: project.unused_id(), name: "Extra", design, need })
+  }
+
+  if seed % 2 == 1 {
+    (project.box.length, project.box.width) = (90 + rng.below(200), 90 + rng.below(200))
+  }
+
+  project
+}
+
+test "a lid that closes also closes on every deeper box" (seed: u64) {
+  var project = crowded_game(seed), has_closed = false
+  for depth in 10..=120 {
+    project.box.depth = depth
+    is_closed = fixes.fit_in(project.box, project) is :fits(_)
+    expect is_closed or not has_closed
+    has_closed = is_closed
+  }
 }
