@@ -41,7 +41,7 @@ pub fn smallest_box(project: Project) -> StockBox? {
   StockBox.all.first_where(stock => fit_in(stock.inside(), project) is :fits(_))
 }
 
-// A depth at which the lid closes. Decks are split less in a deeper box, and so may stand higher,
+// A depth at which the lid closes. A deeper box may take a piece that was left out as too thick,
 // which is why each depth is tried in its turn.
 pub fn enough_depth(project: Project) -> BoxDepth? {
   var trial = copy project

@@ -26,11 +26,17 @@ test "a fix for a part that has gone changes nothing" {
   expect project == example.harbor_lights()
 }
 
-test "a deeper box allows for decks that are no longer split" {
+test "a deeper box needn't allow for a deck that it could hold whole" {
   mini = parts.Design.deck(Deck { width: 44, height: 67 })
   var project = with_parts([(mini, 34), (cube_of(5), 1)])
   project.box = GameBox { length: 90, width: 80, depth: 10 }
 
-  // The halves and the bag on top are 11 mm with the rulebook, but at that depth the deck is whole.
-  expect enough_depth(project) == 17
+  // The halves and the bag on top are 11 mm with the rulebook, and at that depth it's still halved.
+  expect enough_depth(project) == 11
+}
+
+test "a deeper box allows for a piece that only then goes in" {
+  var project = with_parts([(:tokens(Tokens {}), 600), (cube_of(13), 1)])
+  project.box.depth = 12
+  expect enough_depth(project) == 26
 }

@@ -12,6 +12,7 @@ const highest_bag = 25_000
 const rulebook_leaf = 120
 
 // In millimeters.
+const lowest_limit = 10
 const bag_side = 80
 const rulebook_play = 10
 
@@ -35,8 +36,10 @@ pub fn layers(project: Project, jobs: [Job]) -> List<Layer> {
     if part.design is :board(board) { found.push(board_layer(part, board, project)) }
   }
 
-  found.push(deck_and_bag_layer(packed.filter_map(part => bundles_of(part, project)), project.box))
-  found.push(rulebook_layer(project))
+  rulebook = rulebook_layer(project)
+  room = project.box.depth_microns() - total_height(found) - rulebook.height
+  found.push(split_to_fit(packed, project, room))
+  found.push(rulebook)
   found.filter(layer => layer.height > 0)
 }
 
@@ -78,30 +81,55 @@ fn board_layer(part: Part, board: Board, project: Project) -> Layer {
   Layer { contents: :board, label: part.title(), height: blocks[0].height, blocks }
 }
 
+// Decks and bags are split further if that gets them into the room that the other layers leave.
+// A box tries every limit that a shallower one does, and so closes whenever that would.
+fn split_to_fit(packed: [Part], project: Project, room: Int) -> Layer {
+  usual_limit = min(highest_deck, project.box.depth_microns())
+  usual = deck_and_bag_layer(split(packed, project, usual_limit), project.box)
+  if usual.height <= room { return usual }
+
+  for limit in reverse lowest_limit..usual_limit / microns_per_mm {
+    all_bundles = split(packed, project, limit * microns_per_mm)
+
+    // A large order is slow to lay out, and there's no need if its volume alone is too much.
+    if all_bundles.sum(bundles => bundles.volume()) > room * project.box.floor().area() { continue }
+    layer = deck_and_bag_layer(all_bundles, project.box)
+    if layer.height <= room { return layer }
+  }
+
+  usual
+}
+
 // The equal decks or bags that one part is packed as.
 data Bundles { batch: Batch, height: Int }
 
-fn bundles_of(part: Part, project: Project) -> Bundles? {
+fn Bundles.volume(self) -> Int { @batch.count * @batch.outline.area() * @height }
+
+fn split(packed: [Part], project: Project, limit: Int) -> List<Bundles> {
+  packed.filter_map(part => bundles_of(part, project, limit))
+}
+
+fn bundles_of(part: Part, project: Project, limit: Int) -> Bundles? {
   count = part.ordered(project.lineup())
   match part.design {
     :deck(deck) => {
-      decks = count.ceil_div(min(highest_deck, project.box.depth_microns()) / deck.stock.microns)
+      decks = count.ceil_div(limit / deck.stock.microns)
       Bundles {
         batch: Batch { part_id: part.id, outline: part.design.outline(), count: decks },
         height: count.ceil_div(decks) * deck.stock.microns,
       }
     }
-    :bits(bits) => bags_of(part.id, bits, count, project.box)
+    :bits(bits) => bags_of(part.id, bits, count, project.box, limit)
     :tokens(_) | :board(_) => none
   }
 }
 
 // Loose bits are taken to need their three sides multiplied, and a quarter more for the gaps.
-fn bags_of(part_id: Int, bits: Bits, count: Int, box: GameBox) -> Bundles {
+fn bags_of(part_id: Int, bits: Bits, count: Int, box: GameBox, limit: Int) -> Bundles {
   outline = Outline { width: min(bag_side, box.length), height: min(bag_side, box.width) }
   volume = bits.length * bits.width * bits.thickness
   heaped = (count * volume * microns_per_mm * 5).ceil_div(4 * outline.area())
-  bags = min(count, heaped.ceil_div(min(highest_bag, box.depth_microns())))
+  bags = min(count, heaped.ceil_div(min(highest_bag, limit)))
   Bundles {
     batch: Batch { part_id, outline, count: bags },
     height: max(heaped.ceil_div(bags), bits.shortest_side() * microns_per_mm),

@@ -149,3 +149,49 @@ test "a lid that closes also closes on every deeper box" (seed: u64) {
     has_closed = is_closed
   }
 }
+
+// A slow model of how high the decks and bags stand, when all are split at this many millimeters.
+fn height_when_split_at(limit: Int, project: Project) -> Int {
+  var batches = List<Batch>(), height_of = Map<Int, Int>()
+  for part in project.ordered_parts().filter(part => is_packed(part, project)) {
+    count = part.ordered(project.lineup())
+    var piles = 1, outline = part.design.outline()
+    match part.design {
+      :deck(deck) => {
+        highest = min(limit, min(35, project.box.depth)) * 1000
+        while count.ceil_div(piles) * deck.stock.microns > highest { piles += 1 }
+        height_of[part.id] = count.ceil_div(piles) * deck.stock.microns
+      }
+      :bits(bits) => {
+        highest = min(limit, min(25, project.box.depth)) * 1000
+        outline = Outline { width: min(80, project.box.length), height: min(80, project.box.width) }
+        heap = (count * bits.length * bits.width * bits.thickness * 1250).ceil_div(outline.area())
+        while heap > piles * highest and piles < count { piles += 1 }
+        height_of[part.id] = max(heap.ceil_div(piles), bits.shortest_side() * 1000)
+      }
+      else => continue
+    }
+
+    batches.push(Batch { part_id: part.id, outline, count: piles })
+  }
+
+  placed =
+    layout.lay_out_plainly(batches, Sheet { outline: project.box.floor(), margin: 0, bleed: 0 })
+  List
+    .filled_by(placed.sheet_count, level => {
+      placed.spots_on(level).filter_map(spot => height_of.get(placed.part_at(spot))).max() else 0
+    })
+    .sum()
+}
+
+test "the usual split is kept, unless the lid only closes with a lower limit" (seed: u64) {
+  var project = crowded_game(seed)
+  for depth in 10..=80 by 3 {
+    project.box.depth = depth
+    stack = stack_of(project)
+    others = total_height(stack.filter(layer => layer.contents != :decks_and_bags))
+    tried = List.filled_by(26, i => others + height_when_split_at(35 - i, project))
+    expect total_height(stack)
+      == (tried.first_where(height => height <= depth * 1000) else tried[0])
+  }
+}

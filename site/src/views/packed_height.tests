@@ -37,8 +37,8 @@ test "a shallow box is warned of, and can be deepened" {
   tab = open_tab("/")
   go_to(tab, "Box")
   tab.click("Fold it in six")
-  enter(tab, "Depth (mm)", "51")
-  expect tab.texts(css(".total > *")) == ["52 mm", "is too high for a box 51 mm deep"]
+  enter(tab, "Depth (mm)", "30")
+  expect tab.texts(css(".total > *")) == ["52 mm", "is too high for a box 30 mm deep"]
   tab.click("Make it 52 mm deep")
   expect tab.texts(css(".total > *")) == ["52 mm", "fits in a box 52 mm deep"]
 }
@@ -66,7 +66,15 @@ test "a deck is split as far as it takes to close the lid" {
   expect lid_of(project) == (height, is_over, is_over)
 }
 
-test "so are the example's decks and bags, unless no split closes it" {
+test "the drawing has the split that closes the lid" {
+  project = with_parts([(:deck(Deck {}), 112)])
+  tab = open_game(Project { ..project, box: GameBox { length: 190, width: 130, depth: 35 } })
+  go_to(tab, "Box")
+  expect tab.count(css(".exploded [data-contents=decks_and_bags] .top")) == 2
+  expect tab.count(css(".side-view [data-contents=decks_and_bags] rect[height='17.36']")) == 2
+}
+
+test "the example's decks and bags are split too, unless no split closes the lid" {
   (depth, height, is_over) =
     each((70, "52 mm", false), (50, "45.2 mm", false), (45, "37.8 mm", false), (30, "52 mm", true))
   var project = example.harbor_lights()
