@@ -1,5 +1,7 @@
 # Reviews
 
+The four bugs below have since been fixed, and so has the deeper box that was called too shallow. The other points stay as built.
+
 ## 2027-01-09, of 2773bd4
 
 Two bugs were found, both in the fields. None was found in the quantities, the layouts or the blockers.

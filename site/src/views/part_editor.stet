@@ -25,12 +25,7 @@ pub view PartEditor(part: Part) {
     state.close_editor()
   }
 
-  <dialog.Sheet
-    side={:right}
-    class="part-editor"
-    aria-label="Edit part"
-    on.close={close()}
-  >
+  <dialog.Sheet side={:right} class="part-editor" aria-label="Edit part" on.close={close()}>
     <div class="editor">
       <header>
         <Swatch part={part}/>
