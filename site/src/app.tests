@@ -1,5 +1,6 @@
 import test_tabs { css, open_tab, role }
 import ./rules/sample { coin_of, cube_of, hex_tile, with_parts }
+import ./views/readings { summaries }
 import ./views/steps { enter, go_to, open_game }
 
 with test_tabs
@@ -58,13 +59,13 @@ test "the game is still there after a reload, and the same in another tab" {
 
 test "Next leads through the steps, and the tabs sum each one up" {
   tab = open_tab("/")
-  expect tab.texts(css("[role=tab] small")) == ["380 pieces", "9 sheets", "Too small", "1 to fix"]
+  expect summaries(tab) == ["380 pieces", "9 sheets", "Too small", "1 to fix"]
   marks = [1, 2, 3].map(
     step => tab.attribute(css("[role=tab]:nth-of-type({step}) .mark"), "data-severity") else ""
   )
   expect marks == ["warning", "saving", "blocker"] and tab.count(css(".mark")) == 3
   tab.click("Fold it in six")
-  expect tab.texts(css("[role=tab] small"))[2..] == ["52 mm of 70", "Ready"]
+  expect summaries(tab)[2..] == ["52 mm of 70", "Ready"]
   for step in ["Sheets", "Box", "Request"] {
     tab.click("Next: {step}")
     expect tab.texts(css("[aria-selected=true] b")) == [step]

@@ -2,11 +2,10 @@
 import random
 import test_tabs { BrowserTab, css, open_tab }
 import ./rules/sample { coin_of, with_parts }
+import ./views/readings { summary_of }
 import ./views/steps { enter, finish_example, go_to, open_game }
 
 with test_tabs
-
-fn is_finished(tab: BrowserTab) -> Bool { tab.texts(css("[role=tab] small"))[3] == "Finished" }
 
 // Each of these uses a control of its own on the example, and none of them blocks finishing.
 type Edit =
@@ -80,11 +79,9 @@ test "every kind of change makes a finished request a draft, in this tab and the
   tab = open_tab("/")
   finish_example(tab)
   go_to(tab, "Parts")
-  expect is_finished(tab)
+  expect summary_of(tab, "Request") == "Finished"
   make(each(Edit.all), tab)
-  for each_tab in [tab, open_tab("/")] {
-    expect each_tab.texts(css("[role=tab] small"))[3] == "Ready"
-  }
+  for each_tab in [tab, open_tab("/")] { expect summary_of(each_tab, "Request") == "Ready" }
 }
 
 test "looking round, or an entry that changes nothing, leaves it finished" {
@@ -97,7 +94,7 @@ test "looking round, or an entry that changes nothing, leaves it finished" {
   go_to(tab, "Box")
   tab.click(css(".choice b", text: "Big square"))
   tab.click("Save to a file")
-  expect is_finished(tab)
+  expect summary_of(tab, "Request") == "Finished"
 }
 
 type Move = slide(most: Int) | finish | reopen | undo | redo | reload

@@ -7,6 +7,7 @@ import ./rules/need { Amount }
 import ./rules/project { Project }
 import ./rules/project_file
 import ./rules/sample { coin_of, with_parts }
+import ./views/readings { stored_game }
 import ./views/steps { enter, go_to, open_file, open_game }
 
 with test_tabs
@@ -90,7 +91,7 @@ test "no entry for a part reaches a game that this tab hasn't shown" {
   if entry == :fold { go_to(tab, "Box") } else { tab.click("Edit Coins") }
   miss(newer, tab)
   make(entry, tab)
-  expect tab.stored(:local, "project") == json.encode(newer)
+  expect stored_game(tab) == json.encode(newer)
   expect tab.value("Game title") == newer.title and tab.is_disabled("Undo last change")
   expect not tab.is_visible("Done") and tab.count(css(".toast")) == 0
 }
@@ -100,7 +101,7 @@ test "a fix is only made in a game that this tab hasn't shown if that has the sa
   tab = open_tab("/")
   miss(renumbered(), tab)
   tab.click(fix)
-  expect tab.stored(:local, "project") == json.encode(renumbered()) and tab.is_visible(fix)
+  expect stored_game(tab) == json.encode(renumbered()) and tab.is_visible(fix)
 
   miss(retitled(), tab)
   tab.reload()
@@ -117,11 +118,11 @@ test "any change that this tab hears of closes the editor, and drops what's bein
   tab.hide()
   tab.store(:local, "project", json.encode(newer))
   tab.show()
-  expect not tab.is_visible("Done") and tab.stored(:local, "project") == json.encode(newer)
+  expect not tab.is_visible("Done") and stored_game(tab) == json.encode(newer)
 
   tab.click("Edit Coins")
   tab.click("Done")
-  expect tab.stored(:local, "project") == json.encode(newer)
+  expect stored_game(tab) == json.encode(newer)
 }
 
 test "Undo can't put another game under a number that's being typed" {

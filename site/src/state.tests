@@ -1,4 +1,5 @@
 import test_tabs { BrowserTab, css, open_tab }
+import ./views/readings { finding_titles, stored_game }
 import ./views/steps
 
 with test_tabs
@@ -45,7 +46,7 @@ test "two tabs' changes are both kept, and Undo can't erase the other's" {
   other.click("Fold it in six")
   expect tab.is_disabled("Undo last change")
   for each_tab in [tab, other] {
-    expect each_tab.texts(css(".checks .findings strong"))
+    expect finding_titles(each_tab)
       == ["Ships: your list is short for 5 colors", "2 extra cards cost a whole sheet"]
   }
 }
@@ -139,7 +140,7 @@ test "changes that a full storage refused are kept, and saved once there's room"
   tab.set_storage_full(false)
   tab.type("Game title", "Ebb")
   tab.reload()
-  expect tab.texts(css(".checks .findings strong"))
+  expect finding_titles(tab)
     == ["Ships: your list is short for 5 colors", "2 extra cards cost a whole sheet"]
 }
 
@@ -163,10 +164,10 @@ test "whatever comes between, a removal's toast brings its part back or says tha
     if move == "undo" { tab.click("Undo last change") } else { tab.type("Game title", move) }
   }
 
-  before = tab.stored(:local, "project")
+  before = stored_game(tab)
   tab.click(css(".toast button", text: "Undo"))
   if tab.has_text(css("body"), "nothing was undone") {
-    expect tab.stored(:local, "project") == before
+    expect stored_game(tab) == before
   } else {
     expect tab.is_visible("Edit Ships")
   }

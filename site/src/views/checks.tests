@@ -1,13 +1,12 @@
 import test_tabs { css, open_tab }
+import ./readings { finding_titles, finding_titles_in_editor }
 import ./steps { enter }
 
 with test_tabs
 
-const titles = ".checks .findings strong"
-
 test "the example's four findings are each put right by a click" {
   tab = open_tab("/")
-  expect tab.texts(css(titles)) == [
+  expect finding_titles(tab) == [
     "Harbor board won't fit in the box",
     "Coins: your list runs out with 5 players",
     "Ships: your list is short for 5 colors",
@@ -26,10 +25,9 @@ test "the example's four findings are each put right by a click" {
 test "the editor shows a part's own findings as they arise" {
   tab = open_tab("/")
   tab.click("Edit Contracts")
-  expect tab.texts(css("dialog .findings strong")).is_empty()
+  expect finding_titles_in_editor(tab).is_empty()
   enter(tab, "On your parts list", "50")
-  expect tab.texts(css("dialog .findings strong"))
-    == ["Contracts: your list runs out with 3–5 players"]
+  expect finding_titles_in_editor(tab) == ["Contracts: your list runs out with 3–5 players"]
 }
 
 test "Show goes to where each finding is" {

@@ -2,6 +2,7 @@ import random
 import test_tabs { BrowserTab, css, open_blank_tab }
 import ../rules/need { PlayerCount, Players }
 import ../rules/project { Project }
+import ./readings { stored_game, summary_of }
 import ./steps { finish_example, open_game }
 
 with test_tabs
@@ -101,7 +102,7 @@ fn swipe(tab: BrowserTab, from: F64, right: F64, down: F64) {
 fn expect_players(tab: BrowserTab, fewest: Int, most: Int, request: Str) {
   expect tab.texts(css(".players output")) == ["{fewest}–{most} players"]
   expect (tab.value("Fewest players"), tab.value("Most players")) == ("{fewest}", "{most}")
-  expect tab.texts(css("[role=tab] small"))[3] == request
+  expect summary_of(tab, "Request") == request
 }
 
 test "a swipe up from the slider only scrolls, and one along it drags the handle" {
@@ -124,7 +125,7 @@ test "a swipe that scrolls leaves the game and its history alone, however it wan
   set_time_limit(120s)
   var rng = random.new(each(0..3))
   tab = open_on_phone()
-  saved = tab.stored(:local, "project")
+  saved = stored_game(tab)
   for _ in 0..6 {
     // The finger trembles, sets off more or less upward, and then veers to one side.
     var x = place_of(1 + rng.below(12), tab)
@@ -132,11 +133,11 @@ test "a swipe that scrolls leaves the game and its history alone, however it wan
     for (reach, y) in [(4, 12.0), (40, -60.0), (150, -110.0)] {
       x = (x + F64(rng.below(2 * reach + 1) - reach)).clamp(0.0, 350.0)
       tab.finger_move(css(slider), x, y)
-      expect tab.stored(:local, "project") == saved
+      expect stored_game(tab) == saved
     }
 
     tab.finger_up()
-    expect scrolled(tab) > 0.0 and tab.stored(:local, "project") == saved
+    expect scrolled(tab) > 0.0 and stored_game(tab) == saved
     expect_players(tab, 1, 5, "Finished")
     scroll_to_top(tab)
   }

@@ -1,6 +1,7 @@
 // A number is saved as it was typed, or is refused.
 import random
 import test_tabs { BrowserTab, css, open_tab }
+import ./readings { stored_game }
 import ./steps { NumberEntry, enter, go_to, go_to_field }
 
 with test_tabs
@@ -49,7 +50,7 @@ test "outer spaces don't count, and the arrow keys step from what's saved" {
   for (key, length) in [("enter", 300), ("up", 301), ("down", 300)] {
     tab.press(key)
     expect tab.value("Length (mm)") == "{length}"
-    expect (tab.stored(:local, "project") else "").contains("\"length\":{length},")
+    expect (stored_game(tab) else "").contains("\"length\":{length},")
   }
 }
 
@@ -66,12 +67,12 @@ test "every field saves a whole number as it's typed or pasted, and refuses all 
   expect tab.value(field.label) == "{field.number}" and tab.count(css(".toast")) == 0
 
   // Without its mark, each of these would be another number that the field takes.
-  (saved, digits) = (tab.stored(:local, "project"), "0{field.number - 1}")
+  (saved, digits) = (stored_game(tab), "0{field.number - 1}")
   expect saved is not none
   for _ in 0..4 {
     (mark, at) = (marks[rng.below(marks.size)], rng.below(digits.size + 1))
     put(tab, field.label, "{digits[..at]}{mark}{digits[at..]}", is_pasted: rng.below(2) == 0)
-    expect tab.value(field.label) == "{field.number}" and tab.stored(:local, "project") == saved
+    expect tab.value(field.label) == "{field.number}" and stored_game(tab) == saved
     expect tab.has_text(css(".toast"), "“{field.label}” takes a whole number from")
   }
 }

@@ -1,4 +1,5 @@
 import test_tabs { BrowserTab, css, open_tab, wait }
+import ./readings { stored_game }
 import ./steps { enter }
 
 with test_tabs
@@ -123,8 +124,8 @@ test "every way out of the editor saves what Enter would have" {
   left.click("Edit Coins")
   left.type(field, "40")
   leave_by(each(WayOut.all), left)
-  expect not left.is_visible("Done") and left.stored(:local, "project") is not none
-  expect left.stored(:local, "project") == entered.stored(:local, "project")
+  expect not left.is_visible("Done") and stored_game(left) is not none
+  expect stored_game(left) == stored_game(entered)
 }
 
 test "the reason for a refusal doesn't cover the editor's buttons" {

@@ -2,6 +2,7 @@ import test_tabs { BrowserTab, css }
 import ../rules/need { Need }
 import ../rules/parts { Deck, Part }
 import ../rules/sample { game_with, in_six_colors, workers }
+import ./readings { finding_titles, summaries }
 import ./steps { enter, go_to, open_game }
 
 with test_tabs
@@ -9,8 +10,6 @@ with test_tabs
 fn in_editor(tab: BrowserTab) -> List<Text> { tab.texts(css("dialog output > *")) }
 
 fn in_list(tab: BrowserTab) -> List<Text> { tab.texts(css(".listed > *, .ordered, .colors")) }
-
-fn checks(tab: BrowserTab) -> List<Text> { tab.texts(css(".checks .findings strong")) }
 
 test "the list and the editor show the split, and unmarking a part loses none of its numbers" {
   tab = open_game(game_with(workers()))
@@ -33,10 +32,11 @@ test "short and spare are measured from a set in every color" {
   tab.click("Edit Workers")
   enter(tab, "On your parts list", "30")
   expect in_list(tab) == ["30", "1 short", "31", "7 of each color, and 3 neutral"]
-  expect checks(tab) == ["Workers: your list is short for 4 colors"]
+  expect finding_titles(tab) == ["Workers: your list is short for 4 colors"]
 
   tab.click(css("dialog button", text: "List 31"))
-  expect in_list(tab) == ["31", "31", "7 of each color, and 3 neutral"] and checks(tab).is_empty()
+  expect in_list(tab) == ["31", "31", "7 of each color, and 3 neutral"]
+    and finding_titles(tab).is_empty()
 
   enter(tab, "On your parts list", "32")
   expect in_list(tab) == ["32", "4 spare", "35", "8 of each color, and 3 neutral"]
@@ -49,10 +49,11 @@ test "in six colors, a list is measured and rounded up by six" {
   tab.click("Edit Workers")
   enter(tab, "On your parts list", "44")
   expect in_list(tab) == ["44", "1 short", "45", "7 of each color, and 3 neutral"]
-  expect checks(tab) == ["Workers: your list is short for 6 colors"]
+  expect finding_titles(tab) == ["Workers: your list is short for 6 colors"]
 
   enter(tab, "On your parts list", "45")
-  expect in_list(tab) == ["45", "45", "7 of each color, and 3 neutral"] and checks(tab).is_empty()
+  expect in_list(tab) == ["45", "45", "7 of each color, and 3 neutral"]
+    and finding_titles(tab).is_empty()
 
   enter(tab, "On your parts list", "46")
   expect in_list(tab) == ["46", "6 spare", "51", "8 of each color, and 3 neutral"]
@@ -67,7 +68,7 @@ fn actions(need: Need) -> Part {
 test "the fix for extra cards drops one of each color" {
   tab = open_game(game_with(Part { ..actions(Need { per_player: 12 }), listed: 55 }))
   expect tab.texts(css(".ordered")) == ["56"]
-  expect checks(tab) == ["2 extra cards cost a whole sheet"]
+  expect finding_titles(tab) == ["2 extra cards cost a whole sheet"]
   go_to(tab, "Sheets")
   expect tab.texts(css("figcaption")) == ["54 cards", "Only 2 cards"]
 
@@ -80,7 +81,7 @@ test "the fix for extra cards drops one of each color" {
 test "in six colors, it drops one of all six" {
   tab = open_game(in_six_colors(Part { ..actions(Need { per_player: 9 }), listed: 55 }))
   expect in_list(tab) == ["55", "6 spare", "60", "10 of each color"]
-  expect checks(tab) == ["6 extra cards cost a whole sheet"]
+  expect finding_titles(tab) == ["6 extra cards cost a whole sheet"]
   go_to(tab, "Sheets")
   expect tab.texts(css("figcaption")) == ["54 cards", "Only 6 cards"]
   expect tab.texts(css(".legend button")) == ["Actions × 60"]
@@ -95,9 +96,9 @@ test "extra cards that the colors need have no fix" {
   var part = Part { ..actions(Need { per_player: 10 }), is_in_colors: false }
   part.need.set_exception(2, 28)
   tab = open_game(game_with(part))
-  expect tab.texts(css("[role=tab] small"))[..2] == ["40 pieces", "1 sheet"]
+  expect summaries(tab)[..2] == ["40 pieces", "1 sheet"]
   for button in ["Edit Actions", "In player colors", "Done"] { tab.click(button) }
-  expect tab.texts(css("[role=tab] small"))[..2] == ["56 pieces", "2 sheets"]
-  expect checks(tab) == ["2 extra cards cost a whole sheet"]
+  expect summaries(tab)[..2] == ["56 pieces", "2 sheets"]
+  expect finding_titles(tab) == ["2 extra cards cost a whole sheet"]
   expect tab.texts(css(".remedies button")) == ["Show"]
 }

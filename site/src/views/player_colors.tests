@@ -1,5 +1,6 @@
 import test_tabs { BrowserTab, css, open_tab }
 import ../rules/sample { game_with, in_six_colors, workers }
+import ./readings { summary_of }
 import ./steps { enter, go_to, open_file, open_game }
 
 with test_tabs
@@ -7,8 +8,6 @@ with test_tabs
 fn blockers(tab: BrowserTab) -> List<Text> {
   tab.texts(css(".checks [data-severity=blocker] strong"))
 }
-
-fn request(tab: BrowserTab) -> Text { tab.texts(css("[role=tab] small"))[3] }
 
 fn order(tab: BrowserTab) -> List<Text> { tab.texts(css(".ordered, .colors")) }
 
@@ -40,7 +39,7 @@ test "a name that a factory couldn't go by blocks finishing, while a part is in 
   expect tab.is_focused(css("#colors")) and tab.value("Color 2") == name
 
   for button in ["Edit Workers", "In player colors", "Done"] { tab.click(button) }
-  expect blockers(tab).is_empty() and request(tab) == "Ready"
+  expect blockers(tab).is_empty() and summary_of(tab, "Request") == "Ready"
 }
 
 test "a name that's out of use blocks nothing, and is kept" {
@@ -49,9 +48,9 @@ test "a name that's out of use blocks nothing, and is kept" {
   expect blockers(tab) == ["Colors 1 and 4 have the same name"]
   tab.type("Most players", "3")
   tab.reload()
-  expect request(tab) == "Ready" and not tab.is_visible("Color 4")
+  expect summary_of(tab, "Request") == "Ready" and not tab.is_visible("Color 4")
   tab.type("Most players", "4")
-  expect tab.value("Color 4") == "Red" and request(tab) == "1 to fix"
+  expect tab.value("Color 4") == "Red" and summary_of(tab, "Request") == "1 to fix"
 }
 
 test "a new name makes the request a draft, is undone in one step, and is saved in the file" {
@@ -60,10 +59,10 @@ test "a new name makes the request a draft, is undone in one step, and is saved 
   tab.click("Finish the request")
   go_to(tab, "Parts")
   for typed in ["N", "Na", "Navy"] { tab.type("Color 2", typed) }
-  expect request(tab) == "Ready"
+  expect summary_of(tab, "Request") == "Ready"
   tab.click("Save to a file")
   tab.click("Undo last change")
-  expect request(tab) == "Finished" and tab.value("Color 2") == "Blue"
+  expect summary_of(tab, "Request") == "Finished" and tab.value("Color 2") == "Blue"
 
   other = open_tab("/", browser: "laptop")
   open_file(other, tab.downloads()[0].text())
@@ -116,7 +115,7 @@ test "so is one that's typed below the most players, whose colors' names are all
   enter(tab, "Number of colors", typed)
   expect tab.value("Number of colors") == typed
     and order(tab)[0] == "31"
-    and request(tab) == "Ready"
+    and summary_of(tab, "Request") == "Ready"
   expect note(tab)
     == "That's too few for 4 players to have one each, so the game comes in 4 colors."
   tab.type("Color 4", "")
@@ -126,11 +125,12 @@ test "so is one that's typed below the most players, whose colors' names are all
 test "a color beyond the players has its name checked while it's in use, and kept while it isn't" {
   tab = open_game(in_six_colors(workers()))
   tab.type("Color 6", "red")
-  expect blockers(tab) == ["Colors 1 and 6 have the same name"] and request(tab) == "1 to fix"
+  expect blockers(tab) == ["Colors 1 and 6 have the same name"]
+    and summary_of(tab, "Request") == "1 to fix"
   enter(tab, "Number of colors", "5")
-  expect request(tab) == "Ready" and not tab.is_visible("Color 6")
+  expect summary_of(tab, "Request") == "Ready" and not tab.is_visible("Color 6")
   enter(tab, "Number of colors", "6")
-  expect tab.value("Color 6") == "red" and request(tab) == "1 to fix"
+  expect tab.value("Color 6") == "red" and summary_of(tab, "Request") == "1 to fix"
 }
 
 test "a new number of colors makes the request a draft, is undone, and is saved in the file" {
@@ -139,9 +139,9 @@ test "a new number of colors makes the request a draft, is undone, and is saved 
   tab.click("Finish the request")
   go_to(tab, "Parts")
   enter(tab, "Number of colors", "7")
-  expect request(tab) == "Ready" and order(tab)[0] == "52"
+  expect summary_of(tab, "Request") == "Ready" and order(tab)[0] == "52"
   tab.click("Undo last change")
-  expect request(tab) == "Finished"
+  expect summary_of(tab, "Request") == "Finished"
     and tab.value("Number of colors") == "6"
     and order(tab)[0] == "45"
 

@@ -1,6 +1,7 @@
 import test_tabs { css, open_tab }
 import time
-import ./steps { enter, go_to, open_file }
+import ./readings { finding_titles_in_editor }
+import ./steps { enter, finish_example, go_to, open_file }
 
 with test_tabs
 
@@ -22,11 +23,10 @@ test "a game goes from a blank page to a finished request" {
   tab.type("Email for quotes", "ada@example.com")
   go_to(tab, "Parts")
   tab.click("Add a deck")
-  expect tab.is_focused("Name")
-    and tab.texts(css("dialog .findings strong")) == ["A part has no name"]
+  expect tab.is_focused("Name") and finding_titles_in_editor(tab) == ["A part has no name"]
   tab.type("Name", "Wings")
   enter(tab, "In every game", "56")
-  expect tab.texts(css("dialog .findings strong")) == ["2 extra cards cost a whole sheet"]
+  expect finding_titles_in_editor(tab) == ["2 extra cards cost a whole sheet"]
   tab.click("Done")
   go_to(tab, "Request")
   tab.click("Finish the request")
@@ -71,7 +71,7 @@ test "a saved file opens in another browser" {
 
 test "a finished request is still finished when its file is opened" {
   tab = open_tab("/")
-  steps.finish_example(tab)
+  finish_example(tab)
   tab.click("Save to a file")
 
   other = open_tab("/", browser: "laptop")
@@ -118,7 +118,7 @@ test "the large sheet is saved in the file, and a new game has the standard one"
 test "a title's marks stay with their letters, in the name of every download" {
   tab = open_tab("/")
   tab.type("Game title", "हिंदी खेल")
-  steps.finish_example(tab)
+  finish_example(tab)
   for button in ["Save to a file", "Download CSV"] { tab.click(button) }
   expect tab.downloads().map(file => file.name) == ["हिंदी-खेल.punchlist.json", "हिंदी-खेल-request.csv"]
 }

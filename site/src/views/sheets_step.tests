@@ -4,6 +4,7 @@ import ../rules/need
 import ../rules/parts { Board, Deck, Design }
 import ../rules/project { Project }
 import ../rules/sample { coin_of, hex_tile, with_parts }
+import ./readings { finding_titles }
 import ./steps { enter, go_to, open_game }
 
 with test_tabs
@@ -79,7 +80,7 @@ test "tiles and a few coins take one punchboard, in the drawing, the box and the
   go_to(tab, "Sheets")
   expect tab.texts(css(".sheet-count")) == ["1 punchboard"]
   expect tab.texts(css("figcaption")) == ["20 tokens"] and tab.count(css(".chipboard .piece")) == 20
-  expect tab.count(css(".findings strong")) == 0
+  expect finding_titles(tab).is_empty()
   go_to(tab, "Box")
   expect tab.texts(css(".total > *"))[0] == "2.8 mm"
   go_to(tab, "Request")
@@ -89,15 +90,14 @@ test "tiles and a few coins take one punchboard, in the drawing, the box and the
 
 test "coins cost a punchboard only once the rows' ends are full" {
   var project = with_parts([(hex_tile, 16), (coin_of(20), 9)])
-  expect open_game(project).texts(css(".findings strong"))
-    == ["1 extra token costs a whole punchboard"]
+  expect finding_titles(open_game(project)) == ["1 extra token costs a whole punchboard"]
 
   project.parts[1].need.shared = 8
   project.parts[1].listed = 10
   tab = open_game(project)
   go_to(tab, "Sheets")
   expect tab.texts(css("figcaption")) == ["24 tokens", "Only 2 tokens"]
-  expect tab.texts(css(".findings strong")) == ["2 extra tokens cost a whole punchboard"]
+  expect finding_titles(tab) == ["2 extra tokens cost a whole punchboard"]
   tab.click("Order 8 Part 2")
   expect tab.texts(css("figcaption")) == ["24 tokens"]
 }
@@ -115,7 +115,7 @@ fn leaders_and_events(events: need.Amount) -> Project {
 test "a deck that was entered sideways shares one grid with the rest" {
   tab = open_game(leaders_and_events(32))
   go_to(tab, "Sheets")
-  expect tab.texts(css(".sheet-count")) == ["1 sheet"] and tab.count(css(".findings strong")) == 0
+  expect tab.texts(css(".sheet-count")) == ["1 sheet"] and finding_titles(tab).is_empty()
   expect tab.texts(css(".job hgroup p"))
     == ["39 cards on 650 × 590 mm. A sheet holds 40, so there's room for 1 more."]
   expect tab.count(css(`.sheet .piece[width="65"][height="100"]`)) == 39
@@ -135,7 +135,7 @@ test "a sideways deck's spares are dropped to save a sheet" {
   tab = open_game(project)
   go_to(tab, "Sheets")
   expect tab.texts(css("figcaption")) == ["40 cards", "Only 2 cards"]
-  expect tab.texts(css(".findings strong")) == ["2 extra cards cost a whole sheet"]
+  expect finding_titles(tab) == ["2 extra cards cost a whole sheet"]
   tab.click("Order 33 Events")
   expect tab.texts(css(".sheet-count")) == ["1 sheet"]
 }
@@ -150,7 +150,7 @@ test "cards are never turned to fill each other's spaces" {
   expect tab.texts(css("figcaption")) == ["18 cards", "18 cards", "6 cards"]
   expect tab.texts(css(".job hgroup p"))
     == ["42 cards on 650 × 590 mm. A sheet holds 18, so there's room for 12 more."]
-  expect tab.count(css(".findings strong")) == 0
+  expect finding_titles(tab).is_empty()
 }
 
 fn card_job(decks: [Deck], counts: [Int]) -> Job {
@@ -190,10 +190,10 @@ test "a board that folds into the box can be priced on the large sheet" {
   tab = open_game(map_and_mats())
   go_to(tab, "Request")
   expect tab.is_disabled("Finish the request")
-  expect tab.texts(css(".findings strong")) == ["Map won't fit on a sheet"]
+  expect finding_titles(tab) == ["Map won't fit on a sheet"]
   tab.click("Use the large sheet")
   go_to(tab, "Sheets")
-  expect tab.value("Sheet for boards") == "large" and tab.count(css(".findings strong")) == 0
+  expect tab.value("Sheet for boards") == "large" and finding_titles(tab).is_empty()
   expect tab.texts(css(".sheet-count")) == ["1 sheet"] and tab.count(css(".sheet .piece")) == 5
   expect tab.texts(css(".job hgroup p")) == ["5 boards on 1420 × 1020 mm."]
   expect tab.attribute(css("svg.sheet"), "viewBox") == "0 0 1420 1020"
@@ -203,7 +203,7 @@ test "a board that folds into the box can be priced on the large sheet" {
   tab.click("Undo last change")
   go_to(tab, "Sheets")
   expect tab.value("Sheet for boards") == "standard"
-  expect tab.texts(css(".findings strong")) == ["Map won't fit on a sheet"]
+  expect finding_titles(tab) == ["Map won't fit on a sheet"]
 
   tab.click("Use the large sheet")
   go_to(tab, "Request")

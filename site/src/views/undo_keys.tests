@@ -1,13 +1,12 @@
 // Ctrl+Z and Ctrl+Shift+Z do what the Undo and Redo buttons do, wherever the focus is.
 import test_tabs { BrowserTab, css, open_tab }
+import ./readings { stored_game, summary_of }
 import ./steps { NumberEntry, enter, finish_example, go_to, go_to_field }
 
 with test_tabs
 
-fn request(tab: BrowserTab) -> Text { tab.texts(css("[role=tab] small"))[3] }
-
 fn colors_and_ships(tab: BrowserTab) -> List<Text> {
-  [tab.value("Number of colors"), tab.texts(css(".ordered"))[8], request(tab)]
+  [tab.value("Number of colors"), tab.texts(css(".ordered"))[8], summary_of(tab, "Request")]
 }
 
 fn open_finished() -> BrowserTab {
@@ -38,7 +37,7 @@ test "typing in the title is undone from its field" {
   tab = open_finished()
   tab.type("Game title", "abc")
   tab.press("ctrl+z")
-  expect tab.value("Game title") == "Harbor Lights" and request(tab) == "Finished"
+  expect tab.value("Game title") == "Harbor Lights" and summary_of(tab, "Request") == "Finished"
 }
 
 test "the latest change is undone, and not the latest typing" {
@@ -64,7 +63,7 @@ test "a change is undone while a sheet is enlarged" {
   go_to(tab, "Sheets")
   tab.click("Enlarge sheet 1 of Tokens, 2 mm punchboard")
   tab.press("ctrl+z")
-  expect request(tab) == "1 to fix"
+  expect summary_of(tab, "Request") == "1 to fix"
 }
 
 type Place = parts | sheets | box | request | editor | sheet | last_sheet | menu | question
@@ -115,16 +114,16 @@ test "wherever the focus is, the keys give the games that the buttons do" {
   _ = tab.bounding_box(css("main"))  // This takes it to Chromium, which has an undo of its own.
   tab.type("Color 1", "Rust")
   for button in ["Fold it in six", "List 70", "Undo last change"] { tab.click(button) }
-  earlier = tab.stored(:local, "project")
+  earlier = stored_game(tab)
   tab.click("Redo")
-  later = tab.stored(:local, "project")
+  later = stored_game(tab)
 
   controls = visit(each(Place.all), tab)
   for i in 0..=controls.size {
     tab.press("ctrl+z")
-    expect tab.stored(:local, "project") == earlier
+    expect stored_game(tab) == earlier
     tab.press("ctrl+shift+z")
-    expect tab.stored(:local, "project") == later
+    expect stored_game(tab) == later
     if controls.get(i) is some(control) { tab.focus(control) }
   }
 }
@@ -133,9 +132,9 @@ test "in any number field, Ctrl+Z puts back what isn't entered, and then undoes 
   set_time_limit(120s)
   (tab, field) = (open_finished(), each(NumberEntry.all))
   go_to_field(tab, field)
-  (shown, finished) = (tab.value(field.label), tab.stored(:local, "project"))
+  (shown, finished) = (tab.value(field.label), stored_game(tab))
   enter(tab, field.label, "{field.number}")
-  changed = tab.stored(:local, "project")
+  changed = stored_game(tab)
 
   tab.type(field.label, "{field.number + 1}")
   for (key, number, game) in [
@@ -145,7 +144,7 @@ test "in any number field, Ctrl+Z puts back what isn't entered, and then undoes 
     ("tab", "{field.number}", changed),
   ] {
     tab.press(key)
-    expect tab.value(field.label) == number and tab.stored(:local, "project") == game
+    expect tab.value(field.label) == number and stored_game(tab) == game
   }
 }
 
