@@ -1,7 +1,7 @@
 import test_tabs { css, open_tab, role }
 import ./rules/sample { coin_of, cube_of, hex_tile, with_parts }
 import ./views/readings { summaries }
-import ./views/steps { enter, go_to, open_game }
+import ./views/steps { enter, finish_request, go_to, open_game, store_game }
 
 with test_tabs
 
@@ -89,7 +89,7 @@ test "every step fits a phone, even with twelve players" {
 test "a saved game that can't be read is owned up to" {
   tab = open_tab("/")
   expect tab.count(role(:alert)) == 0
-  tab.store(:local, "project", `{"bleed": -1}`)
+  store_game(tab, `{"bleed": -1}`)
   tab.reload()
   expect tab.has_text(role(:alert), "couldn't be read")
 }
@@ -107,8 +107,7 @@ test "the largest order of the largest boards can be shown at every step" {
   expect tab.texts(css(".sheet-count"))[1..4] == ["171 sheets", "3 punchboards", "15,000 sheets"]
   go_to(tab, "Box")
   expect tab.is_visible("180,000 mm") and tab.is_visible("The lid may not close")
-  go_to(tab, "Request")
-  tab.click("Finish the request")
+  finish_request(tab)
   expect tab.is_visible("Finished")
 }
 
@@ -140,7 +139,6 @@ test "the largest orders in twelve colors are rounded up, laid out and packed" {
   // Each cube has a bag of its own, and they stand nine to a level, in 1,667 levels.
   go_to(tab, "Box")
   expect tab.is_visible("100,020 mm")
-  go_to(tab, "Request")
-  tab.click("Finish the request")
+  finish_request(tab)
   expect tab.count(css("article > section:nth-of-type(2) tbody tr")) == 3 * 13
 }

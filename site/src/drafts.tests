@@ -3,7 +3,7 @@ import random
 import test_tabs { BrowserTab, css, open_tab }
 import ./rules/sample { coin_of, with_parts }
 import ./views/readings { summary_of }
-import ./views/steps { enter, finish_example, go_to, open_game }
+import ./views/steps { enter, go_to, open_finished_example, open_game }
 
 with test_tabs
 
@@ -76,18 +76,14 @@ fn make(change: Edit, tab: BrowserTab) {
 
 test "every kind of change makes a finished request a draft, in this tab and the next" {
   set_time_limit(120s)
-  tab = open_tab("/")
-  finish_example(tab)
-  go_to(tab, "Parts")
+  tab = open_finished_example()
   expect summary_of(tab, "Request") == "Finished"
   make(each(Edit.all), tab)
   for each_tab in [tab, open_tab("/")] { expect summary_of(each_tab, "Request") == "Ready" }
 }
 
 test "looking round, or an entry that changes nothing, leaves it finished" {
-  tab = open_tab("/")
-  finish_example(tab)
-  go_to(tab, "Parts")
+  tab = open_finished_example()
   tab.click("Edit Coins")
   enter(tab, "In every game", "1000")
   tab.click("Done")

@@ -1,6 +1,6 @@
 // An older game keeps all its figures, and its specification.
 import test_tabs { BrowserTab, css, open_tab }
-import ./views/steps { enter, go_to, open_file }
+import ./views/steps { enter, go_to, open_file, store_game }
 
 with test_tabs
 
@@ -41,7 +41,7 @@ fn open_older(game: Str, source: Source) -> BrowserTab {
   tab = open_tab("/")
   match source {
     :browser => {
-      tab.store(:local, "project", game)
+      store_game(tab, game)
       tab.reload()
     }
     :file => open_file(tab, "\{\"punchlist_project\":{game}}")

@@ -8,7 +8,7 @@ import ./rules/project { Project }
 import ./rules/project_file
 import ./rules/sample { coin_of, with_parts }
 import ./views/readings { stored_game }
-import ./views/steps { enter, go_to, open_file, open_game }
+import ./views/steps { enter, go_to, miss_game, open_file, open_game, store_game }
 
 with test_tabs
 
@@ -45,7 +45,7 @@ test "a game that's opened in another tab closes the editor, and drops what's be
 
 test "so does one that this tab only learns of as it saves" {
   tab = typing_for_cards()
-  tab.store(:local, "project", json.encode(game_of("Coins", coin_of(20), 30)), is_heard: false)
+  miss_game(tab, json.encode(game_of("Coins", coin_of(20), 30)))
   way_out = each("Done", "enter", "tab", "escape")
   if way_out == "Done" { tab.click("Done") } else { tab.press(way_out) }
   expect_30_coins(tab)
@@ -80,16 +80,11 @@ fn renumbered() -> Project {
   project
 }
 
-// Saves a game as another tab would, while this one is frozen.
-fn miss(project: Project, tab: BrowserTab) {
-  tab.store(:local, "project", json.encode(project), is_heard: false)
-}
-
 test "no entry for a part reaches a game that this tab hasn't shown" {
   set_time_limit(120s)
   (tab, entry, newer) = (open_tab("/"), each(Entry.all), [retitled(), renumbered()][each(0, 1)])
   if entry == :fold { go_to(tab, "Box") } else { tab.click("Edit Coins") }
-  miss(newer, tab)
+  miss_game(tab, json.encode(newer))
   make(entry, tab)
   expect stored_game(tab) == json.encode(newer)
   expect tab.value("Game title") == newer.title and tab.is_disabled("Undo last change")
@@ -99,13 +94,13 @@ test "no entry for a part reaches a game that this tab hasn't shown" {
 test "a fix is only made in a game that this tab hasn't shown if that has the same finding" {
   fix = each("Fold it in six", "List 70", "Order 90 Voyage cards")
   tab = open_tab("/")
-  miss(renumbered(), tab)
+  miss_game(tab, json.encode(renumbered()))
   tab.click(fix)
   expect stored_game(tab) == json.encode(renumbered()) and tab.is_visible(fix)
 
-  miss(retitled(), tab)
+  miss_game(tab, json.encode(retitled()))
   tab.reload()
-  miss(example.harbor_lights(), tab)
+  miss_game(tab, json.encode(example.harbor_lights()))
   tab.click(fix)
   expect tab.value("Game title") == "Harbor Lights" and not tab.is_visible(fix)
 }
@@ -116,7 +111,7 @@ test "any change that this tab hears of closes the editor, and drops what's bein
   tab.type(each("Diameter (mm)", "In every game", "3 players", "On your parts list"), "33")
   expect tab.is_visible("Done")
   tab.hide()
-  tab.store(:local, "project", json.encode(newer))
+  store_game(tab, json.encode(newer))
   tab.show()
   expect not tab.is_visible("Done") and stored_game(tab) == json.encode(newer)
 
@@ -137,7 +132,7 @@ test "Undo can't put another game under a number that's being typed" {
 
 test "a part that's added to a game that this tab hasn't shown can be edited" {
   tab = open_tab("/")
-  miss(game_of("Coins", coin_of(20), 30), tab)
+  miss_game(tab, json.encode(game_of("Coins", coin_of(20), 30)))
   tab.click("Add a deck")
   enter(tab, "In every game", "99")
   tab.click("Done")

@@ -1,6 +1,6 @@
 import test_tabs { BrowserTab, css, open_tab }
 import ./views/readings { finding_titles, stored_game }
-import ./views/steps
+import ./views/steps { miss_game }
 
 with test_tabs
 
@@ -107,7 +107,7 @@ test "the keys undo and redo in the part editor too" {
 test "Undo can't erase a change that this tab slept through" {
   tab = open_tab("/")
   tab.click("List 70")
-  tab.store(:local, "project", `{"title": "Moths"}`, is_heard: false)
+  miss_game(tab, `{"title": "Moths"}`)
   tab.click("Undo last change")
   tab.reload()
   expect tab.value("Game title") == "Moths"
@@ -116,7 +116,7 @@ test "Undo can't erase a change that this tab slept through" {
 test "no two moves erase a change that this tab slept through" {
   tab = open_tab("/")
   for button in ["List 70", "Fold it in six", "Undo last change"] { tab.click(button) }
-  tab.store(:local, "project", `{"title": "Moths"}`, is_heard: false)
+  miss_game(tab, `{"title": "Moths"}`)
   for move in [each("ctrl+z", "ctrl+shift+z", "edit"), each("ctrl+z", "ctrl+shift+z", "edit")] {
     if move == "edit" {
       tab.type("Most players", "6")

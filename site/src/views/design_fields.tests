@@ -2,7 +2,7 @@ import test_tabs { css, open_tab }
 import ../rules/game_box { GameBox, StockBox }
 import ../rules/project { Project }
 import ../rules/sample { bits_of, with_parts }
-import ./steps { enter, finish_example, go_to, open_game }
+import ./steps { enter, finish_example, finish_request, go_to, open_game }
 
 with test_tabs
 
@@ -63,8 +63,7 @@ test "rods can be ordered in any box that they lie flat in" {
     (GameBox { length: 60, width: 40, depth: 10 }, "about 7 mm"),
   ] {
     tab = open_game(Project { ..rods, box })
-    go_to(tab, "Request")
-    tab.click("Finish the request")
+    finish_request(tab)
     expect tab.is_visible(height) and tab.texts(css("article td"))[2] == "up to 5 × 60 × 20 mm"
   }
 

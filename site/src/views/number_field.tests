@@ -1,18 +1,11 @@
-// A number is saved as it was typed, or is refused.
+// A number is saved as it was typed, or is refused. These tests need Chromium, since the simulated
+// browser keeps letters that Chromium drops from a field of type "number".
 import random
 import test_tabs { BrowserTab, css, open_tab }
 import ./readings { stored_game }
-import ./steps { NumberEntry, enter, go_to, go_to_field }
+import ./steps { NumberEntry, enter, go_to, go_to_field, open_in_chromium }
 
 with test_tabs
-
-// The simulated browser keeps letters that Chromium drops from a field of type "number". Asking
-// about the layout moves a test to Chromium.
-fn open_in_chromium() -> BrowserTab {
-  tab = open_tab("/")
-  _ = tab.bounding_box(css("main"))
-  tab
-}
 
 fn put(tab: BrowserTab, field: Str, text: Str, is_pasted: Bool = false) {
   tab.type(field, if is_pasted { "" } else { text })

@@ -4,7 +4,7 @@ import ../rules/game_box { GameBox }
 import ../rules/parts { Board, Deck }
 import ../rules/project { Project }
 import ../rules/sample { with_parts }
-import ./steps { enter, go_to, open_game }
+import ./steps { enter, finish_request, go_to, open_game }
 
 with test_tabs
 
@@ -49,8 +49,7 @@ fn lid_of(project: Project) -> (Text, Bool, Bool) {
   go_to(tab, "Box")
   (height, is_warned) =
     (tab.texts(css(".total strong"))[0], tab.is_visible("The lid may not close"))
-  go_to(tab, "Request")
-  tab.click("Finish the request")
+  finish_request(tab)
   expect tab.is_visible("about {height}")
   (height, is_warned, tab.has_text(css("article"), "above the box"))
 }

@@ -1,7 +1,7 @@
 import test_tabs { BrowserTab, css, open_tab }
 import ../rules/sample { game_with, in_six_colors, workers }
 import ./readings { summary_of }
-import ./steps { enter, go_to, open_file, open_game }
+import ./steps { enter, finish_request, go_to, open_file, open_game }
 
 with test_tabs
 
@@ -55,8 +55,7 @@ test "a name that's out of use blocks nothing, and is kept" {
 
 test "a new name makes the request a draft, is undone in one step, and is saved in the file" {
   tab = open_game(game_with(workers()))
-  go_to(tab, "Request")
-  tab.click("Finish the request")
+  finish_request(tab)
   go_to(tab, "Parts")
   for typed in ["N", "Na", "Navy"] { tab.type("Color 2", typed) }
   expect summary_of(tab, "Request") == "Ready"
@@ -135,8 +134,7 @@ test "a color beyond the players has its name checked while it's in use, and kep
 
 test "a new number of colors makes the request a draft, is undone, and is saved in the file" {
   tab = open_game(in_six_colors(workers()))
-  go_to(tab, "Request")
-  tab.click("Finish the request")
+  finish_request(tab)
   go_to(tab, "Parts")
   enter(tab, "Number of colors", "7")
   expect summary_of(tab, "Request") == "Ready" and order(tab)[0] == "52"

@@ -1,7 +1,7 @@
 import test_tabs { css, open_tab }
 import time
 import ./readings { finding_titles_in_editor }
-import ./steps { enter, finish_example, go_to, open_file }
+import ./steps { enter, finish_example, finish_request, go_to, open_file }
 
 with test_tabs
 
@@ -28,8 +28,7 @@ test "a game goes from a blank page to a finished request" {
   enter(tab, "In every game", "56")
   expect finding_titles_in_editor(tab) == ["2 extra cards cost a whole sheet"]
   tab.click("Done")
-  go_to(tab, "Request")
-  tab.click("Finish the request")
+  finish_request(tab)
   expect tab.texts(css("article td"))[..9] == [
     "Wings",
     "deck",

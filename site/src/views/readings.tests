@@ -1,6 +1,9 @@
 // What several page tests read from the page.
 import test_tabs { BrowserTab, css }
 
+// Where the browser keeps the game.
+pub const game_key = "project"
+
 // The figure on each step's tab, in order.
 pub fn summaries(tab: BrowserTab) -> List<Text> { tab.texts(css("[role=tab] small")) }
 
@@ -16,4 +19,4 @@ pub fn finding_titles_in_editor(tab: BrowserTab) -> List<Text> {
 }
 
 // The JSON that the browser has kept.
-pub fn stored_game(tab: BrowserTab) -> Text? { tab.stored(:local, "project") }
+pub fn stored_game(tab: BrowserTab) -> Text? { tab.stored(:local, game_key) }

@@ -5,7 +5,7 @@ import ../rules/parts { Board, Deck, Design }
 import ../rules/project { Project }
 import ../rules/sample { coin_of, hex_tile, with_parts }
 import ./readings { finding_titles }
-import ./steps { enter, go_to, open_game }
+import ./steps { enter, finish_request, go_to, open_game }
 
 with test_tabs
 
@@ -83,8 +83,7 @@ test "tiles and a few coins take one punchboard, in the drawing, the box and the
   expect finding_titles(tab).is_empty()
   go_to(tab, "Box")
   expect tab.texts(css(".total > *"))[0] == "2.8 mm"
-  go_to(tab, "Request")
-  tab.click("Finish the request")
+  finish_request(tab)
   expect tab.texts(css("article > section:nth-of-type(3) td"))[..2] == ["1000", "1000"]
 }
 
@@ -122,8 +121,7 @@ test "a deck that was entered sideways shares one grid with the rest" {
   expect [11, 117, 223, 329, 435].map(y => tab.count(css(".sheet .piece[y='{y}']")))
     == [8, 8, 8, 8, 7]
 
-  go_to(tab, "Request")
-  tab.click("Finish the request")
+  finish_request(tab)
   expect tab.texts(css("article > section:nth-of-type(1) td:nth-child(3)"))
     == ["65 × 100 mm", "100 × 65 mm"]
   expect tab.texts(css("article > section:nth-of-type(3) td"))[..2] == ["1000", "1000"]
@@ -206,8 +204,7 @@ test "a board that folds into the box can be priced on the large sheet" {
   expect finding_titles(tab) == ["Map won't fit on a sheet"]
 
   tab.click("Use the large sheet")
-  go_to(tab, "Request")
-  tab.click("Finish the request")
+  finish_request(tab)
   expect tab.texts(css("article > section:nth-of-type(2) td"))
     == ["Boards, 2 mm", "1420 × 1020 mm", "5", "1"]
   tab.click("Copy for an email")

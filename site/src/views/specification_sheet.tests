@@ -5,7 +5,7 @@ import ../rules/model { Figures }
 import ../rules/need
 import ../rules/project { Project }
 import ../rules/sample { coin_of, drawn_game, game_with, with_parts, workers }
-import ./steps { enter, finish_example, go_to, open_file, open_game }
+import ./steps { enter, finish_example, finish_request, go_to, open_file, open_game, store_game }
 
 with test_tabs
 
@@ -33,11 +33,6 @@ fn figures_on_page(tab: BrowserTab) -> Figures {
   }
 }
 
-fn finish(tab: BrowserTab) {
-  go_to(tab, "Request")
-  tab.click("Finish the request")
-}
-
 // The rules' own tests and claims say what the email and the CSV of a game hold.
 fn expect_request_for(project: Project, tab: BrowserTab) {
   expect figures_on_page(tab) == model.figures(project)
@@ -58,14 +53,14 @@ test "every step gives the figures that the slow model does" {
   go_to(tab, "Sheets")
   expect tab.texts(css(".sheet-count")).map(it => Text(it.cut(' ').0))
     == expected.jobs.map(job => job[2])
-  finish(tab)
+  finish_request(tab)
   expect_request_for(project, tab)
 }
 
 test "a long parts list is shown in full, though the Parts step has it in pages" {
   project = with_parts(List.filled_by(120, i => (coin_of(10 + i), need.Amount(1 + i % 3))))
   tab = open_game(project)
-  finish(tab)
+  finish_request(tab)
   expect_request_for(project, tab)
 }
 
@@ -74,14 +69,14 @@ test "so is a long table of colors" {
   project.players.most = 12
   for edit part in project.parts { (part.need.per_player, part.is_in_colors) = (1, true) }
   tab = open_game(project)
-  finish(tab)
+  finish_request(tab)
   expect figures_on_page(tab).colors.size == 90 * 13
   expect_request_for(project, tab)
 }
 
 test "the table of colors is only there while a part is marked" {
   tab = open_game(game_with(workers()))
-  finish(tab)
+  finish_request(tab)
   expect figures_on_page(tab).colors.map(row => row[1..].join(" "))
     == ["Red 7", "Blue 7", "Green 7", "Yellow 7", "Neutral 3"]
   expect tab.is_visible("Pieces by color")
@@ -89,7 +84,7 @@ test "the table of colors is only there while a part is marked" {
 
   go_to(tab, "Parts")
   for button in ["Edit Workers", "In player colors", "Done"] { tab.click(button) }
-  finish(tab)
+  finish_request(tab)
   expect figures_on_page(tab).parts == [["Workers", "23"]] and not tab.is_visible("Pieces by color")
 }
 
@@ -117,7 +112,7 @@ test "a list that's rounded up past 15,000 can be finished, saved and opened aga
   tab.click("Edit Workers")
   enter(tab, "On your parts list", "15000")
   tab.click("Done")
-  finish(tab)
+  finish_request(tab)
   tab.click("Save to a file")
   other = open_tab("/", browser: "laptop")
   open_file(other, tab.downloads()[0].text())
@@ -132,10 +127,10 @@ test "a list that's rounded up past 15,000 can be finished, saved and opened aga
 
 test "the request that's on show follows another tab from one finished game to the next" {
   tab = open_game(drawn_game(0))
-  finish(tab)
+  finish_request(tab)
   for seed in 1..=12 {
     project = Project { ..drawn_game(u64(seed)), finished_on: time.date(Clock.now()) }
-    tab.store(:local, "project", json.encode(project))
+    store_game(tab, json.encode(project))
     wait(1s)  // A page may only begin ten downloads at a time.
     expect_request_for(project, tab)
   }

@@ -2,14 +2,36 @@
 import json
 import test_tabs { BrowserTab, css, open_tab }
 import ../rules/project { Project }
+import ./readings { game_key }
 
 // Opens the page as if the browser had kept this game.
 pub fn open_game(project: Project) -> BrowserTab {
   tab = open_tab("/")
-  tab.store(:local, "project", json.encode(project))
+  store_game(tab, json.encode(project))
   tab.reload()
   tab
 }
+
+// Opens the example with its board folded in six and its request finished, at the Parts step.
+pub fn open_finished_example() -> BrowserTab {
+  tab = open_tab("/")
+  finish_example(tab)
+  go_to(tab, "Parts")
+  tab
+}
+
+// Asking about the layout moves a test from the simulated browser to Chromium.
+pub fn open_in_chromium() -> BrowserTab {
+  tab = open_tab("/")
+  _ = tab.bounding_box(css("main"))
+  tab
+}
+
+// Saves a game's JSON as another tab would.
+pub fn store_game(tab: BrowserTab, game: Str) { tab.store(:local, game_key, game) }
+
+// The same, but as if this tab were frozen, so that it doesn't hear of the change.
+pub fn miss_game(tab: BrowserTab, game: Str) { tab.store(:local, game_key, game, is_heard: false) }
 
 pub fn open_file(tab: BrowserTab, text: Str) {
   tab.add_file("game.json", "application/json", text.bytes)
@@ -24,10 +46,14 @@ pub fn enter(tab: BrowserTab, field: Str, text: Str) {
 
 pub fn go_to(tab: BrowserTab, step: Str) { tab.click(css("[role=tab] b", text: step)) }
 
-pub fn finish_example(tab: BrowserTab) {
-  tab.click("Fold it in six")
+pub fn finish_request(tab: BrowserTab) {
   go_to(tab, "Request")
   tab.click("Finish the request")
+}
+
+pub fn finish_example(tab: BrowserTab) {
+  tab.click("Fold it in six")
+  finish_request(tab)
 }
 
 // Each kind of number field, the step or the example's part that has it, and a new number for it.

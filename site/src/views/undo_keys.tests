@@ -1,7 +1,7 @@
 // Ctrl+Z and Ctrl+Shift+Z do what the Undo and Redo buttons do, wherever the focus is.
 import test_tabs { BrowserTab, css, open_tab }
 import ./readings { stored_game, summary_of }
-import ./steps { NumberEntry, enter, finish_example, go_to, go_to_field }
+import ./steps { NumberEntry, enter, go_to, go_to_field, open_finished_example, open_in_chromium }
 
 with test_tabs
 
@@ -9,15 +9,8 @@ fn colors_and_ships(tab: BrowserTab) -> List<Text> {
   [tab.value("Number of colors"), tab.texts(css(".ordered"))[8], summary_of(tab, "Request")]
 }
 
-fn open_finished() -> BrowserTab {
-  tab = open_tab("/")
-  finish_example(tab)
-  go_to(tab, "Parts")
-  tab
-}
-
 test "a number is undone and redone from its field, and one that isn't entered is just put back" {
-  tab = open_finished()
+  tab = open_finished_example()
   enter(tab, "Number of colors", "7")
   tab.press("ctrl+z")
   expect colors_and_ships(tab) == ["", "55", "Finished"]
@@ -34,7 +27,7 @@ test "a number is undone and redone from its field, and one that isn't entered i
 }
 
 test "typing in the title is undone from its field" {
-  tab = open_finished()
+  tab = open_finished_example()
   tab.type("Game title", "abc")
   tab.press("ctrl+z")
   expect tab.value("Game title") == "Harbor Lights" and summary_of(tab, "Request") == "Finished"
@@ -110,8 +103,7 @@ fn visit(place: Place, tab: BrowserTab) -> List<Text> {
 
 test "wherever the focus is, the keys give the games that the buttons do" {
   set_time_limit(120s)
-  tab = open_tab("/")
-  _ = tab.bounding_box(css("main"))  // This takes it to Chromium, which has an undo of its own.
+  tab = open_in_chromium()  // It has an undo of its own.
   tab.type("Color 1", "Rust")
   for button in ["Fold it in six", "List 70", "Undo last change"] { tab.click(button) }
   earlier = stored_game(tab)
@@ -130,7 +122,7 @@ test "wherever the focus is, the keys give the games that the buttons do" {
 
 test "in any number field, Ctrl+Z puts back what isn't entered, and then undoes what is" {
   set_time_limit(120s)
-  (tab, field) = (open_finished(), each(NumberEntry.all))
+  (tab, field) = (open_finished_example(), each(NumberEntry.all))
   go_to_field(tab, field)
   (shown, finished) = (tab.value(field.label), stored_game(tab))
   enter(tab, field.label, "{field.number}")
@@ -149,7 +141,7 @@ test "in any number field, Ctrl+Z puts back what isn't entered, and then undoes 
 }
 
 test "an emptied field is put back too, and an entry that changed nothing isn't in Undo's way" {
-  tab = open_finished()
+  tab = open_finished_example()
   enter(tab, "Number of colors", "7")
   tab.type("Number of colors", "")
   tab.press("ctrl+z")
@@ -170,8 +162,7 @@ test "Redo drops a number that isn't entered, unless there's nothing to redo" {
 }
 
 test "with nothing to undo, the key doesn't fall back on the browser's own undo" {
-  (tab, other) = (open_tab("/"), open_tab("/"))
-  _ = tab.bounding_box(css("main"))
+  (tab, other) = (open_in_chromium(), open_tab("/"))
   tab.type("Game title", "Tide")
   other.click("List 70")
   tab.press("ctrl+z")
