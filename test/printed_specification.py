@@ -22,6 +22,10 @@ def shown(tab, selector):
     return tab.run(f"[...document.querySelectorAll({json.dumps(selector)})].map(it => it.innerText)")
 
 
+def rows_of(tab, title):
+    return shown(tab, f"article table[aria-label='{title}'] tbody tr")
+
+
 def squeezed(text):
     return "".join(unicodedata.normalize("NFKC", text).split())
 
@@ -71,13 +75,13 @@ def check_known_games(tab, example):
     names = ["Workers", "Houses", "Roads", "Discs", "Pawns"]
     bits = [part(10 + i, name, BITS, per_player=1) for i, name in enumerate(names)]
     check(tab, "Seven colors", {**example, "color_count": 7, "parts": example["parts"] + bits})
-    colors = shown(tab, "article > section:nth-of-type(2) tbody tr")
+    colors = rows_of(tab, "Pieces by color")
     assert len(colors) == 42 and colors[-1].split() == ["Pawns", "Orange", "1"]
     assert shown(tab, "article h3")[1:3] == ["Pieces by color", "Sample sheets for each game"]
 
     tokens = [part(number, f"Token {number}", TOKENS, shared=4) for number in range(1, 61)]
     check(tab, "Sixty parts", {"title": "Tokens", "designer": "Ada", "email": "ada@example.com", "parts": tokens})
-    assert len(shown(tab, "article > section:nth-of-type(1) tbody tr")) == 60
+    assert len(rows_of(tab, "Components in each game")) == 60
 
 
 def check_every_break(tab, example):

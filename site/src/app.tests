@@ -1,6 +1,6 @@
 import test_tabs { css, open_tab, role }
 import ./rules/sample { coin_of, cube_of, hex_tile, with_parts }
-import ./views/readings { summaries }
+import ./views/readings { rows_of, summaries }
 import ./views/steps { enter, finish_request, go_to, open_game, store_game }
 
 with test_tabs
@@ -140,5 +140,5 @@ test "the largest orders in twelve colors are rounded up, laid out and packed" {
   go_to(tab, "Box")
   expect tab.is_visible("100,020 mm")
   finish_request(tab)
-  expect tab.count(css("article > section:nth-of-type(2) tbody tr")) == 3 * 13
+  expect rows_of(tab, :colors).size == 3 * 13
 }

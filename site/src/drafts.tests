@@ -2,7 +2,7 @@
 import random
 import test_tabs { BrowserTab, css, open_tab }
 import ./rules/sample { coin_of, with_parts }
-import ./views/readings { summary_of }
+import ./views/readings { column_of, summary_of }
 import ./views/steps { enter, go_to, open_finished_example, open_game }
 
 with test_tabs
@@ -165,7 +165,7 @@ test "whatever two tabs do, a request is only finished as it stood when Finish w
     if move == :finish { _ = approved.add(coins) }
     for tab in tabs {
       go_to(tab, "Request")
-      shown = tab.texts(css("article > section:nth-of-type(1) td:last-child"))
+      shown = column_of(tab, :components, "Quantity")
       expect shown.all(quantity => approved.has(quantity))
       expect shown == if now.is_finished { [coins] } else { [] }
       expect tab.value("Most players") == "{now.most_players}"

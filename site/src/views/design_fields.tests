@@ -2,6 +2,7 @@ import test_tabs { css, open_tab }
 import ../rules/game_box { GameBox, StockBox }
 import ../rules/project { Project }
 import ../rules/sample { bits_of, with_parts }
+import ./readings { column_of, rows_of }
 import ./steps { enter, finish_example, finish_request, go_to, open_game }
 
 with test_tabs
@@ -36,11 +37,8 @@ test "each field of each kind of part reaches the specification" {
   tab.click("Done")
 
   finish_example(tab)
-  rows = [1, 4, 8, 9].map(
-    row => tab.texts(css("article > section:first-of-type tbody tr:nth-of-type({row}) td"))
-      .join(" | ")
-  )
-  expect rows == [
+  rows = rows_of(tab, :components)
+  expect [0, 3, 7, 8].map(position => rows[position].join(" | ")) == [
     "Voyage cards | deck | 60 × 95 mm | 330 gsm black core | 92",
     "Coins | tokens | 24 × 18 mm | 3 mm punchboard | 70",
     "Player mats | board | 400 × 150 mm, folded in half to 200 × 150 mm | 1 mm board | 5",
@@ -64,7 +62,8 @@ test "rods can be ordered in any box that they lie flat in" {
   ] {
     tab = open_game(Project { ..rods, box })
     finish_request(tab)
-    expect tab.is_visible(height) and tab.texts(css("article td"))[2] == "up to 5 × 60 × 20 mm"
+    expect tab.is_visible(height)
+    expect column_of(tab, :components, "Size") == ["up to 5 × 60 × 20 mm"]
   }
 
   tab = open_game(Project { ..rods, box: GameBox { length: 59, width: 59, depth: 100 } })

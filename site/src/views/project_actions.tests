@@ -1,6 +1,6 @@
 import test_tabs { css, open_tab }
 import time
-import ./readings { finding_titles_in_editor }
+import ./readings { finding_titles_in_editor, rows_of }
 import ./steps { enter, finish_example, finish_request, go_to, open_file }
 
 with test_tabs
@@ -29,17 +29,8 @@ test "a game goes from a blank page to a finished request" {
   expect finding_titles_in_editor(tab) == ["2 extra cards cost a whole sheet"]
   tab.click("Done")
   finish_request(tab)
-  expect tab.texts(css("article td"))[..9] == [
-    "Wings",
-    "deck",
-    "63 × 88 mm",
-    "300 gsm ivory core",
-    "56",
-    "Poker cards, 300 gsm ivory core",
-    "650 × 590 mm",
-    "56",
-    "2",
-  ]
+  expect rows_of(tab, :components) == [["Wings", "deck", "63 × 88 mm", "300 gsm ivory core", "56"]]
+  expect rows_of(tab, :sheets) == [["Poker cards, 300 gsm ivory core", "650 × 590 mm", "56", "2"]]
 }
 
 test "work isn't replaced without asking, and Undo brings it back" {

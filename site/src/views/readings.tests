@@ -20,3 +20,31 @@ pub fn finding_titles_in_editor(tab: BrowserTab) -> List<Text> {
 
 // The JSON that the browser has kept.
 pub fn stored_game(tab: BrowserTab) -> Text? { tab.stored(:local, game_key) }
+
+// The specification's tables are found by their titles, since not every game has all four.
+pub table SpecificationTable | title: Str {
+  components                 | "Components in each game"
+  colors                     | "Pieces by color"
+  sheets                     | "Sample sheets for each game"
+  prices                     | "Please quote for"
+}
+
+// A table's rows, with the cells under these headings, or else with them all. There are none if the
+// page doesn't show that table.
+pub fn rows_of(
+  tab: BrowserTab,
+  which: SpecificationTable,
+  headings: [Text] = [],
+) -> List<List<Text>> {
+  selector = "article table[aria-label='{which.title}']"
+  shown = tab.texts(css("{selector} th"))
+  if shown.is_empty() { return [] }
+
+  wanted = if headings.is_empty() { shown[..] } else { headings }
+  picked = wanted.map(heading => shown.find(heading) else panic("there's no such heading"))
+  tab.texts(css("{selector} td")).chunks(shown.size).map(row => picked.map(column => row[column]))
+}
+
+pub fn column_of(tab: BrowserTab, which: SpecificationTable, heading: Str) -> List<Text> {
+  rows_of(tab, which, [heading]).map(row => row[0])
+}

@@ -1,4 +1,5 @@
 import test_tabs { BrowserTab, css, open_tab }
+import ./readings { column_of }
 import ./steps { enter, finish_example, go_to }
 
 with test_tabs
@@ -33,21 +34,18 @@ test "a request needs a name, an email address and a print run" {
   ]
 }
 
-fn column(tab: BrowserTab, table: Int, position: Int) -> List<Text> {
-  tab.texts(css("article > section:nth-of-type({table}) td:nth-child({position})"))
-}
-
 test "the specification orders what the rules need, even where the list was short" {
   tab = open_tab("/")
   finish_example(tab)
-  expect column(tab, 1, 1)[3] == "Coins"
-  expect column(tab, 1, 5) == ["92", "18", "70", "70", "45", "24", "1", "5", "55"]
-  expect column(tab, 1, 3)[8] == "up to 18 × 14 × 10 mm"
-  expect column(tab, 2, 2) == ["Red", "Blue", "Green", "Yellow", "Black"]
-  expect column(tab, 2, 3) == ["11", "11", "11", "11", "11"]
-  expect column(tab, 3, 4) == ["3", "1", "3", "1", "1"]
-  expect column(tab, 4, 1) == ["1000", "2000", "5000"]
-  expect column(tab, 4, 2) == ["9000", "18000", "45000"]
+  expect column_of(tab, :components, "Part")[3] == "Coins"
+  expect column_of(tab, :components, "Quantity")
+    == ["92", "18", "70", "70", "45", "24", "1", "5", "55"]
+  expect column_of(tab, :components, "Size")[8] == "up to 18 × 14 × 10 mm"
+  expect column_of(tab, :colors, "Color") == ["Red", "Blue", "Green", "Yellow", "Black"]
+  expect column_of(tab, :colors, "Quantity") == ["11", "11", "11", "11", "11"]
+  expect column_of(tab, :sheets, "Sheets") == ["3", "1", "3", "1", "1"]
+  expect column_of(tab, :prices, "Copies") == ["1000", "2000", "5000"]
+  expect column_of(tab, :prices, "Sheets in all") == ["9000", "18000", "45000"]
   expect tab.is_visible("about 52 mm") and tab.is_visible("Mara Lindqvist, mara@example.com")
 }
 
@@ -66,7 +64,7 @@ test "the specification can be copied and downloaded" {
 test "the factory is told how a hexagon is measured, on the page, in the email and in the CSV" {
   tab = open_tab("/")
   finish_example(tab)
-  expect column(tab, 1, 3)[5] == "52 mm hexagon, flat to flat"
+  expect column_of(tab, :components, "Size")[5] == "52 mm hexagon, flat to flat"
   tab.click("Copy for an email")
   expect (tab.copied() else "").contains(
     "- Island tiles | tokens | 52 mm hexagon, flat to flat | 2 mm"
@@ -111,7 +109,7 @@ test "the rulebook, the print runs and the notes reach the specification" {
   tab.type("Notes for the factory", "Linen finish, please.")
   finish_example(tab)
   expect tab.is_visible("40 pages, up to 280 × 280 mm") and tab.is_visible("about 53.5 mm")
-  expect column(tab, 4, 1) == ["250", "1000", "2000"]
+  expect column_of(tab, :prices, "Copies") == ["250", "1000", "2000"]
   expect tab.texts(css("article li")).last() == "Linen finish, please."
 }
 

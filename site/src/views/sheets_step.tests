@@ -4,7 +4,7 @@ import ../rules/need
 import ../rules/parts { Board, Deck, Design }
 import ../rules/project { Project }
 import ../rules/sample { coin_of, hex_tile, with_parts }
-import ./readings { finding_titles }
+import ./readings { column_of, finding_titles, rows_of }
 import ./steps { enter, finish_request, go_to, open_game }
 
 with test_tabs
@@ -84,7 +84,7 @@ test "tiles and a few coins take one punchboard, in the drawing, the box and the
   go_to(tab, "Box")
   expect tab.texts(css(".total > *"))[0] == "2.8 mm"
   finish_request(tab)
-  expect tab.texts(css("article > section:nth-of-type(3) td"))[..2] == ["1000", "1000"]
+  expect rows_of(tab, :prices, ["Copies", "Sheets in all"]) == [["1000", "1000"]]
 }
 
 test "coins cost a punchboard only once the rows' ends are full" {
@@ -122,9 +122,8 @@ test "a deck that was entered sideways shares one grid with the rest" {
     == [8, 8, 8, 8, 7]
 
   finish_request(tab)
-  expect tab.texts(css("article > section:nth-of-type(1) td:nth-child(3)"))
-    == ["65 × 100 mm", "100 × 65 mm"]
-  expect tab.texts(css("article > section:nth-of-type(3) td"))[..2] == ["1000", "1000"]
+  expect column_of(tab, :components, "Size") == ["65 × 100 mm", "100 × 65 mm"]
+  expect rows_of(tab, :prices, ["Copies", "Sheets in all"]) == [["1000", "1000"]]
 }
 
 test "a sideways deck's spares are dropped to save a sheet" {
@@ -205,8 +204,7 @@ test "a board that folds into the box can be priced on the large sheet" {
 
   tab.click("Use the large sheet")
   finish_request(tab)
-  expect tab.texts(css("article > section:nth-of-type(2) td"))
-    == ["Boards, 2 mm", "1420 × 1020 mm", "5", "1"]
+  expect rows_of(tab, :sheets) == [["Boards, 2 mm", "1420 × 1020 mm", "5", "1"]]
   tab.click("Copy for an email")
   expect (tab.copied() else "").contains("- Boards, 2 mm | 1420 × 1020 mm | Pieces: 5 | Sheets: 1")
   tab.click("Download CSV")

@@ -5,31 +5,17 @@ import ../rules/model { Figures }
 import ../rules/need
 import ../rules/project { Project }
 import ../rules/sample { coin_of, drawn_game, game_with, with_parts, workers }
+import ./readings { rows_of }
 import ./steps { enter, finish_example, finish_request, go_to, open_file, open_game, store_game }
 
 with test_tabs
 
-// The cells under some headings, in the table that has those.
-fn columns(tab: BrowserTab, headings: [Text]) -> List<List<Text>> {
-  for position in 1..=4 {
-    section = "article > section:nth-of-type({position})"
-    shown = tab.texts(css("{section} th"))
-    picked = headings.filter_map(heading => shown.find(heading))
-    if picked.size < headings.size { continue }
-    return tab.texts(css("{section} td"))
-      .chunks(shown.size)
-      .map(row => picked.map(column => row[column]))
-  }
-
-  []
-}
-
 fn figures_on_page(tab: BrowserTab) -> Figures {
   Figures {
-    parts: columns(tab, ["Part", "Quantity"]),
-    colors: columns(tab, ["Part", "Color", "Quantity"]),
-    jobs: columns(tab, ["Sheet size", "Pieces", "Sheets"]),
-    runs: columns(tab, ["Copies", "Sheets in all"]),
+    parts: rows_of(tab, :components, ["Part", "Quantity"]),
+    colors: rows_of(tab, :colors, ["Part", "Color", "Quantity"]),
+    jobs: rows_of(tab, :sheets, ["Sheet size", "Pieces", "Sheets"]),
+    runs: rows_of(tab, :prices, ["Copies", "Sheets in all"]),
   }
 }
 
@@ -43,6 +29,30 @@ fn expect_request_for(project: Project, tab: BrowserTab) {
   tab.click("Download CSV")
   expect tab.copied() == document.as_text()
   expect tab.downloads().last()?.body == document.as_csv().bytes
+}
+
+test "the specification's tables come in order, and close up if there are no colors" {
+  tab = open_tab("/")
+  finish_example(tab)
+  expect tab.texts(css("article h3")) == [
+    "Components in each game",
+    "Pieces by color",
+    "Sample sheets for each game",
+    "Please quote for",
+    "Notes",
+  ]
+  expect tab.texts(css("article th")).join(", ")
+    == [
+      "Part, Kind, Size, Material, Quantity",
+      "Part, Color, Quantity",
+      "Job, Sheet size, Pieces, Sheets",
+      "Copies, Sheets in all, Unit price, Tooling, Lead time",
+    ].join(", ")
+
+  plain = open_game(with_parts([(coin_of(20), 4)]))
+  finish_request(plain)
+  expect plain.texts(css("article h3"))
+    == ["Components in each game", "Sample sheets for each game", "Please quote for", "Notes"]
 }
 
 test "every step gives the figures that the slow model does" {
