@@ -1,14 +1,13 @@
 import ./example
 import ./parts { Board, Deck, Tokens }
-import ./sample { with_parts }
+import ./sample { folded_example, with_parts }
 
 test "the example's board blocks it, until that's folded smaller" {
-  var project = example.harbor_lights()
+  project = example.harbor_lights()
   expect blockers(project) == [Blocker.outside_box(project.parts[6])]
   expect finish(project) is none
 
-  project.parts[6].design = :board(Board { width: 840, height: 560, fold: :sixths })
-  order = finish(project) else panic("nothing blocks it now")
+  order = finish(folded_example()) else panic("nothing blocks it now")
   expect order.lines.map(line => line.quantity) == [92, 18, 70, 70, 45, 24, 1, 5, 55]
 }
 

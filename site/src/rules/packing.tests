@@ -1,9 +1,8 @@
 import random
-import ./example
 import ./fixes
 import ./need { Amount, Need }
 import ./parts { Deck, Design, Tokens }
-import ./sample { bits_of, cube_of, drawn_game, with_parts }
+import ./sample { bits_of, cube_of, drawn_game, folded_example, with_parts }
 
 fn stack_of(project: Project) -> List<Layer> { layers(project, printing.jobs(project)) }
 
@@ -14,9 +13,7 @@ fn heights(lines: [(Design, Amount)], box: GameBox) -> List<Int> {
 const roomy = GameBox { length: 290, width: 290, depth: 70 }
 
 test "the example's layers, once its board is folded in six" {
-  var project = example.harbor_lights()
-  project.parts[6].design = :board(Board { width: 840, height: 560, fold: :sixths })
-  expect stack_of(project).map(layer => (layer.label[..], layer.height)) == [
+  expect stack_of(folded_example()).map(layer => (layer.label[..], layer.height)) == [
     ("3 punchboards of 2 mm", 6000),
     ("Harbor board", 6 * 2000),
     ("Player mats", 3 * 1500),

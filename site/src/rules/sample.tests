@@ -1,7 +1,8 @@
 // Builds small projects for the rules' tests.
 import random { Rng }
+import ./example
 import ./game_box { GameBox }
-import ./need { Amount, Need, Players }
+import ./need { Amount, Need, Players, Quantity }
 import ./parts {
   BitSize, Bits, Board, CardStock, Deck, Design, Length, Part, Shape, Thickness, Tokens,
 }
@@ -24,6 +25,23 @@ pub fn with_parts(lines: [(Design, Amount)]) -> Project {
   for (design, shared) in lines {
     id = project.unused_id()
     project.parts.push(Part { id, name: "Part {id}", design, need: Need { shared } })
+  }
+
+  project
+}
+
+// The same, but each line also has the number on the parts list.
+pub fn with_listed_parts(lines: [(Design, Amount, Quantity)]) -> Project {
+  var project = with_parts(lines.map(((design, shared, _)) => (design, shared)))
+  for i, (_, _, listed) in lines { project.parts[i].listed = listed }
+  project
+}
+
+// The example with its board folded in six, so that nothing blocks it.
+pub fn folded_example() -> Project {
+  var project = example.harbor_lights()
+  for edit part in project.parts {
+    if part.name == "Harbor board" and edit part.design is :board(board) { board.fold = :sixths }
   }
 
   project

@@ -1,32 +1,16 @@
 import random
 import ./need { Amount, Need, Players }
 import ./parts { Board, Deck, Design, Part, Tokens }
-import ./sample { coin_of, hex_tile }
+import ./sample { coin_of, hex_tile, with_listed_parts }
 
 const poker = Design.deck(Deck {})
 
-// Each line has a design, how many the rules need and how many are listed.
-fn with_parts(lines: [(Design, Amount, Quantity)]) -> Project {
-  var project = Project {}
-  for (design, shared, listed) in lines {
-    project.parts.push(Part {
-      id: project.unused_id(),
-      name: "",
-      design,
-      need: Need { shared },
-      listed,
-    })
-  }
-
-  project
-}
-
 fn spill_size(design: Design, count: Amount) -> Int {
-  spilled(printing.jobs(with_parts([(design, count, 0)]))[0].layout).size
+  spilled(printing.jobs(with_listed_parts([(design, count, 0)]))[0].layout).size
 }
 
 fn cuts_for(lines: [(Design, Amount, Quantity)]) -> List<Cut>? {
-  project = with_parts(lines)
+  project = with_listed_parts(lines)
   cuts_that_save_a_sheet(printing.jobs(project)[0], project)
 }
 
@@ -84,7 +68,7 @@ test "if only spares spill, the fix drops just those" (seed: u64) {
     lines.push((coin_of(15 + rng.below(80)), 0, 1 + rng.below(30)))
   }
 
-  project = with_parts(lines)
+  project = with_listed_parts(lines)
   job = printing.jobs(project)[0]
   extra = spilled(job.layout).map(spot => job.layout.part_at(spot))
   if extra.is_empty() { return }
@@ -113,10 +97,10 @@ test "the rules are never blamed for a sheet that only the spares need" (seed: u
       )
     }
 
-    project = with_parts(lines)
+    project = with_listed_parts(lines)
     job = printing.jobs(project)[0]
     if spilled(job.layout).is_empty() { continue }
-    bare = printing.jobs(with_parts(lines.map(line => (line.0, line.1, Quantity(0)))))[0]
+    bare = printing.jobs(with_listed_parts(lines.map(line => (line.0, line.1, Quantity(0)))))[0]
     if bare.layout.sheet_count >= job.layout.sheet_count { continue }
 
     var fixed = copy project
@@ -127,7 +111,7 @@ test "the rules are never blamed for a sheet that only the spares need" (seed: u
 }
 
 fn in_colors(lines: [(Design, Amount, Quantity)], marks: [Bool]) -> Project {
-  var project = with_parts(lines)
+  var project = with_listed_parts(lines)
   for i, is_in_colors in marks {
     project.parts[i].is_in_colors = is_in_colors
     if is_in_colors { project.parts[i].need = Need { per_player: lines[i].1 } }

@@ -1,9 +1,8 @@
 import test_tabs { css, open_tab }
-import ../rules/example
 import ../rules/game_box { GameBox }
-import ../rules/parts { Board, Deck }
+import ../rules/parts { Deck }
 import ../rules/project { Project }
-import ../rules/sample { with_parts }
+import ../rules/sample { folded_example, with_parts }
 import ./steps { enter, finish_request, go_to, open_game }
 
 with test_tabs
@@ -76,8 +75,7 @@ test "the drawing has the split that closes the lid" {
 test "the example's decks and bags are split too, unless no split closes the lid" {
   (depth, height, is_over) =
     each((70, "52 mm", false), (50, "45.2 mm", false), (45, "37.8 mm", false), (30, "52 mm", true))
-  var project = example.harbor_lights()
-  project.parts[6].design = :board(Board { width: 840, height: 560, fold: :sixths })
+  var project = folded_example()
   project.box.depth = depth
   expect lid_of(project) == (height, is_over, is_over)
 }
