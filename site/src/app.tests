@@ -1,6 +1,6 @@
 import test_tabs { css, open_tab, role }
 import ./rules/sample { coin_of, cube_of, hex_tile, with_parts }
-import ./views/readings { rows_of, summaries }
+import ./views/readings { order_in_editor, rows_of, summaries }
 import ./views/steps { enter, finish_request, go_to, open_game, store_game }
 
 with test_tabs
@@ -19,7 +19,7 @@ test "the example's ships come in a set for each color, whoever needs the most" 
   tab.type("Fewest players", "3")
   expect tab.texts(css(".ordered")).last() == "25" and not tab.has_text(css(".checks"), "Ships")
   tab.click("Edit Ships")
-  expect tab.texts(css("dialog output > *"))
+  expect order_in_editor(tab)
     == ["25 ordered", "5 of each color", "20 needed for 5 colors, and 5 spare"]
 }
 

@@ -6,16 +6,14 @@ import ./rules/example
 import ./rules/need { Amount }
 import ./rules/project { Project }
 import ./rules/project_file
-import ./rules/sample { coin_of, with_parts }
+import ./rules/sample { coin_of, with_named_parts }
 import ./views/readings { stored_game }
 import ./views/steps { enter, go_to, miss_game, open_file, open_game, store_game }
 
 with test_tabs
 
 fn game_of(name: Str, design: Design, needed: Amount) -> Project {
-  var project = with_parts([(design, needed)])
-  project.parts[0].name = name
-  project
+  with_named_parts([(name, design, needed)])
 }
 
 // The editor is open on 54 Cards, with 99 typed and not yet entered.

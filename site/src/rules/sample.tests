@@ -30,7 +30,14 @@ pub fn with_parts(lines: [(Design, Amount)]) -> Project {
   project
 }
 
-// The same, but each line also has the number on the parts list.
+// The same, but each line begins with the part's name.
+pub fn with_named_parts(lines: [(Text, Design, Amount)]) -> Project {
+  var project = with_parts(lines.map(((_, design, shared)) => (design, shared)))
+  for i, (name, _, _) in lines { project.parts[i].name = name }
+  project
+}
+
+// Each line has a design, how many the rules need and how many are listed.
 pub fn with_listed_parts(lines: [(Design, Amount, Quantity)]) -> Project {
   var project = with_parts(lines.map(((design, shared, _)) => (design, shared)))
   for i, (_, _, listed) in lines { project.parts[i].listed = listed }

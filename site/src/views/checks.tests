@@ -1,6 +1,12 @@
 import test_tabs { css, open_tab }
-import ./readings { finding_titles, finding_titles_in_editor }
-import ./steps { enter }
+import ../rules/game_box { StockBox }
+import ../rules/parts { Board, Deck }
+import ../rules/sample { coin_of, with_named_parts }
+import ./readings {
+  finding_details, finding_titles, finding_titles_in_editor, order_in_editor, request_status,
+  summaries, summary_of,
+}
+import ./steps { enter, go_to, open_game }
 
 with test_tabs
 
@@ -50,4 +56,50 @@ test "a double click on a remedy doesn't also take the next one" {
   expect tab.count(css(".listed .danger")) == 7
   tab.double_click("List 96")
   expect tab.count(css(".listed .danger")) == 6
+}
+
+test "a small board that folds too thick for the box is put right by leaving it flat" {
+  mat = Board { width: 200, height: 200, fold: :eighths, thickness: :chunky }
+  var project = with_named_parts([("Mat", :board(mat), 1)])
+  project.box.depth = 20
+  tab = open_game(project)
+  expect finding_titles(tab) == ["Mat won't fit in the box"]
+  expect tab.texts(css(".remedies button")) == ["Leave it flat", "Use the Pocket box", "Show"]
+
+  tab.click("Leave it flat")
+  expect summary_of(tab, "Box") == "3.8 mm of 20"
+  go_to(tab, "Request")
+  expect request_status(tab) == ["Every check has passed."]
+}
+
+test "a board that only just fits is worth a look, and blocks nothing" {
+  tab = open_game(with_named_parts([("Map", :board(Board { width: 578, height: 500 }), 1)]))
+  expect finding_titles(tab) == ["Map only just fits"]
+  expect finding_details(tab)
+    == ["There's 1 mm to spare, so it may jam if it's cut slightly large."]
+  go_to(tab, "Request")
+  expect request_status(tab) == ["Nothing blocks this, though 1 check is worth a look."]
+}
+
+test "a token that's too large for the punchboard is offered a larger box" {
+  var project = with_named_parts([("Dials", coin_of(80), 4)])
+  project.box = StockBox.pocket.inside()
+  tab = open_game(project)
+  expect finding_titles(tab) == ["Dials won't fit on a punchboard"]
+  expect finding_details(tab) == [
+    "One piece is 80 × 80 mm. The punchboard is 120 × 90 mm, and margin and bleed take 11 mm from each edge.",
+  ]
+
+  tab.click("Use the Small square box")
+  expect summaries(tab) == ["4 pieces", "1 sheet", "2.8 mm of 45", "Ready"]
+}
+
+test "an unlisted part that no supported player count needs is pointed out, and isn't ordered" {
+  var project = with_named_parts([("Cards", :deck(Deck {}), 54), ("Solo", :deck(Deck {}), 0)])
+  project.parts[1].need.set_exception(1, 18)
+  tab = open_game(project)
+  expect finding_titles(tab) == ["Solo: not used with 2–4 players"]
+  expect finding_details(tab) == ["None will be ordered."]
+  tab.click("Edit Solo")
+  expect order_in_editor(tab) == ["0 ordered", "No player count needs any."]
 }

@@ -1,5 +1,5 @@
 import test_tabs { BrowserTab, css, open_tab, wait }
-import ./readings { stored_game }
+import ./readings { order_in_editor, stored_game }
 import ./steps { enter }
 
 with test_tabs
@@ -11,7 +11,7 @@ test "a new deck is named, sized and counted" {
   tab.click("Tarot")
   enter(tab, "In every game", "10")
   enter(tab, "Plus, for each player", "3")
-  expect tab.texts(css(".order output > *")) == ["25 ordered", "25 needed with 5 players"]
+  expect order_in_editor(tab) == ["25 ordered", "25 needed with 5 players"]
   tab.click("Done")
   expect tab.texts(css(".part-name button")).last() == "Omens"
   expect tab.texts(css(".part-name small")).last() == "70 × 120 mm"
@@ -23,17 +23,16 @@ test "an exception raises the order, until it's cleared" {
   tab.click("Edit Coins")
   expect tab.attribute("3 players", "placeholder") == "46"
   enter(tab, "3 players", "80")
-  expect tab.texts(css(".order output > *")) == ["80 ordered", "80 needed with 3 players"]
+  expect order_in_editor(tab) == ["80 ordered", "80 needed with 3 players"]
   enter(tab, "3 players", "")
-  expect tab.texts(css(".order output > *")) == ["70 ordered", "70 needed with 5 players"]
+  expect order_in_editor(tab) == ["70 ordered", "70 needed with 5 players"]
 }
 
 test "the parts list can add spares, but not cut the order" {
   tab = open_tab("/")
   tab.click("Edit Coins")
   enter(tab, "On your parts list", "75")
-  expect tab.texts(css(".order output > *"))
-    == ["75 ordered", "70 needed with 5 players, and 5 spare"]
+  expect order_in_editor(tab) == ["75 ordered", "70 needed with 5 players, and 5 spare"]
   for listed in ["1", ""] {
     enter(tab, "On your parts list", listed)
     expect tab.is_visible("70 ordered")

@@ -1,13 +1,11 @@
-import test_tabs { BrowserTab, css }
-import ../rules/need { Need }
+import test_tabs { BrowserTab, css, open_tab }
+import ../rules/need { Amount, Need }
 import ../rules/parts { Deck, Part }
-import ../rules/sample { game_with, in_six_colors, workers }
-import ./readings { finding_titles, summaries }
-import ./steps { enter, go_to, open_game }
+import ../rules/sample { coin_of, game_with, in_six_colors, with_named_parts, workers }
+import ./readings { column_of, finding_titles, order_in_editor, summaries }
+import ./steps { enter, finish_request, go_to, open_game }
 
 with test_tabs
-
-fn in_editor(tab: BrowserTab) -> List<Text> { tab.texts(css("dialog output > *")) }
 
 fn in_list(tab: BrowserTab) -> List<Text> { tab.texts(css(".listed > *, .ordered, .colors")) }
 
@@ -16,13 +14,13 @@ test "the list and the editor show the split, and unmarking a part loses none of
   marked: List<Text> = ["31 ordered", "7 of each color, and 3 neutral", "31 needed for 4 colors"]
   expect in_list(tab) == ["Not listed", "31", "7 of each color, and 3 neutral"]
   tab.click("Edit Workers")
-  expect tab.is_checked("In player colors") and in_editor(tab) == marked
+  expect tab.is_checked("In player colors") and order_in_editor(tab) == marked
 
   tab.click("In player colors")
-  expect in_editor(tab) == ["23 ordered", "23 needed with 4 players"]
+  expect order_in_editor(tab) == ["23 ordered", "23 needed with 4 players"]
   expect in_list(tab) == ["Not listed", "23"]
   tab.click("In player colors")
-  expect in_editor(tab) == marked
+  expect order_in_editor(tab) == marked
   tab.press("ctrl+z")
   expect not tab.is_checked("In player colors") and tab.is_visible("23 ordered")
 }
@@ -40,7 +38,7 @@ test "short and spare are measured from a set in every color" {
 
   enter(tab, "On your parts list", "32")
   expect in_list(tab) == ["32", "4 spare", "35", "8 of each color, and 3 neutral"]
-  expect in_editor(tab)
+  expect order_in_editor(tab)
     == ["35 ordered", "8 of each color, and 3 neutral", "31 needed for 4 colors, and 4 spare"]
 }
 
@@ -57,7 +55,7 @@ test "in six colors, a list is measured and rounded up by six" {
 
   enter(tab, "On your parts list", "46")
   expect in_list(tab) == ["46", "6 spare", "51", "8 of each color, and 3 neutral"]
-  expect in_editor(tab)
+  expect order_in_editor(tab)
     == ["51 ordered", "8 of each color, and 3 neutral", "45 needed for 6 colors, and 6 spare"]
 }
 
@@ -101,4 +99,30 @@ test "extra cards that the colors need have no fix" {
   expect summaries(tab)[..2] == ["56 pieces", "2 sheets"]
   expect finding_titles(tab) == ["2 extra cards cost a whole sheet"]
   expect tab.texts(css(".remedies button")) == ["Show"]
+}
+
+test "sorting the table changes neither the game nor the order of the specification" {
+  tab = open_tab("/")
+  tab.click(css("th button", text: "Order"))
+  expect tab.texts(css(".ordered")) == ["1", "5", "18", "24", "45", "55", "70", "70", "92"]
+  expect tab.is_disabled("Undo last change")
+
+  tab.click(css("tbody tr:nth-of-type(1) button"))
+  expect tab.value("Name") == "Harbor board"
+  tab.type("Fold", "sixths")
+  tab.click("Done")
+  finish_request(tab)
+  names = column_of(tab, :components, "Part")
+  expect names.first() == "Voyage cards" and names.last() == "Ships"
+}
+
+test "a long list is shown fifty parts to a page, and the tabs count them all" {
+  lines = List.filled_by(60, i => ("Token {i + 1}", coin_of(20), Amount(4)))
+  (tab, names) = (open_game(with_named_parts(lines)), lines.map(line => line.0))
+  expect tab.texts(css(".part-name button")) == names[..50]
+  expect summaries(tab)[..2] == ["240 pieces", "3 sheets"]
+
+  tab.click("Next page")
+  expect tab.texts(css(".part-name button")) == names[50..]
+  expect summaries(tab)[..2] == ["240 pieces", "3 sheets"]
 }

@@ -1,6 +1,6 @@
 import test_tabs { css, open_tab }
 import time
-import ./readings { finding_titles_in_editor, rows_of }
+import ./readings { finding_titles_in_editor, rows_of, summaries }
 import ./steps { enter, finish_example, finish_request, go_to, open_file }
 
 with test_tabs
@@ -45,6 +45,17 @@ test "work isn't replaced without asking, and Undo brings it back" {
 
   tab.click("Undo last change")
   expect tab.value("Game title") == "Mine"
+}
+
+test "a blank game is replaced by the example without asking, and Undo brings it back" {
+  tab = open_tab("/")
+  for button in ["Start your own game", "New", "The example game"] { tab.click(button) }
+  expect not tab.is_visible("Replace it") and tab.value("Game title") == "Harbor Lights"
+  expect summaries(tab) == ["380 pieces", "9 sheets", "Too small", "1 to fix"]
+
+  tab.click("Undo last change")
+  expect tab.value("Game title") == ""
+  expect summaries(tab) == ["0 pieces", "0 sheets", "0.8 mm of 70", "4 to fix"]
 }
 
 test "a saved file opens in another browser" {

@@ -18,6 +18,14 @@ pub fn finding_titles_in_editor(tab: BrowserTab) -> List<Text> {
   tab.texts(css("dialog .findings strong"))
 }
 
+pub fn finding_details(tab: BrowserTab) -> List<Text> { tab.texts(css(".checks .findings p")) }
+
+// What the Request step says beside its button.
+pub fn request_status(tab: BrowserTab) -> List<Text> { tab.texts(css("footer [role=status]")) }
+
+// The figures under "What to order" in the part editor.
+pub fn order_in_editor(tab: BrowserTab) -> List<Text> { tab.texts(css("dialog output > *")) }
+
 // The JSON that the browser has kept.
 pub fn stored_game(tab: BrowserTab) -> Text? { tab.stored(:local, game_key) }
 

@@ -1,16 +1,14 @@
 import test_tabs { BrowserTab, css, open_tab }
-import ./readings { column_of }
+import ./readings { column_of, request_status }
 import ./steps { enter, finish_example, go_to }
 
 with test_tabs
-
-const status = "footer [role=status]"
 
 test "a board that exceeds the box blocks finishing, to the millimeter" {
   tab = open_tab("/")
   go_to(tab, "Request")
   expect tab.is_disabled("Finish the request")
-  expect tab.texts(css(status)) == ["You can't finish yet. Harbor board won't fit in the box."]
+  expect request_status(tab) == ["You can't finish yet. Harbor board won't fit in the box."]
 
   for (length, is_blocked) in [("419", true), ("420", false)] {
     go_to(tab, "Box")
@@ -24,12 +22,12 @@ test "a request needs a name, an email address and a print run" {
   tab = open_tab("/")
   tab.click("Fold it in six")
   go_to(tab, "Request")
-  expect tab.texts(css(status)) == ["Nothing blocks this, though 3 checks are worth a look."]
+  expect request_status(tab) == ["Nothing blocks this, though 3 checks are worth a look."]
   tab.type("Your name or studio", " ")
   tab.type("Email for quotes", "mara@")
   for run in ["1,000", "2,000", "5,000"] { tab.click(run) }
   expect tab.is_disabled("Finish the request")
-  expect tab.texts(css(status)) == [
+  expect request_status(tab) == [
     "You can't finish yet. Your name is missing. There's no valid email address. No print run is chosen.",
   ]
 }

@@ -3,7 +3,7 @@ import test_tabs { BrowserTab, css, open_tab }
 import ../rules/need
 import ../rules/parts { Board, Deck, Design }
 import ../rules/project { Project }
-import ../rules/sample { coin_of, hex_tile, with_parts }
+import ../rules/sample { coin_of, hex_tile, with_named_parts, with_parts }
 import ./readings { column_of, finding_titles, rows_of }
 import ./steps { enter, finish_request, go_to, open_game }
 
@@ -103,12 +103,10 @@ test "coins cost a punchboard only once the rows' ends are full" {
 
 // A sheet holds 40 of these either way round.
 fn leaders_and_events(events: need.Amount) -> Project {
-  var project = with_parts([
-    (:deck(Deck { width: 65, height: 100 }), 7),
-    (:deck(Deck { width: 100, height: 65 }), events),
+  with_named_parts([
+    ("Leaders", :deck(Deck { width: 65, height: 100 }), 7),
+    ("Events", :deck(Deck { width: 100, height: 65 }), events),
   ])
-  (project.parts[0].name, project.parts[1].name) = ("Leaders", "Events")
-  project
 }
 
 test "a deck that was entered sideways shares one grid with the rest" {
@@ -175,12 +173,10 @@ test "any room that a job is said to have is there, for either of its decks" (se
 }
 
 fn map_and_mats() -> Project {
-  var project = with_parts([
-    (:board(Board { width: 1120, height: 560, fold: :eighths }), 1),
-    (:board(Board { width: 270, height: 140, fold: :flat }), 4),
+  with_named_parts([
+    ("Map", :board(Board { width: 1120, height: 560, fold: :eighths }), 1),
+    ("Mats", :board(Board { width: 270, height: 140, fold: :flat }), 4),
   ])
-  (project.parts[0].name, project.parts[1].name) = ("Map", "Mats")
-  project
 }
 
 test "a board that folds into the box can be priced on the large sheet" {
