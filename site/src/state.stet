@@ -17,7 +17,7 @@ live saved = storage.slot("project", example.harbor_lights(), on.outside_change:
 pub live project = @saved.value
 pub live is_unreadable = @saved.is_unreadable
 pub live jobs = printing.jobs(@project)
-pub live layers = packing.layers(@project, @jobs)
+pub live stack = packing.stack(@project, @jobs)
 
 pub live left_unpacked =
   @project.ordered_parts().filter(part => not packing.is_packed(part, @project))

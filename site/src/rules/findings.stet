@@ -291,9 +291,8 @@ fn check_clearance(part: Part, project: Project) -> Finding? {
 }
 
 fn check_height(project: Project, jobs: [Job]) -> Finding? {
-  height = packing.total_height(packing.layers(project, jobs))
-  excess = height - project.box.depth_microns()
-  if excess <= 0 { return none }
+  stack = packing.stack(project, jobs)
+  :stays_open(excess) = stack.lid else return none
 
   var remedies = box_remedies(project)
   if fixes.enough_depth(project) is some(depth) {
@@ -305,7 +304,7 @@ fn check_height(project: Project, jobs: [Job]) -> Finding? {
     severity: :warning,
     place: :packed_height,
     title: "The lid may not close",
-    detail: "Packed, the game is about {wording.millimeters(height)} high, which is {wording.millimeters(excess)} more than the box holds.",
+    detail: "Packed, the game is about {wording.millimeters(stack.height)} high, which is {wording.millimeters(excess)} more than the box holds.",
     remedies,
   }
 }

@@ -33,8 +33,10 @@ pub type Fit = fits(spare_microns: Int) | too_shallow | too_small
 pub fn fit_in(box: GameBox, project: Project) -> Fit {
   trial = Project { ..project, box }
   if not trial.parts.all(part => packing.is_packed(part, trial)) { return :too_small }
-  spare = box.depth_microns() - packed_height(trial)
-  if spare < 0 { :too_shallow } else { :fits(spare) }
+  match packing.stack(trial, printing.jobs(trial)).lid {
+    :closes(spare) => :fits(spare)
+    :stays_open(_) => :too_shallow
+  }
 }
 
 pub fn smallest_box(project: Project) -> StockBox? {
@@ -46,12 +48,8 @@ pub fn smallest_box(project: Project) -> StockBox? {
 pub fn enough_depth(project: Project) -> BoxDepth? {
   var trial = copy project
   loop {
-    height = packed_height(trial)
-    if height <= trial.box.depth_microns() { return trial.box.depth }
-    trial.box.depth = try BoxDepth.of(height.ceil_div(microns_per_mm))
+    stack = packing.stack(trial, printing.jobs(trial))
+    if stack.lid is :closes(_) { return trial.box.depth }
+    trial.box.depth = try BoxDepth.of(stack.height.ceil_div(microns_per_mm))
   }
-}
-
-fn packed_height(project: Project) -> Int {
-  packing.total_height(packing.layers(project, printing.jobs(project)))
 }

@@ -23,13 +23,27 @@ pub data Block { part_id: Int?, x: Int, y: Int, outline: Outline, lift: Int = 0,
 
 pub data Layer { contents: Contents, label: Text, height: Int, blocks: List<Block> }
 
+// The contents either leave some of the box's depth to spare, or stand above it.
+pub type Lid = closes(spare: Int) | stays_open(excess: Int)
+
+// A game as it stands in its box. The page, the checks, the fixes and the specification all take
+// the height and the lid from this, so they can't disagree.
+pub type Stack { pub readonly layers: List<Layer>, pub readonly height: Int, pub readonly lid: Lid }
+
 // A part is left out if it can't go in the box at all, or if it's tokens that no punchboard holds.
 pub fn is_packed(part: Part, project: Project) -> Bool {
   is_unpunchable = part.design is :tokens(_) and printing.is_oversized(part, project)
   project.box.holds(part.design) and not is_unpunchable
 }
 
-pub fn layers(project: Project, jobs: [Job]) -> List<Layer> {
+pub fn stack(project: Project, jobs: [Job]) -> Stack {
+  layers = layers_of(project, jobs)
+  (height, depth) = (total_height(layers), project.box.depth_microns())
+  lid = if height <= depth { Lid.closes(depth - height) } else { Lid.stays_open(height - depth) }
+  Stack { layers, height, lid }
+}
+
+fn layers_of(project: Project, jobs: [Job]) -> List<Layer> {
   packed = project.ordered_parts().filter(part => is_packed(part, project))
   var found = jobs.filter_map(job => punchboard_layer(job))
   for part in packed {
@@ -43,7 +57,7 @@ pub fn layers(project: Project, jobs: [Job]) -> List<Layer> {
   found.filter(layer => layer.height > 0)
 }
 
-pub fn total_height(stack: [Layer]) -> Int { stack.sum(layer => layer.height) }
+pub fn total_height(layers: [Layer]) -> Int { layers.sum(layer => layer.height) }
 
 // The box's floor is laid out in plain rows, as a sheet from which nothing is trimmed off.
 fn floor_of(box: GameBox) -> Sheet { Sheet { outline: box.floor(), margin: 0, bleed: 0 } }

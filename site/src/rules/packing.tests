@@ -4,16 +4,17 @@ import ./need { Amount, Need }
 import ./parts { Deck, Design, Tokens }
 import ./sample { bits_of, cube_of, drawn_game, folded_example, with_parts }
 
-fn stack_of(project: Project) -> List<Layer> { layers(project, printing.jobs(project)) }
+fn stack_of(project: Project) -> Stack { stack(project, printing.jobs(project)) }
 
 fn heights(lines: [(Design, Amount)], box: GameBox) -> List<Int> {
-  stack_of(Project { ..with_parts(lines), box, rulebook_pages: 0 }).map(layer => layer.height)
+  stack_of(Project { ..with_parts(lines), box, rulebook_pages: 0 }).layers
+    .map(layer => layer.height)
 }
 
 const roomy = GameBox { length: 290, width: 290, depth: 70 }
 
 test "the example's layers, once its board is folded in six" {
-  expect stack_of(folded_example()).map(layer => (layer.label[..], layer.height)) == [
+  expect stack_of(folded_example()).layers.map(layer => (layer.label[..], layer.height)) == [
     ("3 punchboards of 2 mm", 6000),
     ("Harbor board", 6 * 2000),
     ("Player mats", 3 * 1500),
@@ -85,7 +86,7 @@ test "blocks stay inside the box's walls and their layer, and apart" (
     box,
   }
 
-  for layer in stack_of(project) {
+  for layer in stack_of(project).layers {
     for i, block in layer.blocks {
       expect block.x + block.outline.width <= box.length
         and block.y + block.outline.height <= box.width
@@ -112,7 +113,7 @@ test "the decks and boards take no less room than their card and board" (
     solid += Int(boards) * board.width * board.height * board.thickness.microns
   }
 
-  expect total_height(stack_of(project)) * 700 * 700 >= solid
+  expect stack_of(project).height * 700 * 700 >= solid
 }
 
 // A few decks and bags, with whatever else a drawn game has, on a floor that they may crowd.
@@ -185,10 +186,9 @@ test "the usual split is kept, unless the lid only closes with a lower limit" (s
   var project = crowded_game(seed)
   for depth in 10..=80 by 3 {
     project.box.depth = depth
-    stack = stack_of(project)
-    others = total_height(stack.filter(layer => layer.contents != :decks_and_bags))
+    packed = stack_of(project)
+    others = total_height(packed.layers.filter(layer => layer.contents != :decks_and_bags))
     tried = List.filled_by(26, i => others + height_when_split_at(35 - i, project))
-    expect total_height(stack)
-      == (tried.first_where(height => height <= depth * 1000) else tried[0])
+    expect packed.height == (tried.first_where(height => height <= depth * 1000) else tried[0])
   }
 }

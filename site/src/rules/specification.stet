@@ -5,7 +5,7 @@ import unicode
 import ./colors
 import ./finishing { Line, Order }
 import ./need { Players }
-import ./packing
+import ./packing { Lid }
 import ./parts { Part }
 import ./printing { Job }
 import ./project { Project }
@@ -31,13 +31,14 @@ pub fn write(order: Order) -> Specification {
   claim lists_print_runs(result.tables[result.tables.size - 1], order)
   claim gives_players(result.facts, order.project.players)
 
+  stack = packing.stack(order.project, order.jobs)
   Specification {
     title: order.project.title.trim(),
-    facts: facts(order),
+    facts: facts(order, stack.height),
     tables: [components(order.lines), by_color(order), sheets(order.jobs), prices(order)].filter(
       table => not table.rows.is_empty()
     ),
-    notes: notes(order),
+    notes: notes(order.project, stack.lid),
   }
 }
 
@@ -115,11 +116,7 @@ spec fn lists_print_runs(table: Table, order: Order) -> Bool {
   }
 }
 
-fn packed_height(order: Order) -> Int {
-  packing.total_height(packing.layers(order.project, order.jobs))
-}
-
-fn facts(order: Order) -> List<Fact> {
+fn facts(order: Order, packed_height: Int) -> List<Fact> {
   claim gives_players(result, order.project.players)
 
   project = order.project
@@ -128,7 +125,7 @@ fn facts(order: Order) -> List<Fact> {
     Fact { label: "From", value: "{project.designer.trim()}, {unicode.trim(project.email)}" },
     Fact { label: "Plays with", value: wording.player_range(project.players) },
     Fact { label: "Box, inside", value: wording.box_size(project.box) },
-    Fact { label: "Packed height", value: "about {wording.millimeters(packed_height(order))}" },
+    Fact { label: "Packed height", value: "about {wording.millimeters(packed_height)}" },
     Fact { label: "Rulebook", value: if project.rulebook_pages == 0 { "none" } else { rulebook } },
   ]
   if project.finished_on is some(day) { found.insert(1, Fact { label: "Date", value: "{day}" }) }
@@ -219,13 +216,11 @@ fn price_row(copies: Int, sheets_per_game: Int) -> List<Text> {
   ["{copies}", "{copies * sheets_per_game}", "", "", ""]
 }
 
-fn notes(order: Order) -> List<Text> {
-  project = order.project
+fn notes(project: Project, lid: Lid) -> List<Text> {
   var found: List<Text> = [
     "Sizes are after trimming. The sample sheets allow {project.bleed} mm of bleed round each piece, and a margin of {project.margin} mm.",
   ]
-  excess = packed_height(order) - project.box.depth_microns()
-  if excess > 0 {
+  if lid is :stays_open(excess) {
     found.push(
       "The contents may stand {wording.millimeters(excess)} above the box. Please advise on its depth."
     )

@@ -1,6 +1,6 @@
 // Draws the box from one corner, with its layers lifted out above it. The units are millimeters.
 import ../rules/game_box { GameBox }
-import ../rules/packing { Block, Layer }
+import ../rules/packing { Block, Stack }
 import ../rules/parts { microns_per_mm }
 import ./piece
 
@@ -53,7 +53,8 @@ fn in_drawing_order(blocks: [Block]) -> List<Block> {
   blocks[..min(blocks.size, most_blocks)].sorted_by(block => (block.lift, -block.y, -block.x))
 }
 
-pub view ExplodedBox(box: GameBox, layers: [Layer]) {
+pub view ExplodedBox(box: GameBox, stack: Stack) {
+  layers = stack.layers
   tray = Solid {
     x: 0.0,
     y: 0.0,
@@ -65,7 +66,7 @@ pub view ExplodedBox(box: GameBox, layers: [Layer]) {
 
   span = tray.length + tray.width
   gap = span * 0.5 / F64(max(layers.size, 5))
-  height = tray.height + to_mm(packing.total_height(layers)) + gap * F64(layers.size) + span * down
+  height = tray.height + to_mm(stack.height) + gap * F64(layers.size) + span * down
 
   <svg
     class="exploded"

@@ -1,15 +1,14 @@
 // The estimate of the packed height, with the layers that it's the sum of.
 import ../rules/game_box { GameBox }
-import ../rules/packing { Layer }
+import ../rules/packing { Stack }
 import ../rules/wording { millimeters }
 import ../state
 import ./exploded_box { ExplodedBox, most_blocks, to_mm }
 import ./piece
 
 pub view PackedHeight() {
-  (box, layers) = (state.project.box, state.layers)
-  height = packing.total_height(layers)
-  spare = box.depth_microns() - height
+  (box, stack) = (state.project.box, state.stack)
+  is_over = stack.lid is :stays_open(_)
   left_out = state.left_unpacked
 
   <section id="packed_height" class="panel" tabindex="-1">
@@ -23,17 +22,17 @@ pub view PackedHeight() {
       </p>
     }
     <div class="packed">
-      <div class="mat"><ExplodedBox box={box} layers={layers}/></div>
+      <div class="mat"><ExplodedBox box={box} stack={stack}/></div>
       <div class="figures">
-        <p class="total" class.over={spare < 0}>
-          <strong>{millimeters(height)}</strong>
+        <p class="total" class.over={is_over}>
+          <strong>{millimeters(stack.height)}</strong>
           <span>
-            if spare < 0 { "is too high for" } else { "fits in" } " a box {box.depth} mm deep"
+            if is_over { "is too high for" } else { "fits in" } " a box {box.depth} mm deep"
           </span>
         </p>
-        <SideView box={box} layers={layers}/>
+        <SideView box={box} stack={stack}/>
         <ol class="layers">
-          for i, layer in layers.reversed() key i {
+          for i, layer in stack.layers.reversed() key i {
             <li data-contents={layer.contents.name}>
               <i data-tone={layer.blocks[0].part_id.map(id => piece.tone(id))}></i>
               <span>{layer.label}</span>
@@ -47,8 +46,8 @@ pub view PackedHeight() {
 }
 
 // The packed box, to scale, as if its side had been cut away. Up is negative here.
-view SideView(box: GameBox, layers: [Layer]) {
-  top = max(F64(box.depth), to_mm(packing.total_height(layers)))
+view SideView(box: GameBox, stack: Stack) {
+  top = max(F64(box.depth), to_mm(stack.height))
 
   <svg
     class="side-view"
@@ -56,8 +55,8 @@ view SideView(box: GameBox, layers: [Layer]) {
     role="img"
     aria-label="The packed box, from the side"
   >
-    for i, layer in layers key i {
-      base = packing.total_height(layers[..i])
+    for i, layer in stack.layers key i {
+      base = packing.total_height(stack.layers[..i])
       <g data-contents={layer.contents.name}>
         for j, block in layer.blocks[..min(layer.blocks.size, most_blocks)].reversed() key j {
           <rect

@@ -41,7 +41,7 @@ pub view SpecificationSheet(order: Order) {
           }
         </dl>
       </div>
-      <ExplodedBox box={order.project.box} layers={packing.layers(order.project, order.jobs)}/>
+      <ExplodedBox box={order.project.box} stack={packing.stack(order.project, order.jobs)}/>
     </div>
     for table in @document.tables key table.title { <TableSection content={table}/> }
     <section>

@@ -2,7 +2,6 @@
 import icons { Icon }
 import widgets/tabs
 import ../rules/findings { Step }
-import ../rules/packing
 import ../rules/wording { counted }
 import ../state
 
@@ -36,7 +35,7 @@ fn summary(step: Step) -> Text {
       counted(state.project.parts.sum(part => Int(part.ordered(state.project.lineup()))), "piece")
     :sheets => counted(state.jobs.sum(job => job.layout.sheet_count), "sheet")
     :box if not state.left_unpacked.is_empty() => "Too small"
-    :box => "{wording.millimeters(packing.total_height(state.layers))} of {state.project.box.depth}"
+    :box => "{wording.millimeters(state.stack.height)} of {state.project.box.depth}"
     :request => {
       blockers = state.findings.count(finding => finding.severity == :blocker)
       if blockers > 0 { return "{blockers} to fix" }
