@@ -1,19 +1,19 @@
 // Estimates how high a game stands in its box, as layers from the bottom up. Boards and punchboards
 // lie flat, decks and bags stand side by side on them, and the rulebook goes on top.
+// Heights are in microns, unless a name says mm, and lengths along the floor are in millimeters.
 import ./game_box { GameBox }
 import ./layout { Batch, Outline, Sheet }
 import ./parts { Bits, Board, Part, microns_per_mm }
 import ./printing { Job }
 import ./project { Project }
 
-// A higher deck or bag is split into several. These heights, like all those here, are in microns.
-const highest_deck = 35_000
-const highest_bag = 25_000
-const rulebook_leaf = 120
+// A deck or a bag that's higher than its limit is divided into several.
+const deck_limit_mm = 35
+const bag_limit_mm = 25
+const lowest_limit_mm = 10
 
-// In millimeters.
-const lowest_limit = 10
 const bag_side = 80
+const rulebook_leaf_height = 120
 const rulebook_play = 10
 
 pub type Contents = board | punchboards | decks_and_bags | rulebook
@@ -52,7 +52,7 @@ fn layers_of(project: Project, jobs: [Job]) -> List<Layer> {
 
   rulebook = rulebook_layer(project)
   room = project.box.depth_microns() - total_height(found) - rulebook.height
-  found.push(split_to_fit(packed, project, room))
+  found.push(divide_to_fit(packed, project, room))
   found.push(rulebook)
   found.filter(layer => layer.height > 0)
 }
@@ -95,15 +95,15 @@ fn board_layer(part: Part, board: Board, project: Project) -> Layer {
   Layer { contents: :board, label: part.title(), height: blocks[0].height, blocks }
 }
 
-// Decks and bags are split further if that gets them into the room that the other layers leave.
+// Decks and bags are divided further if that gets them into the room that the other layers leave.
 // A box tries every limit that a shallower one does, and so closes whenever that would.
-fn split_to_fit(packed: [Part], project: Project, room: Int) -> Layer {
-  usual_limit = min(highest_deck, project.box.depth_microns())
-  usual = deck_and_bag_layer(split(packed, project, usual_limit), project.box)
+fn divide_to_fit(packed: [Part], project: Project, room: Int) -> Layer {
+  usual_limit_mm = min(deck_limit_mm, project.box.depth)
+  usual = deck_and_bag_layer(divide(packed, project, usual_limit_mm), project.box)
   if usual.height <= room { return usual }
 
-  for limit in reverse lowest_limit..usual_limit / microns_per_mm {
-    all_bundles = split(packed, project, limit * microns_per_mm)
+  for limit_mm in reverse lowest_limit_mm..usual_limit_mm {
+    all_bundles = divide(packed, project, limit_mm)
 
     // A large order is slow to lay out, and there's no need if its volume alone is too much.
     if all_bundles.sum(bundles => bundles.volume()) > room * project.box.floor().area() { continue }
@@ -119,31 +119,31 @@ data Bundles { batch: Batch, height: Int }
 
 fn Bundles.volume(self) -> Int { @batch.count * @batch.outline.area() * @height }
 
-fn split(packed: [Part], project: Project, limit: Int) -> List<Bundles> {
-  packed.filter_map(part => bundles_of(part, project, limit))
+fn divide(packed: [Part], project: Project, limit_mm: Int) -> List<Bundles> {
+  packed.filter_map(part => bundles_of(part, project, limit_mm))
 }
 
-fn bundles_of(part: Part, project: Project, limit: Int) -> Bundles? {
+fn bundles_of(part: Part, project: Project, limit_mm: Int) -> Bundles? {
   count = part.ordered(project.lineup())
   match part.design {
     :deck(deck) => {
-      decks = count.ceil_div(limit / deck.stock.microns)
+      decks = count.ceil_div(limit_mm * microns_per_mm / deck.stock.microns)
       Bundles {
         batch: Batch { part_id: part.id, outline: part.design.outline(), count: decks },
         height: count.ceil_div(decks) * deck.stock.microns,
       }
     }
-    :bits(bits) => bags_of(part.id, bits, count, project.box, limit)
+    :bits(bits) => bags_of(part.id, bits, count, project.box, limit_mm)
     :tokens(_) | :board(_) => none
   }
 }
 
 // Loose bits are taken to need their three sides multiplied, and a quarter more for the gaps.
-fn bags_of(part_id: Int, bits: Bits, count: Int, box: GameBox, limit: Int) -> Bundles {
+fn bags_of(part_id: Int, bits: Bits, count: Int, box: GameBox, limit_mm: Int) -> Bundles {
   outline = Outline { width: min(bag_side, box.length), height: min(bag_side, box.width) }
   volume = bits.length * bits.width * bits.thickness
   heaped = (count * volume * microns_per_mm * 5).ceil_div(4 * outline.area())
-  bags = min(count, heaped.ceil_div(min(highest_bag, limit)))
+  bags = min(count, heaped.ceil_div(min(bag_limit_mm, limit_mm) * microns_per_mm))
   Bundles {
     batch: Batch { part_id, outline, count: bags },
     height: max(heaped.ceil_div(bags), bits.shortest_side() * microns_per_mm),
@@ -171,7 +171,7 @@ pub fn rulebook_outline(box: GameBox) -> Outline {
 }
 
 fn rulebook_layer(project: Project) -> Layer {
-  height = project.rulebook_pages.ceil_div(2) * rulebook_leaf
+  height = project.rulebook_pages.ceil_div(2) * rulebook_leaf_height
   blocks: List<Block> = [centered_pile(rulebook_outline(project.box), rulebook_play, height)]
   Layer { contents: :rulebook, label: "Rulebook", height, blocks }
 }

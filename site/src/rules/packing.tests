@@ -23,7 +23,7 @@ test "the example's layers, once its board is folded in six" {
   ]
 }
 
-test "a large deck is split, and the halves stand side by side if they can" {
+test "a large deck is divided, and the halves stand side by side if they can" {
   expect heights([(:deck(Deck {}), 112)], roomy) == [112 * 310]
   expect heights([(:deck(Deck {}), 113)], roomy) == [57 * 310]
   expect heights([(:deck(Deck {}), 120)], GameBox { length: 95, width: 70, depth: 70 })
@@ -148,7 +148,7 @@ test "a lid that closes also closes on every deeper box" (seed: u64) {
   }
 }
 
-// A slow model of how high the decks and bags stand, when all are split at this many millimeters.
+// A slow model of how high the decks and bags stand, when all are divided at this many millimeters.
 fn height_when_split_at(limit: Int, project: Project) -> Int {
   var batches = List<Batch>(), height_of = Map<Int, Int>()
   for part in project.ordered_parts().filter(part => is_packed(part, project)) {
@@ -182,7 +182,7 @@ fn height_when_split_at(limit: Int, project: Project) -> Int {
     .sum()
 }
 
-test "the usual split is kept, unless the lid only closes with a lower limit" (seed: u64) {
+test "the usual limit is kept, unless the lid only closes with a lower one" (seed: u64) {
   var project = crowded_game(seed)
   for depth in 10..=80 by 3 {
     project.box.depth = depth

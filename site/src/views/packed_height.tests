@@ -53,7 +53,7 @@ fn lid_of(project: Project) -> (Text, Bool, Bool) {
   (height, is_warned, tab.has_text(css("article"), "above the box"))
 }
 
-test "a deck is split as far as it takes to close the lid" {
+test "a deck is divided as far as it takes to close the lid" {
   (length, width, depth, height, is_over) = each(
     (190, 130, 20, "18.1 mm", false),
     (190, 130, 35, "18.1 mm", false),
@@ -64,7 +64,7 @@ test "a deck is split as far as it takes to close the lid" {
   expect lid_of(project) == (height, is_over, is_over)
 }
 
-test "the drawing has the split that closes the lid" {
+test "the drawing shows a deck as it was divided to close the lid" {
   project = with_parts([(:deck(Deck {}), 112)])
   tab = open_game(Project { ..project, box: GameBox { length: 190, width: 130, depth: 35 } })
   go_to(tab, "Box")
@@ -72,7 +72,7 @@ test "the drawing has the split that closes the lid" {
   expect tab.count(css(".side-view [data-contents=decks_and_bags] rect[height='17.36']")) == 2
 }
 
-test "the example's decks and bags are split too, unless no split closes the lid" {
+test "the example's decks and bags are divided further only if that closes the lid" {
   (depth, height, is_over) =
     each((70, "52 mm", false), (50, "45.2 mm", false), (45, "37.8 mm", false), (30, "52 mm", true))
   var project = folded_example()
