@@ -6,8 +6,9 @@ import ./fixes { Fix }
 import ./packing
 import ./parts { Fold, Part }
 import ./printing { Job }
-import ./project { Project }
+import ./project { Listing, Project }
 import ./sets
+import ./spare_cuts
 import ./spill
 import ./wording { counted }
 
@@ -235,7 +236,7 @@ fn check_list(part: Part, project: Project) -> Finding? {
     remedies: [
       Remedy {
         label: "List {needed.with_commas()}",
-        fix: :relist([spill.Cut { part_id: part.id, listed: needed }]),
+        fix: :relist([Listing { part_id: part.id, listed: needed }]),
       },
     ],
   }
@@ -251,10 +252,10 @@ spec fn runs_out(part: Part, project: Project) -> Bool {
 }
 
 spec fn offers_enough(finding: Finding, part: Part, project: Project) -> Bool {
-  enough = spill.Cut { part_id: part.id, listed: part.needed(project.lineup()) }
+  enough = Listing { part_id: part.id, listed: part.needed(project.lineup()) }
   finding.severity == :warning
     and finding.part_ids == [part.id]
-    and any remedy in finding.remedies { remedy.fix is :relist(cuts) and cuts == [enough] }
+    and any remedy in finding.remedies { remedy.fix is :relist(listings) and listings == [enough] }
 }
 
 fn unused(part: Part, project: Project) -> Finding {
@@ -317,7 +318,7 @@ fn check_spill(job: Job, project: Project) -> Finding? {
   if extra == 0 { return none }
 
   (piece, sheet) = (wording.piece_noun(job.stock), wording.sheet_noun(job.stock))
-  cuts = spill.cuts_that_save_a_sheet(job, project)
+  cuts = spare_cuts.cuts_that_save_a_sheet(job, project)
   rest = "{wording.job_title(job.stock)}: the other {(job.layout.spots.size - extra).with_commas()} would take {counted(job.layout.sheet_count - 1, sheet)}."
   advice = if cuts is none {
     "Trim the rules, or put the empty space to use."
@@ -355,7 +356,7 @@ spec fn tells_of_spill(note: Finding, job: Job) -> Bool {
     )
 }
 
-fn drop_spares(cuts: [spill.Cut], project: Project) -> Remedy {
+fn drop_spares(cuts: [Listing], project: Project) -> Remedy {
   changes = cuts.map(
     cut => "{cut.listed.with_commas()} {project.part(cut.part_id)?.title() else panic("a cut is for a part")}"
   )

@@ -3,11 +3,10 @@ import ./game_box { BoxDepth, GameBox, StockBox }
 import ./packing
 import ./parts { Board, Fold, microns_per_mm }
 import ./printing
-import ./project { Project }
-import ./spill { Cut }
+import ./project { Listing, Project }
 
 pub type Fix =
-  | relist(List<Cut>)
+  | relist(List<Listing>)
   | refold(part_id: Int, fold: Fold)
   | remove(part_id: Int)
   | use_box(StockBox)
@@ -16,7 +15,7 @@ pub type Fix =
 
 pub fn Fix.apply(self, edit project: Project) {
   match self {
-    :relist(cuts) => spill.apply_cuts(edit project, cuts)
+    :relist(listings) => project.relist(listings)
     :refold(id, fold) => project.change_part(id, part => {
       if part.design is :board(board) { part.design = :board(Board { ..board, fold }) }
     })

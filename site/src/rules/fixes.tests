@@ -19,7 +19,7 @@ test "a box can be too shallow, or too small for a punchboard with a token on it
 
 test "a fix for a part that has gone changes nothing" {
   var project = example.harbor_lights()
-  for fix in [Fix.refold(99, :flat), :remove(99), :relist([Cut { part_id: 99, listed: 1 }])] {
+  for fix in [Fix.refold(99, :flat), :remove(99), :relist([Listing { part_id: 99, listed: 1 }])] {
     fix.apply(edit project)
   }
 

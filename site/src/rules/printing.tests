@@ -4,7 +4,7 @@ import ./game_box
 import ./need { Amount }
 import ./parts { Board, Tokens }
 import ./project { CardSheet }
-import ./sample { coin_of, hex_tile, with_parts }
+import ./sample { coin_of, hex_tile, poker, with_parts }
 import ./spill
 
 fn sheet_counts(project: Project) -> List<Int> { jobs(project).map(job => job.layout.sheet_count) }
@@ -16,7 +16,6 @@ test "the example takes five jobs" {
 }
 
 test "decks share sheets only if their size and stock are the same" {
-  poker = Design.deck(Deck {})
   expect sheet_counts(with_parts([(poker, 30), (:deck(Deck { width: 88, height: 63 }), 24)])) == [1]
   expect sheet_counts(with_parts([(poker, 30), (poker, 25)])) == [2]
   expect sheet_counts(with_parts([(poker, 30), (:deck(Deck { stock: :black_core }), 1)])) == [1, 1]

@@ -5,7 +5,7 @@ import ./bounds
 import ./colors { ColorCount, ColorNames }
 import ./game_box { GameBox, StockBox }
 import ./layout { Outline }
-import ./need { Players }
+import ./need { Players, Quantity }
 import ./parts { Part }
 import ./sets { Lineup }
 
@@ -66,6 +66,15 @@ pub fn Project.part(self, id: Int) -> Part? { @parts.first_where(part => part.id
 pub fn Project.change_part(edit self, id: Int, change: fn(edit Part)) {
   position = @parts.find_where(part => part.id == id) else return
   change(edit @parts[position])
+}
+
+// A new number for one line of the parts list, which may be higher or lower than the old.
+pub data Listing { part_id: Int, listed: Quantity }
+
+pub fn Project.relist(edit self, listings: [Listing]) {
+  for listing in listings {
+    @change_part(listing.part_id, part => part.listed = listing.listed)
+  }
 }
 
 pub fn Project.unused_id(self) -> Int {

@@ -8,6 +8,8 @@ import ./parts {
 }
 import ./project { BoardSheet, CardSheet, PrintRun, Project }
 
+pub const poker = Design.deck(Deck {})
+
 // In the usual box, a punchboard holds four rows of four, and has 37 mm left at the end of each.
 pub const hex_tile = Design.tokens(Tokens { shape: :hexagon, width: 52 })
 
