@@ -1,6 +1,6 @@
 // The game's box, and what can lie flat in it.
 import ./bounds
-import ./layout { Outline }
+import ./outline { Outline }
 import ./parts { Bits, Board, Design, Fold, microns_per_mm }
 
 pub type BoxSide = Int where bounds.box_side.least <= it <= bounds.box_side.most

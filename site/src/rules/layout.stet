@@ -1,10 +1,8 @@
 // Lays pieces out in rows on sheets. Every length is in millimeters.
+import ./outline { Outline, is_same_size }
 import ./spaces { Space, Waiting }
 
 part proofs/layout
-
-// The outline of something flat.
-pub data Outline { width: Int, height: Int } where 1 <= width <= 2000 and 1 <= height <= 2000
 
 pub type Allowance = Int where 0 <= it <= 100
 
@@ -39,10 +37,6 @@ pub type Layout {
   claim every number in 0..@sheet_count {
     any spot in @spots { spot.sheet == number }
   }
-
-pub spec fn is_same_size(a: Outline, b: Outline) -> Bool {
-  (a.width == b.width and a.height == b.height) or (a.width == b.height and a.height == b.width)
-}
 
 spec fn is_inside_margins(spot: Spot, sheet: Sheet) -> Bool {
   spot.x - sheet.bleed >= sheet.margin
@@ -109,10 +103,6 @@ spec fn is_grid_of(piece: Outline, placed: Layout) -> Bool {
   (every spot in placed.spots { spot.outline == outline })
     and takes_fewest_sheets(placed, grid_size(outline.width, outline.height, placed.sheet))
 }
-
-pub fn Outline.turned(self) -> Outline { Outline { width: @height, height: @width } }
-
-pub fn Outline.area(self) -> Int { @width * @height }
 
 // Whether there's room for one such piece, either way round.
 pub fn Sheet.holds(self, piece: Outline) -> Bool {

@@ -1,8 +1,9 @@
 // A slow, plain version of the README's rules, for tests to compare with. It works out nothing by
 // the real code, so that a slip there can't change it too.
 import unicode
-import ./layout { Batch, Outline, Sheet }
+import ./layout { Batch, Sheet }
 import ./need { PlayerCount }
+import ./outline { Outline }
 import ./parts { Design, Part }
 import ./project { Project }
 

@@ -2,7 +2,8 @@
 // lie flat, decks and bags stand side by side on them, and the rulebook goes on top.
 // Heights are in microns, unless a name says mm, and lengths along the floor are in millimeters.
 import ./game_box { GameBox }
-import ./layout { Batch, Outline, Sheet }
+import ./layout { Batch, Sheet }
+import ./outline { Outline }
 import ./parts { Bits, Board, Part, microns_per_mm }
 import ./printing { Job }
 import ./project { Project }

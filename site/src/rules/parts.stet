@@ -2,8 +2,8 @@
 // thicknesses in microns.
 import json { Json }
 import ./bounds
-import ./layout { Outline }
 import ./need { Need, Quantity }
+import ./outline { Outline }
 import ./sets { Lineup, Split }
 
 pub const microns_per_mm = 1000

@@ -1,5 +1,6 @@
 // Sorts a game's printed parts into print jobs, and lays each job out.
-import ./layout { Batch, Layout, Outline, Sheet }
+import ./layout { Batch, Layout, Sheet }
+import ./outline { Outline, is_same_size }
 import ./parts { Deck, Design, Part, Thickness }
 import ./project { Project }
 
@@ -80,7 +81,7 @@ pub fn is_printed_on(stock: Stock, part: Part, project: Project) -> Bool {
 
 // A deck is handed to the layout upright, however it was entered, so a job's cards all turn alike.
 pub fn printed_outline(design: Design) -> Outline {
-  claim layout.is_same_size(result, design.outline())
+  claim is_same_size(result, design.outline())
 
   outline = design.outline()
   if design is :deck(_) and outline.width > outline.height { outline.turned() } else { outline }

@@ -4,8 +4,8 @@ import time
 import ./bounds
 import ./colors { ColorCount, ColorNames }
 import ./game_box { GameBox, StockBox }
-import ./layout { Outline }
 import ./need { Players, Quantity }
+import ./outline { Outline }
 import ./parts { Part }
 import ./sets { Lineup }
 

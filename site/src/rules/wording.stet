@@ -1,8 +1,8 @@
 // How sizes, parts and jobs are put into words, on the page and in the specification alike.
 import unicode
 import ./game_box { GameBox }
-import ./layout { Outline }
 import ./need { Need, PlayerCount, Players }
+import ./outline { Outline }
 import ./parts { CardSize, Deck, Design }
 import ./printing { Job, Stock }
 import ./sets { Split }

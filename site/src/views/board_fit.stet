@@ -1,6 +1,6 @@
 // Draws each board open, and then folded over the floor of the box, to one scale.
 import ../rules/game_box { GameBox }
-import ../rules/layout { Outline }
+import ../rules/outline { Outline }
 import ../rules/parts { Board, Part }
 import ../rules/wording
 import ../state

@@ -1,5 +1,5 @@
 // Draws a part's pieces, in its own color and shape.
-import ../rules/layout { Outline }
+import ../rules/outline { Outline }
 import ../rules/parts { Design, Part }
 
 const tone_count = 10

@@ -1,5 +1,5 @@
 // One printing sheet, drawn to scale. The drawing's units are millimeters.
-import ../rules/layout { Outline }
+import ../rules/outline { Outline }
 import ../rules/parts { Part }
 import ../rules/printing { Job }
 import ./piece { Piece }
