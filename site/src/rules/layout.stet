@@ -1,8 +1,9 @@
-// Lays pieces out in rows on sheets. Every length is in millimeters.
+// Pieces that are laid out in rows on sheets, and what holds of every such layout. Each of the two
+// ways to make one has a file in layout/. Every length is in millimeters.
 import ./outline { Outline, is_same_size }
-import ./spaces { Space, Waiting }
 
-part proofs/layout
+part layout/filled_rows, layout/plain_rows
+part proofs/layout, proofs/filled_rows, proofs/plain_rows
 
 pub type Allowance = Int where 0 <= it <= 100
 
@@ -51,57 +52,6 @@ spec fn are_apart(a: Spot, b: Spot, bleed: Int) -> Bool {
     or b.x + b.outline.width + bleed <= a.x - bleed
     or a.y + a.outline.height + bleed <= b.y - bleed
     or b.y + b.outline.height + bleed <= a.y - bleed
-}
-
-// No piece has gone past an empty space that holds it, on an earlier sheet or higher up its own.
-pub spec fn skips_no_space(spots: [Spot], sheet: Sheet) -> Bool {
-  every spot in spots {
-    every place: Spot {
-      if place.outline == spot.outline and is_vacant(place, spots, sheet) {
-        place.sheet > spot.sheet or (place.sheet == spot.sheet and place.y >= spot.y)
-      }
-    }
-  }
-}
-
-// Whether one more piece could go here, either beginning a row at the margin or carrying one on.
-spec fn is_vacant(place: Spot, spots: [Spot], sheet: Sheet) -> Bool {
-  is_inside_margins(place, sheet)
-    and (every spot in spots { are_apart(spot, place, sheet.bleed) })
-    and (place.x - sheet.bleed == sheet.margin
-      or (any spot in spots { is_next_in_row(place, spot, sheet.bleed) }))
-}
-
-// The place is just to the right of the spot, and reaches neither above nor below it.
-spec fn is_next_in_row(place: Spot, spot: Spot, bleed: Int) -> Bool {
-  place.sheet == spot.sheet
-    and place.x - bleed == spot.x + spot.outline.width + bleed
-    and place.y >= spot.y
-    and place.y + place.outline.height <= spot.y + spot.outline.height
-}
-
-// How many pieces that lie this way fill a sheet, with their bleed and inside the margin.
-pub spec fn grid_size(width: Int, height: Int, sheet: Sheet) -> Int {
-  require width > 0 and height > 0
-
-  ((sheet.outline.width - 2 * sheet.margin) / (width + 2 * sheet.bleed))
-    * ((sheet.outline.height - 2 * sheet.margin) / (height + 2 * sheet.bleed))
-}
-
-// The sheets are enough for the pieces, at so many each, and one fewer wouldn't be.
-pub spec fn takes_fewest_sheets(placed: Layout, per_sheet: Int) -> Bool {
-  (placed.sheet_count - 1) * per_sheet < placed.spots.size <= placed.sheet_count * per_sheet
-}
-
-spec fn are_alike(batches: [Batch]) -> Bool {
-  batches.size > 0 and every batch in batches { batch.outline == batches[0].outline }
-}
-
-// The pieces all lie the better way round, and fill each sheet before the next.
-spec fn is_grid_of(piece: Outline, placed: Layout) -> Bool {
-  outline = placed.sheet.best_way_round(piece)
-  (every spot in placed.spots { spot.outline == outline })
-    and takes_fewest_sheets(placed, grid_size(outline.width, outline.height, placed.sheet))
 }
 
 // Whether there's room for one such piece, either way round.
@@ -160,149 +110,6 @@ pub fn Sheet.best_way_round(self, piece: Outline) -> Outline {
 // In this order, each row wastes little of its height.
 fn tallest_first(batches: [Batch], sheet: Sheet) -> List<Batch> {
   batches.sorted_by(batch => -sheet.best_way_round(batch.outline).height)
-}
-
-// Each piece takes the first empty space that holds it, and the tallest go first.
-pub fn lay_out(batches: [Batch], sheet: Sheet) -> Layout {
-  require batches.all(batch => sheet.holds(batch.outline))
-  claim result.sheet == sheet and is_permutation(result.batches, batches)
-  claim skips_no_space(result.spots, sheet)
-  claim if are_alike(batches) { is_grid_of(batches[0].outline, result) }
-
-  fill_spaces(tallest_first(batches, sheet), sheet)
-}
-
-// Gives each space in turn to the first waiting piece that it holds. That comes to the same as
-// giving each piece its first space, and no space is looked at twice.
-fn fill_spaces(batches: [Batch], sheet: Sheet) -> Layout {
-  require batches.all(batch => sheet.holds(batch.outline))
-  claim result.sheet == sheet and result.batches == batches
-  claim skips_no_space(result.spots, sheet)
-  claim if are_alike(batches) { is_grid_of(batches[0].outline, result) }
-
-  var waiting =
-    Waiting(batches.map(batch => Batch { ..batch, outline: sheet.best_way_round(batch.outline) }))
-  var spots = List<Spot>(), sheet_count: Size = 0
-
-  // What's left of the latest sheet, from the bottom up.
-  var open = List<Space>()
-  while not waiting.is_empty() {
-    invariant is_shared_out(batches, spots, waiting.batches, sheet)
-    invariant are_sound(spots, batches, sheet_count, sheet)
-    invariant are_empty(open, spots, sheet_count, sheet)
-    invariant are_passed_over(open, waiting.batches, sheet)
-    invariant has_every_vacancy(open, spots, waiting.batches, sheet_count, sheet)
-    invariant skips_no_space(spots, sheet)
-    invariant if are_alike(batches) {
-      is_grid_so_far(
-        sheet.best_way_round(batches[0].outline),
-        spots,
-        waiting.batches,
-        open,
-        sheet_count,
-        sheet,
-      )
-    }
-
-    space = open.pop() else Space.whole(sheet_count, sheet)
-    sheet_count = space.sheet + 1
-    batch = waiting.first_for(space, sheet) else continue
-    outline = waiting.batches[batch].outline
-    (x, y) = (space.left + sheet.bleed, space.top + sheet.bleed)
-    (right, bottom) = (x + outline.width + sheet.bleed, y + outline.height + sheet.bleed)
-    spots.push(Spot { batch, sheet: space.sheet, x, y, outline })
-    waiting.remove_one(batch)
-
-    // The end of the piece's row is filled before any space under it.
-    under = Space { ..space, top: bottom, first_batch: batch }
-    end = Space { ..space, left: right, bottom, first_batch: batch }
-    proof takes_room_of_one(space, outline, sheet, under, end)
-    if bottom < space.bottom { open.push(under) }
-    open.push(end)
-  }
-
-  proof spots_add_up(spots, batches, batches.size)
-  Layout { sheet, batches, spots, sheet_count }
-}
-
-// Where the next piece's bleed may begin, and how far down the current row reaches.
-data Cursor { sheet: Size, x: Int, y: Int, row_bottom: Int }
-
-fn Cursor.at_top(number: Size, sheet: Sheet) -> Cursor {
-  Cursor { sheet: number, x: sheet.margin, y: sheet.margin, row_bottom: sheet.margin }
-}
-
-// Goes on along the row if there's room, or else starts a new row, or else a new sheet.
-fn Cursor.place(edit self, batch: Size, outline: Outline, sheet: Sheet) -> Spot {
-  (width, height) = (outline.width + 2 * sheet.bleed, outline.height + 2 * sheet.bleed)
-  if @x + width > sheet.outline.width - sheet.margin { (@x, @y) = (sheet.margin, @row_bottom) }
-  if @y + height > sheet.outline.height - sheet.margin { self = Cursor.at_top(@sheet + 1, sheet) }
-
-  spot = Spot { batch, sheet: @sheet, x: @x + sheet.bleed, y: @y + sheet.bleed, outline }
-  @x += width
-  @row_bottom = max(@row_bottom, @y + height)
-  spot
-}
-
-// The same rows, but it never goes back to a space that it has passed. This is how things stand in
-// the box.
-pub fn lay_out_plainly(batches: [Batch], sheet: Sheet) -> Layout {
-  require batches.all(batch => sheet.holds(batch.outline))
-  claim result.sheet == sheet and is_permutation(result.batches, batches)
-
-  lay_out_in_order(tallest_first(batches, sheet), sheet)
-}
-
-fn lay_out_in_order(batches: [Batch], sheet: Sheet) -> Layout {
-  require batches.all(batch => sheet.holds(batch.outline))
-  claim result.sheet == sheet and result.batches == batches
-
-  var spots = List<Spot>(), cursor = Cursor.at_top(0, sheet)
-  for index, batch in batches {
-    outline = sheet.best_way_round(batch.outline)
-    for placed in 0..batch.count {
-      invariant is_sound_so_far(spots, cursor, batches, sheet)
-      invariant every i, other in batches {
-        spots.count(spot => spot.batch == i)
-          == (if i < index { other.count } else if i == index { placed } else { 0 })
-      }
-
-      spots.push(cursor.place(index, outline, sheet))
-    }
-  }
-
-  proof spots_add_up(spots, batches, batches.size)
-  Layout { sheet, batches, spots, sheet_count: if spots.is_empty() { 0 } else { cursor.sheet + 1 } }
-}
-
-// A piece is behind the cursor if it's on an earlier sheet, in an earlier row or earlier in this
-// row.
-spec fn is_behind(spot: Spot, cursor: Cursor, bleed: Int) -> Bool {
-  (right, bottom) = (spot.x + spot.outline.width + bleed, spot.y + spot.outline.height + bleed)
-  spot.sheet < cursor.sheet
-    or (spot.sheet == cursor.sheet
-      and (bottom <= cursor.y or (right <= cursor.x and bottom <= cursor.row_bottom)))
-}
-
-spec fn is_sound_so_far(spots: [Spot], cursor: Cursor, batches: [Batch], sheet: Sheet) -> Bool {
-  cursor.x >= sheet.margin
-    and cursor.row_bottom >= cursor.y >= sheet.margin
-    and (if spots.is_empty() {
-      cursor == Cursor.at_top(0, sheet)
-    } else {
-      every number in 0..=cursor.sheet {
-        any spot in spots { spot.sheet == number }
-      }
-    })
-    and (every spot in spots {
-      is_behind(spot, cursor, sheet.bleed)
-        and is_inside_margins(spot, sheet)
-        and spot.batch < batches.size
-        and is_same_size(spot.outline, batches[spot.batch].outline)
-    })
-    and (every later in 0..spots.size {
-      every earlier in 0..later { are_apart(spots[earlier], spots[later], sheet.bleed) }
-    })
 }
 
 pub fn Layout.spots_on(self, sheet: Int) -> List<Spot> {

@@ -1,6 +1,6 @@
 // The empty spaces on a sheet, and which of the waiting pieces each one gets.
-import ./layout { Batch, Sheet }
-import ./outline { Outline }
+import ../layout { Batch, Sheet }
+import ../outline { Outline }
 
 // The end of a row, or the space under one. Either kind reaches to the right margin. No batch
 // before `first_batch` has a piece for it.
