@@ -4,11 +4,12 @@ import storage
 import extra/undo
 import widgets/toasts
 import ./rules/example
-import ./rules/findings { Finding, Remedy, Step }
+import ./rules/findings { Finding, Remedy }
 import ./rules/finishing { Order }
 import ./rules/need { Need }
 import ./rules/packing
 import ./rules/parts { Design, Part }
+import ./rules/places { Step }
 import ./rules/printing
 import ./rules/project { Project }
 

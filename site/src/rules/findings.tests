@@ -1,15 +1,14 @@
-import random
 import ./example
 import ./game_box { GameBox }
 import ./model
 import ./need { Need, Quantity }
-import ./parts { Board, Deck, Design, Tokens }
-import ./project { BoardSheet }
+import ./parts { Deck, Design }
 import ./sample { coin_of, drawn_game, game_with, hex_tile, in_six_colors, with_parts, workers }
 
-fn findings_of(project: Project) -> List<Finding> { check(project, printing.jobs(project)) }
+pub fn findings_of(project: Project) -> List<Finding> { check(project, printing.jobs(project)) }
 
-fn told(project: Project) -> List<Text> {
+// Each finding's title, detail and remedies, on one line.
+pub fn told(project: Project) -> List<Text> {
   findings_of(project).map(
     finding => (
       [finding.title, finding.detail] + finding.remedies.map(remedy => remedy.label)
@@ -71,26 +70,6 @@ test "a part in colors that isn't used says what its list is rounded up to" {
   ]
 }
 
-test "a board that only just fits is a warning" {
-  severities = [576, 577, 580, 581].map(
-    width => findings_of(with_parts([(:board(Board { width }), 1)]))
-      .map(finding => finding.severity)
-  )
-  expect severities == [[], [:warning], [:warning], [:blocker]]
-}
-
-test "a box that's too shallow is a warning" {
-  project = Project {
-    ..with_parts([(:tokens(Tokens {}), 600)]),
-    box: GameBox { length: 290, width: 290, depth: 12 },
-  }
-
-  expect told(project) == [
-    "The lid may not close | Packed, the game is about 12.8 mm high, which is 0.8 mm more than the box holds. | Make it 13 mm deep | Use the Small square box",
-  ]
-  expect told(Project { ..project, rulebook_pages: 0 }).is_empty()
-}
-
 data Entry { design: Design, needed: u8, listed: u8? }
 
 test "every remedy puts right what it's offered for" (entries: [Entry], box: GameBox) {
@@ -117,7 +96,9 @@ test "every remedy puts right what it's offered for" (entries: [Entry], box: Gam
   }
 }
 
-fn sheets_in(project: Project) -> Int { printing.jobs(project).sum(job => job.layout.sheet_count) }
+pub fn sheets_in(project: Project) -> Int {
+  printing.jobs(project).sum(job => job.layout.sheet_count)
+}
 
 // The number that follows some words in a note.
 fn number_after(words: Str, text: Str) -> Text {
@@ -182,56 +163,5 @@ test "dropping spares saves a sheet, and leaves what the rules need and the othe
       expect job.has_part(part.id) and fixed.parts[i] == Part { ..part, listed }
       expect part.needed(project.lineup()) <= listed < part.ordered(project.lineup())
     }
-  }
-}
-
-test "a board that folds into the box is at most one fix from a price, if any sheet holds it" (
-  seed: u64,
-) {
-  var rng = random.new(seed)
-  for _ in 0..20 {
-    (margin, bleed) = (3 + rng.below(28), 1 + rng.below(10))
-    edges = 2 * (margin + bleed)
-
-    // Each side is often within a millimeter of what one of the sheets holds.
-    width = [720, 1020, 1420, 200 + rng.below(1200)][rng.below(4)] - edges + rng.below(3) - 1
-    height = [720, 1020, 1420, 200 + rng.below(1200)][rng.below(4)] - edges + rng.below(3) - 1
-    var project = Project {
-      ..with_parts([(:board(Board { width, height, fold: :eighths }), 1)]),
-      margin,
-      bleed,
-      box: GameBox { length: 700, width: 700, depth: 70 },
-    }
-
-    if not project.box.holds(project.parts[0].design) { continue }
-    (long, short) = (max(width, height) + edges, min(width, height) + edges)
-    (fits_standard, fits_large) = (long <= 1020 and short <= 720, long <= 1420 and short <= 1020)
-    expect (finishing.finish(project) is not none) == fits_standard
-
-    remedies = findings_of(project).flat_map(finding => finding.remedies)
-    expect remedies.size == if fits_large and not fits_standard { 1 } else { 0 }
-    for remedy in remedies { remedy.fix.apply(edit project) }
-    expect (finishing.finish(project) is not none) == fits_large
-  }
-}
-
-test "the large sheet is offered up to the last millimeter that it holds" {
-  box = GameBox { length: 510, width: 360, depth: 70 }
-  var largest = Project {
-    ..with_parts([(:board(Board { width: 1398, height: 998, fold: :eighths }), 1)]),
-    box,
-  }
-
-  expect told(largest) == [
-    "Part 1 won't fit on a sheet | One piece is 1398 × 998 mm. The sheet is 1020 × 720 mm, and margin and bleed take 11 mm from each edge. | Use the large sheet",
-  ]
-  Fix.use_large_sheet.apply(edit largest)
-  expect told(largest).is_empty() and sheets_in(largest) == 1
-
-  too_long = with_parts([(:board(Board { width: 1399, height: 998, fold: :eighths }), 1)])
-  for board_sheet in BoardSheet.all {
-    expect findings_of(Project { ..too_long, box, board_sheet })
-        .map(it => (it.title[..], it.remedies.size))
-      == [("Part 1 won't fit on a sheet", 0)]
   }
 }

@@ -1,7 +1,7 @@
 // The four steps, each with its main figure and a mark for its most serious finding.
 import icons { Icon }
 import widgets/tabs
-import ../rules/findings { Step }
+import ../rules/places { Step }
 import ../rules/wording { counted }
 import ../state
 
