@@ -125,6 +125,11 @@ pub fn Part.needed(self, lineup: Lineup) -> Quantity {
   }
 }
 
+// How those fewest pieces are split, if the part is in player colors.
+pub fn Part.needed_split(self, lineup: Lineup) -> Split? {
+  if @is_in_colors { sets.needed(@need, lineup.players) } else { none }
+}
+
 // How the order is split, if the part is in player colors.
 pub fn Part.split(self, lineup: Lineup) -> Split? {
   claim (result is not none) == @is_in_colors
