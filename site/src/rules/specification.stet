@@ -31,6 +31,10 @@ pub fn write(order: Order) -> Specification {
   claim lists_print_runs(result.tables[result.tables.size - 1], order)
   claim gives_players(result.facts, order.project.players)
 
+  // Every order has components and a print run, so those two tables are always kept.
+  prove order.lines.size > 0
+  prove order.project.runs().has(order.project.print_runs[0])
+
   stack = packing.stack(order.project, order.jobs)
   Specification {
     title: order.project.title.trim(),
