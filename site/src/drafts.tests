@@ -82,7 +82,7 @@ test "every kind of change makes a finished request a draft, in this tab and the
   for each_tab in [tab, open_tab("/")] { expect summary_of(each_tab, "Request") == "Ready" }
 }
 
-test "looking round, or an entry that changes nothing, leaves it finished" {
+test "looking round, or an entry that changes nothing, leaves a request finished" {
   tab = open_finished_example()
   tab.click("Edit Coins")
   enter(tab, "In every game", "1000")

@@ -65,7 +65,7 @@ test "an older game opens with its bits as cubes, and is still the same request"
   expect tab.copied() == rails_email
 }
 
-test "at their real size its trains fit the box, and keep that size in the browser and in a file" {
+test "an older game's bits can be given their real size, and keep it in the browser and in a file" {
   tab = open_older(rails, each(Source.all))
   tab.click("Edit Trains")
   enter(tab, "Width (mm)", "10")

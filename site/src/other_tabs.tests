@@ -1,4 +1,5 @@
-// What's entered for one part never changes another part, or another game.
+// What's entered for one part never changes another part or another game, and Undo never erases
+// another tab's change.
 import json
 import test_tabs { BrowserTab, css, open_tab }
 import ./rules/parts { Deck, Design }
@@ -7,7 +8,7 @@ import ./rules/need { Amount }
 import ./rules/project { Project }
 import ./rules/project_file
 import ./rules/sample { coin_of, with_named_parts }
-import ./views/readings { stored_game }
+import ./views/readings { finding_titles, stored_game }
 import ./views/steps { enter, go_to, miss_game, open_file, open_game, store_game }
 
 with test_tabs
@@ -41,7 +42,7 @@ test "a game that's opened in another tab closes the editor, and drops what's be
   }
 }
 
-test "so does one that this tab only learns of as it saves" {
+test "a game that this tab only learns of as it saves closes the editor, and drops what's typed" {
   tab = typing_for_cards()
   miss_game(tab, json.encode(game_of("Coins", coin_of(20), 30)))
   way_out = each("Done", "enter", "tab", "escape")
@@ -118,16 +119,6 @@ test "any change that this tab hears of closes the editor, and drops what's bein
   expect stored_game(tab) == json.encode(newer)
 }
 
-test "Undo can't put another game under a number that's being typed" {
-  tab = open_game(game_of("Coins", coin_of(20), 30))
-  open_file(tab, project_file.write(game_of("Cards", :deck(Deck {}), 30)))
-  tab.click("Replace it")
-  tab.click("Edit Cards")
-  tab.type(each("In every game", "On your parts list"), "99")
-  tab.press("ctrl+z")
-  expect tab.value("Name") == "Cards"
-}
-
 test "a part that's added to a game that this tab hasn't shown can be edited" {
   tab = open_tab("/")
   miss_game(tab, json.encode(game_of("Coins", coin_of(20), 30)))
@@ -144,4 +135,41 @@ test "a save that a full storage refused isn't taken for another tab's" {
   enter(tab, "In every game", "11")
   enter(tab, "Plus, for each player", "13")
   expect tab.is_visible("76 ordered")
+}
+
+test "two tabs' changes are both kept, and Undo can't erase the other's" {
+  tab = open_tab("/")
+  other = open_tab("/")
+  tab.click("List 70")
+  other.click("Fold it in six")
+  expect tab.is_disabled("Undo last change")
+  for each_tab in [tab, other] {
+    expect finding_titles(each_tab)
+      == ["Ships: your list is short for 5 colors", "2 extra cards cost a whole sheet"]
+  }
+}
+
+test "Undo can't erase a change that this tab slept through" {
+  tab = open_tab("/")
+  tab.click("List 70")
+  miss_game(tab, `{"title": "Moths"}`)
+  tab.click("Undo last change")
+  tab.reload()
+  expect tab.value("Game title") == "Moths"
+}
+
+test "no two moves erase a change that this tab slept through" {
+  tab = open_tab("/")
+  for button in ["List 70", "Fold it in six", "Undo last change"] { tab.click(button) }
+  miss_game(tab, `{"title": "Moths"}`)
+  for move in [each("ctrl+z", "ctrl+shift+z", "edit"), each("ctrl+z", "ctrl+shift+z", "edit")] {
+    if move == "edit" {
+      tab.type("Most players", "6")
+    } else {
+      tab.press_in("Save to a file", move)
+    }
+  }
+
+  tab.reload()
+  expect tab.value("Game title") == "Moths"
 }

@@ -1,22 +1,9 @@
+// Undo's steps, the toast that undoes a removal, and a storage that's full.
 import test_tabs { BrowserTab, css, open_tab }
 import ./views/readings { finding_titles, stored_game }
-import ./views/steps { miss_game }
+import ./views/steps
 
 with test_tabs
-
-test "changes are undone and redone one at a time, by button or by key" {
-  tab = open_tab("/")
-  expect tab.is_disabled("Undo last change")
-  tab.click("List 70")
-  tab.type("Most players", "3")
-  tab.click("Undo last change")
-  expect tab.value("Most players") == "5" and not tab.is_visible("12 short")
-  tab.press("ctrl+z")
-  expect tab.is_visible("12 short") and tab.is_disabled("Undo last change")
-  tab.press("ctrl+shift+z")
-  tab.click("Redo")
-  expect tab.is_visible("1–3 players") and tab.is_disabled("Redo")
-}
 
 test "a run of typing is one step" {
   tab = open_tab("/")
@@ -37,18 +24,6 @@ test "a removal's toast brings the part back, but doesn't undo a later change" {
   tab.type("Game title", "Tide")
   tab.click(css(".toast button", text: "Undo"))
   expect tab.value("Game title") == "Tide" and not tab.is_visible("Edit Ships")
-}
-
-test "two tabs' changes are both kept, and Undo can't erase the other's" {
-  tab = open_tab("/")
-  other = open_tab("/")
-  tab.click("List 70")
-  other.click("Fold it in six")
-  expect tab.is_disabled("Undo last change")
-  for each_tab in [tab, other] {
-    expect finding_titles(each_tab)
-      == ["Ships: your list is short for 5 colors", "2 extra cards cost a whole sheet"]
-  }
 }
 
 test "notes that are typed over later can be brought back" {
@@ -92,41 +67,6 @@ test "each visit to a control that saves as it goes is one step" {
     tab.click("Undo last change")
     expect visit(tab, control, []) == earlier
   }
-}
-
-test "the keys undo and redo in the part editor too" {
-  tab = open_tab("/")
-  tab.click("Edit Coins")
-  for shape in ["Rectangle", "Hexagon"] { tab.click(shape) }
-  tab.press("ctrl+z")
-  expect tab.texts(css("dialog [aria-pressed=true]")) == ["Rectangle"]
-  tab.press("ctrl+shift+z")
-  expect tab.texts(css("dialog [aria-pressed=true]")) == ["Hexagon"]
-}
-
-test "Undo can't erase a change that this tab slept through" {
-  tab = open_tab("/")
-  tab.click("List 70")
-  miss_game(tab, `{"title": "Moths"}`)
-  tab.click("Undo last change")
-  tab.reload()
-  expect tab.value("Game title") == "Moths"
-}
-
-test "no two moves erase a change that this tab slept through" {
-  tab = open_tab("/")
-  for button in ["List 70", "Fold it in six", "Undo last change"] { tab.click(button) }
-  miss_game(tab, `{"title": "Moths"}`)
-  for move in [each("ctrl+z", "ctrl+shift+z", "edit"), each("ctrl+z", "ctrl+shift+z", "edit")] {
-    if move == "edit" {
-      tab.type("Most players", "6")
-    } else {
-      tab.press_in("Save to a file", move)
-    }
-  }
-
-  tab.reload()
-  expect tab.value("Game title") == "Moths"
 }
 
 test "changes that a full storage refused are kept, and saved once there's room" {

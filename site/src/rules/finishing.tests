@@ -2,7 +2,7 @@ import ./example
 import ./parts { Board, Deck, Tokens }
 import ./sample { folded_example, with_parts }
 
-test "the example's board blocks it, until that's folded smaller" {
+test "the example's board blocks finishing, until it's folded smaller" {
   project = example.harbor_lights()
   expect blockers(project) == [Blocker.outside_box(project.parts[6])]
   expect finish(project) is none
@@ -21,13 +21,13 @@ test "a blank project lacks its parts and its details" {
   ]
 }
 
-test "an email address has to be one" {
+test "an email address has to be valid, but may have outer spaces" {
   project = with_parts([(:deck(Deck {}), 1)])
   expect blockers(Project { ..project, email: " ada@example.com " }).is_empty()
   expect blockers(Project { ..project, email: "ada" }) == [Blocker.missing(:email)]
 }
 
-test "a token that fits the box but not a punchboard blocks it" {
+test "a token that fits the box but not a punchboard blocks finishing" {
   project = with_parts([(:tokens(Tokens { width: 264 }), 1)])
   expect blockers(project) == [Blocker.oversized(project.parts[0])]
   expect finish(with_parts([(:tokens(Tokens { width: 263 }), 1)])) is not none
@@ -47,17 +47,17 @@ test "two parts that look alike each have a line, and only what's ordered has a 
   expect order.jobs.map(job => (job.layout.spots.size, job.layout.sheet_count)) == [(60, 2)]
 }
 
-test "a part that can't go in the box blocks it, even if none is ordered" {
+test "a part that can't go in the box blocks finishing, even if none is ordered" {
   project = with_parts([(:deck(Deck {}), 1), (:board(Board { fold: :flat }), 0)])
   expect blockers(project) == [Blocker.outside_box(project.parts[1])]
 }
 
-test "an address that was pasted with a no-break space is one" {
+test "an email address that was pasted with a no-break space is valid" {
   project = with_parts([(:deck(Deck {}), 1)])
   expect blockers(Project { ..project, email: "ada@example.com\u{a0}" }).is_empty()
 }
 
-test "a color's name blocks it while any part is in colors, even one that isn't ordered" {
+test "a color's name blocks finishing while any part is in colors, even one that isn't ordered" {
   var project = with_parts([(:deck(Deck {}), 1), (:deck(Deck {}), 0)])
   project.color_names[3] = " "
   expect blockers(project).is_empty()

@@ -31,7 +31,7 @@ test "the simplest fold that fits is found, if there is one" {
   expect classic.simplest_fold(Board { width: 900, height: 900 }) is none
 }
 
-test "cards, tokens and bits have to fit too" {
+test "cards, tokens and bits have to fit the box" {
   tiny = GameBox { length: 90, width: 65, depth: 15 }
   expect tiny.holds(:deck(Deck {})) and not tiny.holds(:deck(Deck { width: 66 }))
   expect tiny.holds(cube_of(15)) and not tiny.holds(cube_of(16))

@@ -112,7 +112,7 @@ fn cuts_in_colors(lines: [(Design, Amount, Quantity)], marks: [Bool]) -> List<Li
   cuts_that_save_a_sheet(printing.jobs(project)[0], project)
 }
 
-test "the same number is dropped from each color" {
+test "a fix drops the same number of spares from each color" {
   expect cuts_in_colors([(poker, 12, 55)], [true]) == [Listing { part_id: 1, listed: 52 }]
   expect cuts_in_colors([(poker, 12, 57)], [true]) == [Listing { part_id: 1, listed: 52 }]
   expect cuts_in_colors([(poker, 14, 55)], [true]) is none

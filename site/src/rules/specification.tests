@@ -9,7 +9,7 @@ fn written(project: Project) -> Specification {
   write(finishing.finish(project) else panic("it's ready"))
 }
 
-test "the text has every fact, part, job and print run" {
+test "the email has every fact, part, job and print run" {
   var project = with_parts([(:deck(Deck {}), 56), (:deck(Deck {}), 0), (:board(Board {}), 1)])
   project.parts[0].listed = 60
   project.print_runs = [:of_2000, :of_500]

@@ -76,7 +76,7 @@ test "the fix for extra cards drops one of each color" {
   expect in_list(tab) == ["52", "4 spare", "52", "13 of each color"]
 }
 
-test "in six colors, it drops one of all six" {
+test "in six colors, the fix for extra cards drops one of all six" {
   tab = open_game(in_six_colors(Part { ..actions(Need { per_player: 9 }), listed: 55 }))
   expect in_list(tab) == ["55", "6 spare", "60", "10 of each color"]
   expect finding_titles(tab) == ["6 extra cards cost a whole sheet"]

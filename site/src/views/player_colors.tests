@@ -42,7 +42,7 @@ test "a name that a factory couldn't go by blocks finishing, while a part is in 
   expect blockers(tab).is_empty() and summary_of(tab, "Request") == "Ready"
 }
 
-test "a name that's out of use blocks nothing, and is kept" {
+test "a color's name that's out of use blocks nothing, and is kept" {
   tab = open_game(game_with(workers()))
   tab.type("Color 4", "Red")
   expect blockers(tab) == ["Colors 1 and 4 have the same name"]
@@ -53,7 +53,7 @@ test "a name that's out of use blocks nothing, and is kept" {
   expect tab.value("Color 4") == "Red" and summary_of(tab, "Request") == "1 to fix"
 }
 
-test "a new name makes the request a draft, is undone in one step, and is saved in the file" {
+test "a color's new name makes the request a draft, is undone in one step, and is saved in the file" {
   tab = open_game(game_with(workers()))
   finish_request(tab)
   go_to(tab, "Parts")
@@ -95,7 +95,7 @@ test "the slider changes the set, and leaves the number of colors" {
     and order(tab) == ["33", "5 of each color, and 3 neutral"]
 }
 
-test "a number that the slider passes is kept, but every player still gets a color" {
+test "a number of colors that the slider passes is kept, but every player still gets a color" {
   tab = open_game(in_six_colors(workers()))
   tab.type("Most players", "7")
   tab.reload()
@@ -108,7 +108,7 @@ test "a number that the slider passes is kept, but every player still gets a col
   expect order(tab)[0] == "45" and note(tab) == "" and not tab.is_visible("Color 7")
 }
 
-test "so is one that's typed below the most players, whose colors' names are all still checked" {
+test "a number of colors below the most players is kept, and every name in use is checked" {
   tab = open_game(game_with(workers()))
   typed = each("1", "3")
   enter(tab, "Number of colors", typed)

@@ -67,14 +67,14 @@ test "every step gives the figures that the slow model does" {
   expect_request_for(project, tab)
 }
 
-test "a long parts list is shown in full, though the Parts step has it in pages" {
+test "the specification shows a long parts list in full, though the Parts step has it in pages" {
   project = with_parts(List.filled_by(120, i => (coin_of(10 + i), need.Amount(1 + i % 3))))
   tab = open_game(project)
   finish_request(tab)
   expect_request_for(project, tab)
 }
 
-test "so is a long table of colors" {
+test "the specification shows a long table of colors in full" {
   var project = with_parts(List.filled(90, (coin_of(10), need.Amount(1))))
   project.players.most = 12
   for edit part in project.parts { (part.need.per_player, part.is_in_colors) = (1, true) }

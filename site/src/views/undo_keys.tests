@@ -1,12 +1,41 @@
 // Ctrl+Z and Ctrl+Shift+Z do what the Undo and Redo buttons do, wherever the focus is.
 import test_tabs { BrowserTab, css, open_tab }
+import ../rules/project_file
+import ../rules/sample { coin_of, poker, with_named_parts }
 import ./readings { stored_game, summary_of }
-import ./steps { NumberEntry, enter, go_to, go_to_field, open_finished_example, open_in_chromium }
+import ./steps {
+  NumberEntry, enter, go_to, go_to_field, open_file, open_finished_example, open_game,
+  open_in_chromium,
+}
 
 with test_tabs
 
 fn colors_and_ships(tab: BrowserTab) -> List<Text> {
   [tab.value("Number of colors"), tab.texts(css(".ordered"))[8], summary_of(tab, "Request")]
+}
+
+test "changes are undone and redone one at a time, by button or by key" {
+  tab = open_tab("/")
+  expect tab.is_disabled("Undo last change")
+  tab.click("List 70")
+  tab.type("Most players", "3")
+  tab.click("Undo last change")
+  expect tab.value("Most players") == "5" and not tab.is_visible("12 short")
+  tab.press("ctrl+z")
+  expect tab.is_visible("12 short") and tab.is_disabled("Undo last change")
+  tab.press("ctrl+shift+z")
+  tab.click("Redo")
+  expect tab.is_visible("1–3 players") and tab.is_disabled("Redo")
+}
+
+test "the keys undo and redo in the part editor" {
+  tab = open_tab("/")
+  tab.click("Edit Coins")
+  for shape in ["Rectangle", "Hexagon"] { tab.click(shape) }
+  tab.press("ctrl+z")
+  expect tab.texts(css("dialog [aria-pressed=true]")) == ["Rectangle"]
+  tab.press("ctrl+shift+z")
+  expect tab.texts(css("dialog [aria-pressed=true]")) == ["Hexagon"]
 }
 
 test "a number is undone and redone from its field, and one that isn't entered is just put back" {
@@ -140,7 +169,7 @@ test "in any number field, Ctrl+Z puts back what isn't entered, and then undoes 
   }
 }
 
-test "an emptied field is put back too, and an entry that changed nothing isn't in Undo's way" {
+test "Ctrl+Z puts back an emptied field, and an entry that changed nothing isn't in Undo's way" {
   tab = open_finished_example()
   enter(tab, "Number of colors", "7")
   tab.type("Number of colors", "")
@@ -167,4 +196,35 @@ test "with nothing to undo, the key doesn't fall back on the browser's own undo"
   other.click("List 70")
   tab.press("ctrl+z")
   expect tab.value("Game title") == "Tide" and other.value("Game title") == "Tide"
+}
+
+test "Undo can't put another game under a number that's being typed" {
+  tab = open_game(with_named_parts([("Coins", coin_of(20), 30)]))
+  open_file(tab, project_file.write(with_named_parts([("Cards", poker, 30)])))
+  tab.click("Replace it")
+  tab.click("Edit Cards")
+  tab.type(each("In every game", "On your parts list"), "99")
+  tab.press("ctrl+z")
+  expect tab.value("Name") == "Cards"
+}
+
+test "a number that went with its editor isn't in Ctrl+Z's way" {
+  (tab, other) = (open_tab("/"), open_tab("/"))
+  tab.click("Edit Coins")
+  tab.type("In every game", "99")
+  other.click("List 70")
+  tab.click("Fold it in six")
+  tab.press("ctrl+z")
+  expect summary_of(tab, "Request") == "1 to fix"
+}
+
+test "Ctrl+Z puts back only the number that's being typed, each time that one is" {
+  tab = open_in_chromium()
+  go_to(tab, "Box")
+  tab.type("Length (mm)", "300")
+  for typed in ["310", "320"] {
+    tab.type("Width (mm)", typed)
+    tab.press("ctrl+z")
+    expect (tab.value("Length (mm)"), tab.value("Width (mm)")) == ("300", "290")
+  }
 }

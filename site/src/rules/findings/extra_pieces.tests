@@ -42,7 +42,7 @@ test "the other pieces do take the sheets that the note says, if they're laid ou
   }
 }
 
-test "the note counts the coins in the rows' ends among the others" {
+test "a note about extra tokens counts the coins in the rows' ends among the others" {
   // A thousand tiles fill 62 punchboards and half of one, and 550 coins fill the gaps. One tile is
   // spare.
   var project = with_parts([(hex_tile, 999), (coin_of(20), 551)])

@@ -18,7 +18,7 @@ test "a list is short for the colors until it has a set in each, and the neutral
   expect told(game_with(Part { ..workers(), listed: each(31, 32) })).is_empty()
 }
 
-test "with more colors than players, a list needs a set in each of those too" {
+test "with more colors than players, a list needs a set in every color" {
   expect told(in_six_colors(Part { ..workers(), listed: 44 })) == [
     "Workers: your list is short for 6 colors | It has 44, but it takes 45 to have 7 of each color, and 3 neutral, so that's what is ordered. | List 45",
   ]
