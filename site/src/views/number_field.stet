@@ -3,10 +3,10 @@
 //
 // They're text fields, since one of type "number" drops what it doesn't like, and so makes 2,5 25.
 import unicode
-import widgets/shortcuts
 import widgets/toasts
 import ../rules/bounds { Bounds }
 import ../state
+import ./undo_keys
 
 pub view NumberField(label: Str, number: Int, bounds: Bounds, on.change: Int) {
   var typed: Text? = none
@@ -66,6 +66,14 @@ view Entry(saved: Str, edit typed: Text?, on.enter: Text, ...input) {
     @typed = none
   }
 
+  // Until a number is entered, Ctrl+Z only puts the saved one back.
+  task put_back {
+    run while @typed is not none
+
+    await undo_keys.borrow_undo_key()
+    @typed = none
+  }
+
   fn enter() { on.enter(@typed.take() else return) }
 
   // The browser sends no change for the text that it last saw, though an arrow key may since have
@@ -74,20 +82,12 @@ view Entry(saved: Str, edit typed: Text?, on.enter: Text, ...input) {
     inputmode="numeric"
     autocomplete="off"
     value={@typed else saved}
-    data-typed={@typed}
     on.input={@typed = value}
-    on.keydown={if shortcuts.keys_of(event) == "mod+z" { @typed = none }}
     on.change={enter()}
     on.keydown.enter.prevent={enter()}
     on.blur={enter()}
     ...
   />
-}
-
-// Whether the focus is in a number that hasn't been entered, where Ctrl+Z only puts the saved one
-// back.
-pub fn is_being_typed() -> Bool {
-  Window.find("[data-typed]", "").any(((_, has_focus)) => has_focus)
 }
 
 fn accept(typed: Str, label: Str, bounds: Bounds) -> Int? {
