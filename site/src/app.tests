@@ -1,9 +1,33 @@
 import test_tabs { css, open_tab, role }
 import ./rules/sample { coin_of, cube_of, hex_tile, with_parts }
-import ./views/readings { order_in_editor, rows_of, summaries }
+import ./views/readings { finding_titles, order_in_editor, rows_of, summaries }
 import ./views/steps { enter, finish_request, go_to, open_game, store_game }
 
 with test_tabs
+
+test "the example goes to a finished request just as README.md shows" {
+  tab = open_tab("/")
+  expect summaries(tab) == ["380 pieces", "9 sheets", "Too small", "1 to fix"]
+  expect finding_titles(tab).size == 4
+  tab.click("Fold it in six")
+  expect summaries(tab)[2..] == ["52 mm of 70", "Ready"]
+
+  for fix in ["List 70", "List 55", "Order 90 Voyage cards"] { tab.click(fix) }
+  expect summaries(tab) == ["378 pieces", "8 sheets", "51.4 mm of 70", "Ready"]
+  expect tab.is_visible("Everything adds up")
+
+  finish_request(tab)
+  expect rows_of(tab, :prices, ["Copies", "Sheets in all"])
+    == [["1000", "8000"], ["2000", "16000"], ["5000", "40000"]]
+  for button in [
+    "Print or save as PDF",
+    "Copy for an email",
+    "Download CSV",
+    "Start your own game",
+  ] {
+    expect tab.is_visible(button)
+  }
+}
 
 test "the order follows the player counts" {
   tab = open_tab("/")
